@@ -1,0 +1,71 @@
+// What the layer needs from a flash chip. simulation.stet has a chip that provides it.
+
+pub module
+
+// The bits that each cell of a block stores. A block whose density is 0 is retired.
+pub type Density = Int where 0 <= it <= 4
+
+pub data Geometry {
+  blocks: Int,
+  // The rows of cells in a block. A row holds one page for each bit of the block's density.
+  rows: Int,
+  // The bytes of data in a page, which holds one of the host's sectors.
+  page_size: Int,
+  // The density of a new block.
+  density: Density = 3,
+  // The most wrong bits in a page that the chip's error correction can repair.
+  correctable_bits: Int = 40,
+}
+  where blocks >= 1,
+    rows >= 1,
+    page_size >= 1,
+    density >= 1,
+    correctable_bits >= 1,
+    // A tag numbers sectors in 32 bits.
+    blocks <= (1 << 32) / rows / density
+
+// The pages in a block that has never been downgraded.
+pub fn Geometry.block_pages(self) -> Int { @rows * @density }
+
+// The pages in a new chip.
+pub fn Geometry.pages(self) -> Int { @blocks * @block_pages() }
+
+// The layer's label for a page, which the chip stores beside the data without interpreting it.
+pub data Tag {
+  // Which of the layer's logical pages this is a copy of.
+  address: u32,
+}
+
+pub type Spare = blank | spoiled | tagged(Tag)
+
+// The chip didn't answer. A program or an erase may have been done in full, in part or not at all.
+pub data PowerLost {}
+
+PowerLost is Shown {
+  fn text(self) -> Text { "the flash chip lost power" }
+}
+
+pub port Flash {
+  geometry() readonly -> Geometry
+
+  // The chip remembers each block's density without power, as it would a bad-block mark.
+  density(block: Int) readonly -> Density fails PowerLost
+
+  // Reads a page's tag, which has stronger protection than its data and doesn't fade. A page is
+  // spoiled if a program or an erase of it didn't finish, and is blank only if it can be
+  // programmed.
+  read_tag(block: Int, page: Int) readonly -> Spare fails PowerLost
+
+  // Returns how many bits had to be corrected, or none if the page is beyond repair.
+  read(block: Int, page: Int, edit into: [u8]) -> Int? fails PowerLost
+
+  // Programs a block's first blank page, verifies it, and only then stores the tag. Returns how
+  // many bits were wrong, or none if it failed and spoiled the page.
+  program(block: Int, page: Int, tag: Tag, bytes: [u8]) -> Int? fails PowerLost
+
+  // Makes a block blank, and then sets its density. Returns false if the block can't be erased.
+  erase(block: Int, density: Density) -> Bool fails PowerLost
+
+  // Sets a block's density to 0.
+  retire(block: Int) fails PowerLost
+}
