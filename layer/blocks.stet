@@ -1,0 +1,159 @@
+// The state of every block: its density, which of its pages are live, and where writing goes next.
+// No other module erases a block or changes its density.
+
+import bitset { BitSet }
+import ../flash { Density, Flash, Geometry }
+import ./mapping { Location }
+import ./ranking { Rank, Ranking }
+
+// Every density divides this, so that costs per page compare exactly as whole numbers.
+const cost_scale = 12
+
+// One block at a time is open for writing. A closed one takes no more pages until it's erased.
+pub type State = erased | open | closed | retired
+
+pub data Block {
+  state: State,
+  density: Density,
+  // A tired block gives up one bit per cell when it's next erased.
+  is_tired: Bool = false,
+  live: Int = 0,
+  // Blocks are numbered in the order they're opened, so a higher number means newer data.
+  sequence: Int = 0,
+}
+
+pub fn Block.next_density(self) -> Density {
+  if @is_tired and @density > 0 { @density - 1 } else { @density }
+}
+
+pub type Blocks {
+  geometry: Geometry,
+  pub readonly all: List<Block>,
+  live_pages: BitSet = BitSet.new(),
+  // Erased blocks are used in turn, which spreads the wear.
+  erased: Deque<Int> = Deque(),
+  // Has each closed block that will still hold pages once it's erased.
+  ranking: Ranking,
+  // The open block's first blank page.
+  head: Location? = none,
+  pub readonly sequence: Int = 0,
+  // The pages that can be programmed without erasing anything.
+  pub readonly free: Int = 0,
+  pub readonly live: Int = 0,
+  // The pages that the chip will have once its tired blocks have been downgraded.
+  pub readonly usable: Int = 0,
+}
+
+// Starts from blocks that have no live pages, and none of which is open.
+pub fn Blocks.new(geometry: Geometry, take all: List<Block>) -> Blocks {
+  require all.size == geometry.blocks
+
+  var blocks = Blocks { geometry, all, ranking: Ranking.new(geometry.blocks) }
+  for block in 0..geometry.blocks {
+    blocks.usable += blocks.next_size(block)
+    blocks.sequence = max(blocks.sequence, blocks.all[block].sequence)
+    if blocks.all[block].state is :erased { blocks.add_erased(block) }
+    blocks.rerank(block)
+  }
+
+  blocks
+}
+
+pub fn Blocks.size_of(self, block: Int) -> Int { @geometry.rows * @all[block].density }
+
+// The pages that a block will have once it has been erased.
+pub fn Blocks.next_size(self, block: Int) -> Int { @geometry.rows * @all[block].next_density() }
+
+// Uses up the next blank page, which the caller has to program. Returns none if there isn't one.
+pub fn Blocks.take_page(edit self) -> Location? {
+  at = @head else try @open_next()
+  @free -= 1
+  @head = Location { ..at, page: at.page + 1 }
+  if at.page + 1 == @size_of(at.block) { @close(at.block) }
+  at
+}
+
+fn Blocks.open_next(edit self) -> Location? {
+  block = try @erased.pop_front()
+  @sequence += 1
+  @all[block].state = :open
+  @all[block].sequence = @sequence
+  Location { block, page: 0 }
+}
+
+// If this is the open block, gives up the blank pages that it has left.
+pub fn Blocks.close(edit self, block: Int) {
+  if @head is some(head) and head.block == block {
+    @free -= @size_of(block) - head.page
+    @head = none
+    @all[block].state = :closed
+    @rerank(block)
+  }
+}
+
+pub fn Blocks.add_live(edit self, at: Location) {
+  if not @live_pages.add(@number_of(at)) { panic("a page holds one sector") }
+  @count_live(at.block, 1)
+}
+
+pub fn Blocks.remove_live(edit self, at: Location) {
+  if not @live_pages.remove(@number_of(at)) { panic("a mapped page is live") }
+  @count_live(at.block, -1)
+}
+
+pub fn Blocks.is_live(self, at: Location) -> Bool { @live_pages.has(@number_of(at)) }
+
+fn Blocks.number_of(self, at: Location) -> Int { at.block * @geometry.block_pages() + at.page }
+
+fn Blocks.count_live(edit self, block: Int, change: Int) {
+  @live += change
+  @all[block].live += change
+  @rerank(block)
+}
+
+pub fn Blocks.mark_tired(edit self, block: Int) {
+  @usable -= @next_size(block)
+  @all[block].is_tired = true
+  @usable += @next_size(block)
+  @rerank(block)
+}
+
+// Returns the closed block that takes the least copying for each page that erasing it gives, or
+// none if no block would give more pages than it takes.
+pub fn Blocks.cheapest(self) -> Int? {
+  block = try @ranking.lowest()
+  if @all[block].live < @next_size(block) { block } else { none }
+}
+
+fn Blocks.rerank(edit self, block: Int) {
+  it = @all[block]
+  density = it.next_density()
+  if it.state is :closed and density > 0 {
+    @ranking.set(block, Rank { cost: it.live * (cost_scale / density), sequence: it.sequence })
+  } else {
+    @ranking.remove(block)
+  }
+}
+
+// Erases a closed block, at a lower density if it's tired. It's retired if it has no lower density
+// or can't be erased.
+pub fn Blocks.recycle(edit self, block: Int) {
+  require @all[block].state is :closed and @all[block].live == 0
+
+  density = @all[block].next_density()
+  if density > 0 and Flash.erase(block, density) {
+    @all[block] = Block { state: :erased, density }
+    @add_erased(block)
+  } else {
+    Flash.retire(block)
+    @usable -= @next_size(block)
+    @all[block] = Block { state: :retired, density: 0 }
+  }
+
+  @rerank(block)
+}
+
+fn Blocks.add_erased(edit self, block: Int) {
+  @erased.push_back(block)
+  @free += @size_of(block)
+}

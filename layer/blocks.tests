@@ -1,0 +1,72 @@
+import ../simulation { Chip }
+
+const small = Geometry { blocks: 3, rows: 2, page_size: 1 }
+
+with Flash = Chip.new(small)
+
+fn new_blocks() -> Blocks {
+  Blocks.new(small, List.filled(3, Block { state: :erased, density: 3 }))
+}
+
+// Fills the next block, and leaves its first pages live.
+fn Blocks.fill(edit self, live: Int) -> Int {
+  loop {
+    at = @take_page() else panic("a block is erased")
+    if at.page < live { @add_live(at) }
+    if @all[at.block].state is :closed { return at.block }
+  }
+}
+
+test "pages are taken in order until none is left" {
+  var blocks = new_blocks()
+  for n in 0..18 {
+    expect blocks.free == 18 - n
+    expect blocks.take_page() == Location { block: n / 6, page: n % 6 }
+  }
+
+  expect blocks.take_page() is none and blocks.free == 0
+}
+
+test "closing the open block gives up its blank pages" {
+  var blocks = new_blocks()
+  _ = blocks.take_page()
+  blocks.close(1)
+  expect blocks.free == 17
+  blocks.close(0)
+  expect blocks.free == 12 and blocks.take_page() == Location { block: 1, page: 0 }
+}
+
+test "a tired block loses one bit per cell at each erase, and is then retired" {
+  var blocks = new_blocks()
+  for density in [2, 1, 0] {
+    while blocks.free > 0 { _ = blocks.fill(0) }
+    blocks.mark_tired(0)
+    blocks.mark_tired(0)
+    expect blocks.usable == 12 + 2 * density and Flash.density(0) == density + 1
+    blocks.recycle(0)
+    expect blocks.free == 2 * density and Flash.density(0) == density
+  }
+
+  expect blocks.all[0].state is :retired and blocks.cheapest() == 1
+}
+
+test "a block that can't be erased is retired" {
+  var blocks = new_blocks()
+  Flash.break_block(blocks.fill(0), :cannot_erase)
+  blocks.recycle(0)
+  expect Flash.density(0) == 0 and blocks.usable == 12 and blocks.free == 12
+}
+
+test "the cheapest block is judged by the pages that it will give" {
+  var blocks = new_blocks()
+  _ = blocks.fill(6)
+  expect blocks.cheapest() is none
+
+  _ = blocks.fill(3)
+  _ = blocks.fill(4)
+  expect blocks.cheapest() == 1
+  blocks.mark_tired(1)  // Now it's 3 copies for 4 pages, against 4 for 6.
+  expect blocks.cheapest() == 2
+  blocks.remove_live(Location { block: 1, page: 0 })
+  expect blocks.cheapest() == 1 and blocks.live == 12
+}
