@@ -34,6 +34,8 @@ pub fn Geometry.pages(self) -> Int { @blocks * @block_pages() }
 pub data Tag {
   // Which of the layer's logical pages this is a copy of.
   address: u32,
+  // The page stands in for one whose data couldn't be read.
+  is_lost: Bool = false,
 }
 
 pub type Spare = blank | spoiled | tagged(Tag)

@@ -1,0 +1,61 @@
+// Appends pages to the log, and wins back the room that their old copies take.
+
+part of shrinkflash
+
+// Programs the next blank page, and makes it the live copy of an address. Returns false if the page
+// failed, in which case the old copy is still the live one.
+fn Layer.append(edit self, address: Int, bytes: [u8], is_lost: Bool = false) -> Bool {
+  at = @blocks.take_page() else panic("the caller made room")
+  tag = Tag { address: u32(address), is_lost }
+  if Flash.program(at.block, at.page, tag, bytes) is none {
+    @blocks.mark_tired(at.block)
+    @blocks.close(at.block)
+    return false
+  }
+
+  @place(address, :stored(at))
+  true
+}
+
+// Changes an entry of the mapping, and keeps the blocks' live pages in step with it.
+fn Layer.place(edit self, address: Int, entry: Entry) {
+  if @mapping.get(address) is :stored(before) { @blocks.remove_live(before) }
+  if entry is :stored(at) { @blocks.add_live(at) }
+  @mapping.set(address, entry)
+}
+
+// Collects blocks until that many pages are blank, or returns false if it can't. This ends because
+// each collection either gains pages or finds a block to downgrade.
+fn Layer.make_room(edit self, pages: Int) -> Bool {
+  while @blocks.free < pages {
+    block = @blocks.cheapest() else return false
+    if @blocks.all[block].live > @blocks.free { return false }
+    @collect(block)
+  }
+
+  true
+}
+
+// Moves a closed block's live pages and then erases it. If failures use up the room first, the
+// block keeps the rest of its pages.
+fn Layer.collect(edit self, block: Int) {
+  var at = Location { block, page: 0 }, buffer = List.filled(@sector_size(), u8(0))
+  while @blocks.all[block].live > 0 {
+    if @blocks.free == 0 { return }
+    if @blocks.is_live(at) { @move(at, edit buffer) } else { at.page += 1 }
+  }
+
+  @blocks.recycle(block)
+}
+
+// Makes one attempt to move a live page. One that can't be read is replaced by a page that says so,
+// since otherwise its sector would seem to be free.
+fn Layer.move(edit self, from: Location, edit buffer: [u8]) {
+  :tagged(tag) = Flash.read_tag(from.block, from.page) else fail Problem.corrupt
+  if tag.address >= @mapping.size or @mapping.get(tag.address) != :stored(from) {
+    fail Problem.corrupt
+  }
+
+  is_lost = Flash.read(from.block, from.page, edit buffer) is none or tag.is_lost
+  _ = @append(tag.address, buffer, is_lost)
+}

@@ -1,0 +1,34 @@
+// How many sectors a chip can hold, given the pages that it still has.
+
+import ../flash { Geometry }
+
+pub type SparePercent = Int where 0 <= it < 100
+
+pub data Reserve {
+  block_pages: Size,
+  // The blank pages that collection keeps ready. They're enough to empty any block, even if two
+  // others fail meanwhile, and a large chip can afford some more.
+  working_pages: Size,
+  spare_percent: SparePercent,
+}
+
+pub fn Reserve.new(geometry: Geometry, spare_percent: SparePercent) -> Reserve {
+  block_pages = geometry.block_pages()
+  Reserve { block_pages, working_pages: 3 * block_pages + geometry.pages() / 256, spare_percent }
+}
+
+// The capacity that leaves the whole reserve.
+pub fn Reserve.comfortable(self, usable: Size) -> Size { @sectors_leaving(3, usable) }
+
+// The most sectors that may hold data. Beyond this, collection could run out of room, and would
+// wear out the chip by copying nearly full blocks.
+pub fn Reserve.safe_limit(self, usable: Size) -> Size { @sectors_leaving(1, usable) }
+
+// Each third of the reserve has a block and a third of the spare percentage. Below those are the
+// working pages, and one block for the dead pages in the open block, which can't be collected.
+fn Reserve.sectors_leaving(self, thirds: Int, usable: Size) -> Size {
+  require 1 <= thirds <= 3
+
+  pages = usable - @working_pages - (1 + thirds) * @block_pages
+  if pages <= 0 { 0 } else { pages - pages * thirds * @spare_percent / 300 }
+}

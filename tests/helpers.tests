@@ -1,0 +1,38 @@
+// What the tests share. They see only what a user of the package would.
+
+import ../flash { Flash, Geometry }
+import ../shrinkflash { Layer }
+
+// 48 blocks of 12 pages.
+pub const small = Geometry { blocks: 48, rows: 4, page_size: 8 }
+
+// A sector's contents, which are one number.
+pub fn page_of(value: Int) -> [u8; 8] { u64(value).le_bytes() }
+
+pub fn put(edit layer: Layer, sector: Int, value: Int) { layer.write(sector, page_of(value)) }
+
+pub fn get(edit layer: Layer, sector: Int) -> Int {
+  var bytes = [u8(0xff); 8]
+  layer.read(sector, edit bytes)
+  Int(bytes.load_le64(0))
+}
+
+// Writes every sector, with 1000 more than its number.
+pub fn fill(edit layer: Layer) {
+  for sector in 0..layer.sectors { put(edit layer, sector, 1000 + sector) }
+}
+
+// The blocks and pages that have a copy of an address, live or not.
+pub fn copies_of(address: Int) -> List<(Int, Int)> {
+  geometry = Flash.geometry()
+  var found = List<(Int, Int)>()
+  for block in 0..geometry.blocks {
+    for page in 0..geometry.rows * Flash.density(block) {
+      if Flash.read_tag(block, page) is :tagged(tag) and tag.address == address {
+        found.push((block, page))
+      }
+    }
+  }
+
+  found
+}
