@@ -6,17 +6,21 @@
 
 pub module
 
-part layer/collection, layer/mounting
+part layer/collection, layer/health, layer/mounting
 
-import ./flash { Flash, Geometry, PowerLost, Tag }
+import ./flash { Density, Flash, Geometry, PowerLost, Tag }
 import ./layer/blocks { Block, Blocks }
 import ./layer/mapping { Entry, Location, Mapping }
 import ./layer/reserve { Reserve }
 
 pub data Policy {
+  // A block is downgraded once a newly programmed page needs this much of the error correction.
+  tired_percent: Int = 50,
+  // A block's data is moved once a page of it needs this much.
+  fading_percent: Int = 75,
   // The share of the chip that's held back, on top of a few blocks. More means less copying.
   spare_percent: Int = 12,
-} where 0 <= spare_percent < 100
+} where 0 < tired_percent <= fading_percent <= 100, 0 <= spare_percent < 100
 
 pub type Problem =
   | no_such_sector(Int)
@@ -43,9 +47,12 @@ Problem is Shown {
 
 pub unique type Layer {
   geometry: Geometry,
+  policy: Policy,
   reserve: Reserve,
   blocks: Blocks,
   mapping: Mapping,
+  // The blocks whose data should be moved soon, even if that gains no room.
+  due: Set<Int> = Set(),
   // Sectors are numbered from 0 to one less than this, which never changes.
   pub readonly sectors: Int,
   // The sectors that hold data.
@@ -54,7 +61,13 @@ pub unique type Layer {
 
 pub fn Layer.sector_size(self) -> Int { @geometry.page_size }
 
-// Fills a buffer with a sector's data. A free sector reads as zeros.
+// How many blocks store that many bits per cell, where 0 counts the retired ones.
+pub fn Layer.blocks_at(self, density: Density) -> Int {
+  @blocks.all.count(block => block.density == density)
+}
+
+// Fills a buffer with a sector's data. A free sector reads as zeros. This never changes the chip,
+// so data that it finds to be fading is moved by a later call.
 pub fn Layer.read(edit self, sector: Int, edit into: [u8]) fails Problem | PowerLost
     uses flash.Flash {
   @check_transfer(sector, into.size)
@@ -69,7 +82,7 @@ pub fn Layer.read(edit self, sector: Int, edit into: [u8]) fails Problem | Power
 
 // Returns false if the page's data is lost.
 fn Layer.load(edit self, address: Int, at: Location, edit into: [u8]) -> Bool {
-  Flash.read(at.block, at.page, edit into) is not none
+  @read_page(at, edit into)
     and Flash.read_tag(at.block, at.page) is :tagged(tag)
     and tag.address == address
     and not tag.is_lost
@@ -78,6 +91,7 @@ fn Layer.load(edit self, address: Int, at: Location, edit into: [u8]) -> Bool {
 // Stores a sector's data, which is on the chip when this returns.
 pub fn Layer.write(edit self, sector: Int, bytes: [u8]) fails Problem | PowerLost uses flash.Flash {
   @check_transfer(sector, bytes.size)
+  _ = @tend()
   added = if @mapping.get(sector) is :empty { 1 } else { 0 }
   loop {
     is_safe = @used + added <= @reserve.safe_limit(@blocks.usable)

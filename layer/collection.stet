@@ -7,11 +7,9 @@ part of shrinkflash
 fn Layer.append(edit self, address: Int, bytes: [u8], is_lost: Bool = false) -> Bool {
   at = @blocks.take_page() else panic("the caller made room")
   tag = Tag { address: u32(address), is_lost }
-  if Flash.program(at.block, at.page, tag, bytes) is none {
-    @blocks.mark_tired(at.block)
-    @blocks.close(at.block)
-    return false
-  }
+  errors = Flash.program(at.block, at.page, tag, bytes)
+  @note_program(at.block, errors)
+  if errors is none { return false }
 
   @place(address, :stored(at))
   true
@@ -46,6 +44,7 @@ fn Layer.collect(edit self, block: Int) {
   }
 
   @blocks.recycle(block)
+  _ = @due.swap_remove(block)
 }
 
 // Makes one attempt to move a live page. One that can't be read is replaced by a page that says so,
@@ -56,6 +55,6 @@ fn Layer.move(edit self, from: Location, edit buffer: [u8]) {
     fail Problem.corrupt
   }
 
-  is_lost = Flash.read(from.block, from.page, edit buffer) is none or tag.is_lost
+  is_lost = not @read_page(from, edit buffer) or tag.is_lost
   _ = @append(tag.address, buffer, is_lost)
 }

@@ -17,7 +17,7 @@ pub fn Layer.format(policy: Policy = Policy {}) -> Layer fails Problem | PowerLo
   sectors = reserve.comfortable(blocks.usable)
   if sectors == 0 { fail Problem.too_small }
 
-  Layer { geometry, reserve, blocks, mapping: Mapping.new(geometry, sectors), sectors }
+  Layer { geometry, policy, reserve, blocks, mapping: Mapping.new(geometry, sectors), sectors }
 }
 
 fn survey(block: Int) -> Block {

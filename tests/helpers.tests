@@ -36,3 +36,12 @@ pub fn copies_of(address: Int) -> List<(Int, Int)> {
 
   found
 }
+
+// Whether every sector still has what `fill` wrote.
+pub fn is_as_filled(edit layer: Layer) -> Bool {
+  for sector in 0..layer.sectors {
+    if get(edit layer, sector) != 1000 + sector { return false }
+  }
+
+  true
+}

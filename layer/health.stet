@@ -1,0 +1,55 @@
+// Watches error counts, and decides which blocks to downgrade and whose data to move.
+//
+// Errors in a page that was just programmed come from wear, so they cost the block a bit per cell.
+// Errors that show up later may only come from time or from reading, and moving the data cures
+// them.
+
+part of shrinkflash
+
+fn Layer.reaches(self, errors: Int, percent: Int) -> Bool {
+  errors * 100 >= @geometry.correctable_bits * percent
+}
+
+// Takes what programming a page reported. A tired block is still sound enough to fill, which keeps
+// the blank pages from vanishing when many blocks tire together.
+fn Layer.note_program(edit self, block: Int, errors: Int?) {
+  if errors is some(count) and not @reaches(count, @policy.fading_percent) {
+    if @reaches(count, @policy.tired_percent) { @blocks.mark_tired(block) }
+  } else {
+    @blocks.mark_tired(block)
+    @blocks.close(block)
+  }
+
+  if @blocks.all[block].is_tired and @blocks.all[block].state is :closed { _ = @due.add(block) }
+}
+
+// Reads a page and notes its errors. Returns false if it's beyond repair.
+fn Layer.read_page(edit self, at: Location, edit into: [u8]) -> Bool {
+  errors = Flash.read(at.block, at.page, edit into) else {
+    @blocks.mark_tired(at.block)
+    _ = @due.add(at.block)
+    return false
+  }
+
+  if @reaches(errors, @policy.fading_percent) { _ = @due.add(at.block) }
+  true
+}
+
+// Moves the data out of one block that's due, if there's room. Returns false if none is due.
+fn Layer.tend(edit self) -> Bool {
+  block = any_of(@due) else return false
+  @blocks.close(block)
+
+  // A downgrade may give back fewer pages than the move takes.
+  shortfall = max(0, @blocks.all[block].live - @blocks.next_size(block))
+
+  // Making room may collect this very block, which is then no longer due.
+  if @make_room(@reserve.working_pages + shortfall) and @due.has(block) { @collect(block) }
+  _ = @due.swap_remove(block)
+  true
+}
+
+fn any_of(blocks: Set<Int>) -> Int? {
+  for block in blocks { return block }
+  none
+}

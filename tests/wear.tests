@@ -1,0 +1,86 @@
+import random
+import ../flash { Flash }
+import ../shrinkflash { Layer, Policy }
+import ../simulation { Chip, Quality }
+import ./helpers { copies_of, fill, get, is_as_filled, put, small }
+
+with Flash = Chip.new(small, Quality { spread_percent: 0, read_limit: 2000 })
+
+test "a block whose errors are high but correctable is emptied and downgraded" {
+  Flash.wear(2, 780)  // That's about 24 of the 40 bits.
+  var layer = Layer.format()
+  fill(edit layer)
+  expect Flash.density_of(2) == 2 and layer.blocks_at(2) == 1 and layer.blocks_at(3) == 47
+  expect is_as_filled(edit layer)
+}
+
+test "a block with few errors keeps its density" {
+  Flash.wear(2, 600)  // That's about 14 bits.
+  var layer = Layer.format()
+  fill(edit layer)
+  expect layer.blocks_at(3) == 48
+}
+
+test "the policy says how many errors are too many" {
+  Flash.wear(2, 600)
+  var layer = Layer.format(Policy { tired_percent: 25 })
+  fill(edit layer)
+  expect Flash.density_of(2) == 2
+}
+
+test "a block that's close to failing takes no more pages" {
+  Flash.wear(2, 930)  // That's about 35 bits.
+  var layer = Layer.format()
+  fill(edit layer)
+  expect Flash.density_of(2) == 2 and is_as_filled(edit layer)
+  expect Flash.program.calls.count(call => call.args.block == 2) == 1
+}
+
+test "data is moved at 30 of 40 wrong bits, and its block keeps its density" {
+  errors = each(29, 30)
+  var layer = Layer.format()
+  fill(edit layer)
+  (block, page) = copies_of(3)[0]
+  Flash.damage(block, page, errors)
+  expect get(edit layer, 3) == 1003 and Flash.erase never called
+
+  put(edit layer, 100, 1100)
+  expect Flash.erases_of(block) == errors - 29 and layer.blocks_at(3) == 48
+  expect is_as_filled(edit layer)
+}
+
+test "a block that loses a page is downgraded, and its other pages are saved" {
+  var layer = Layer.format()
+  fill(edit layer)
+  (block, page) = copies_of(3)[0]
+  Flash.damage(block, page, 41)
+  expect get(edit layer, 3) fails :unreadable(3)
+  put(edit layer, 3, 1003)
+  expect Flash.density_of(block) == 2 and is_as_filled(edit layer)
+}
+
+test "a sector that's read all the time is moved before the reads destroy it" {
+  var layer = Layer.format()
+  fill(edit layer)
+  for _ in 0..30 {
+    for _ in 0..200 { expect get(edit layer, 3) == 1003 }
+    put(edit layer, 100, 1100)
+  }
+
+  expect layer.blocks_at(3) == 48 and is_as_filled(edit layer)
+}
+
+test "a full device that wears out refuses writes and keeps its data" {
+  with Flash = Chip.new(small, Quality { endurance: 20, seed: each(0..4) }) {
+    var layer = Layer.format(), rng = random.new(1)
+    fill(edit layer)
+    loop {
+      sector = rng.below(layer.sectors)
+      put(edit layer, sector, 1000 + sector) catch :no_room { break }
+    }
+
+    expect layer.blocks_at(2) > 0 and is_as_filled(edit layer)
+    expect put(edit layer, 0, 5) fails :no_room
+    expect get(edit layer, 0) == 1000
+  }
+}
