@@ -6,10 +6,11 @@
 
 pub module
 
-part layer/collection, layer/health, layer/mounting
+part layer/collection, layer/health, layer/mounting, layer/negotiation
 
 import ./flash { Density, Flash, Geometry, PowerLost, Tag }
 import ./layer/blocks { Block, Blocks }
+import ./layer/ledger { Ledger, Mark, mark_of }
 import ./layer/mapping { Entry, Location, Mapping }
 import ./layer/reserve { Reserve }
 
@@ -22,9 +23,14 @@ pub data Policy {
   spare_percent: Int = 12,
 } where 0 < tired_percent <= fading_percent <= 100, 0 <= spare_percent < 100
 
+// A sector is free, released or in use.
+pub type SectorState = Mark
+
 pub type Problem =
   | no_such_sector(Int)
   | wrong_size
+  | released(Int)
+  | in_use(Int)
   | unreadable(Int)
   | no_room
   | too_small
@@ -36,6 +42,8 @@ Problem is Shown {
     match self {
       :no_such_sector(sector) => "there's no sector {sector}"
       :wrong_size => "the buffer isn't the size of a sector"
+      :released(sector) => "sector {sector} has been released"
+      :in_use(sector) => "sector {sector} holds data, so it can't be released"
       :unreadable(sector) => "the data in sector {sector} is lost"
       :no_room => "the flash has no safe room left to write in"
       :too_small => "the flash is too small to hold a sector and its reserve"
@@ -51,10 +59,13 @@ pub unique type Layer {
   reserve: Reserve,
   blocks: Blocks,
   mapping: Mapping,
+  ledger: Ledger,
   // The blocks whose data should be moved soon, even if that gains no room.
   due: Set<Int> = Set(),
   // Sectors are numbered from 0 to one less than this, which never changes.
   pub readonly sectors: Int,
+  // The sectors that haven't been released.
+  pub readonly capacity: Int,
   // The sectors that hold data.
   pub readonly used: Int = 0,
 }
@@ -68,8 +79,7 @@ pub fn Layer.blocks_at(self, density: Density) -> Int {
 
 // Fills a buffer with a sector's data. A free sector reads as zeros. This never changes the chip,
 // so data that it finds to be fading is moved by a later call.
-pub fn Layer.read(edit self, sector: Int, edit into: [u8]) fails Problem | PowerLost
-    uses flash.Flash {
+pub fn Layer.read(edit self, sector: Int, edit into: [u8]) fails Problem | PowerLost uses Flash {
   @check_transfer(sector, into.size)
   if @mapping.get(sector) is :stored(at) {
     if @load(sector, at, edit into) { return }
@@ -88,21 +98,25 @@ fn Layer.load(edit self, address: Int, at: Location, edit into: [u8]) -> Bool {
     and not tag.is_lost
 }
 
-// Stores a sector's data, which is on the chip when this returns.
-pub fn Layer.write(edit self, sector: Int, bytes: [u8]) fails Problem | PowerLost uses flash.Flash {
+// Stores a sector's data, which is on the chip when this returns. While the layer would like the
+// host to release sectors, each write returns its request.
+pub fn Layer.write(edit self, sector: Int, bytes: [u8]) -> Request? fails Problem | PowerLost
+    uses Flash {
   @check_transfer(sector, bytes.size)
   _ = @tend()
-  added = if @mapping.get(sector) is :empty { 1 } else { 0 }
+  used_after = if @mapping.get(sector) is :empty { @used + 1 } else { @used }
   loop {
-    is_safe = @used + added <= @reserve.safe_limit(@blocks.usable)
+    is_safe = used_after <= @reserve.safe_limit(@usable_for_sectors())
     if not (is_safe and @make_room(@reserve.working_pages + 1)) { fail Problem.no_room }
-    if @append(sector, bytes) { break }
+    if @append(sector, bytes) { return @request() }
   }
-
-  @used += added
 }
 
 fn Layer.check_transfer(self, sector: Int, size: Size) {
-  if not 0 <= sector < @sectors { fail Problem.no_such_sector(sector) }
+  if @state_of(sector) is :released { fail Problem.released(sector) }
   if size != @sector_size() { fail Problem.wrong_size }
+}
+
+fn Layer.check_sector(self, sector: Int) {
+  if not 0 <= sector < @sectors { fail Problem.no_such_sector(sector) }
 }

@@ -39,7 +39,6 @@ pub type Blocks {
   pub readonly sequence: Int = 0,
   // The pages that can be programmed without erasing anything.
   pub readonly free: Int = 0,
-  pub readonly live: Int = 0,
   // The pages that the chip will have once its tired blocks have been downgraded.
   pub readonly usable: Int = 0,
 }
@@ -106,7 +105,6 @@ pub fn Blocks.is_live(self, at: Location) -> Bool { @live_pages.has(@number_of(a
 fn Blocks.number_of(self, at: Location) -> Int { at.block * @geometry.block_pages() + at.page }
 
 fn Blocks.count_live(edit self, block: Int, change: Int) {
-  @live += change
   @all[block].live += change
   @rerank(block)
 }

@@ -68,5 +68,5 @@ test "the cheapest block is judged by the pages that it will give" {
   blocks.mark_tired(1)  // Now it's 3 copies for 4 pages, against 4 for 6.
   expect blocks.cheapest() == 2
   blocks.remove_live(Location { block: 1, page: 0 })
-  expect blocks.cheapest() == 1 and blocks.live == 12
+  expect blocks.cheapest() == 1 and blocks.all.map(block => block.live) == [6, 2, 4]
 }

@@ -15,10 +15,15 @@ fn Layer.append(edit self, address: Int, bytes: [u8], is_lost: Bool = false) -> 
   true
 }
 
-// Changes an entry of the mapping, and keeps the blocks' live pages in step with it.
+// Changes an entry of the mapping, and keeps the live pages and the used sectors in step with it.
 fn Layer.place(edit self, address: Int, entry: Entry) {
-  if @mapping.get(address) is :stored(before) { @blocks.remove_live(before) }
+  before = @mapping.get(address)
+  if before is :stored(at) { @blocks.remove_live(at) }
   if entry is :stored(at) { @blocks.add_live(at) }
+  if address < @sectors {
+    @used += Int(entry is :stored(_)) - Int(before is :stored(_))
+  }
+
   @mapping.set(address, entry)
 }
 
@@ -55,6 +60,13 @@ fn Layer.move(edit self, from: Location, edit buffer: [u8]) {
     fail Problem.corrupt
   }
 
-  is_lost = not @read_page(from, edit buffer) or tag.is_lost
-  _ = @append(tag.address, buffer, is_lost)
+  if tag.address < @sectors {
+    is_lost = not @read_page(from, edit buffer) or tag.is_lost
+    _ = @append(tag.address, buffer, is_lost)
+  } else {
+    // A ledger page overrides every page that's older. A mere copy would call a sector free that
+    // has been written since.
+    @ledger.describe(@mapping, tag.address, edit buffer)
+    _ = @append(tag.address, buffer)
+  }
 }

@@ -3,8 +3,7 @@
 part of shrinkflash
 
 // Sets up a chip that holds nothing yet, with as many sectors as it has comfortable room for.
-pub fn Layer.format(policy: Policy = Policy {}) -> Layer fails Problem | PowerLost
-    uses flash.Flash {
+pub fn Layer.format(policy: Policy = Policy {}) -> Layer fails Problem | PowerLost uses Flash {
   geometry = Flash.geometry()
   var all = List<Block>()
   for block in 0..geometry.blocks {
@@ -14,10 +13,13 @@ pub fn Layer.format(policy: Policy = Policy {}) -> Layer fails Problem | PowerLo
 
   blocks = Blocks.new(geometry, all)
   reserve = Reserve.new(geometry, policy.spare_percent)
-  sectors = reserve.comfortable(blocks.usable)
+  largest_ledger = Ledger { sectors: blocks.usable, page_size: geometry.page_size }
+  sectors = reserve.comfortable(blocks.usable - largest_ledger.pages())
   if sectors == 0 { fail Problem.too_small }
 
-  Layer { geometry, policy, reserve, blocks, mapping: Mapping.new(geometry, sectors), sectors }
+  ledger = Ledger { sectors, page_size: geometry.page_size }
+  mapping = Mapping.new(geometry, sectors + ledger.pages())
+  Layer { geometry, policy, reserve, blocks, mapping, ledger, sectors, capacity: sectors }
 }
 
 fn survey(block: Int) -> Block {

@@ -20,6 +20,12 @@ pub fn Reserve.new(geometry: Geometry, spare_percent: SparePercent) -> Reserve {
 // The capacity that leaves the whole reserve.
 pub fn Reserve.comfortable(self, usable: Size) -> Size { @sectors_leaving(3, usable) }
 
+// The sectors to ask the host for. It's only asked once a third of the reserve is gone, and then
+// for all of it, so that it isn't bothered at every downgrade.
+pub fn Reserve.wanted(self, capacity: Size, usable: Size) -> Size {
+  if capacity > @sectors_leaving(2, usable) { capacity - @comfortable(usable) } else { 0 }
+}
+
 // The most sectors that may hold data. Beyond this, collection could run out of room, and would
 // wear out the chip by copying nearly full blocks.
 pub fn Reserve.safe_limit(self, usable: Size) -> Size { @sectors_leaving(1, usable) }

@@ -9,7 +9,7 @@ pub const small = Geometry { blocks: 48, rows: 4, page_size: 8 }
 // A sector's contents, which are one number.
 pub fn page_of(value: Int) -> [u8; 8] { u64(value).le_bytes() }
 
-pub fn put(edit layer: Layer, sector: Int, value: Int) { layer.write(sector, page_of(value)) }
+pub fn put(edit layer: Layer, sector: Int, value: Int) { _ = layer.write(sector, page_of(value)) }
 
 pub fn get(edit layer: Layer, sector: Int) -> Int {
   var bytes = [u8(0xff); 8]
@@ -45,3 +45,5 @@ pub fn is_as_filled(edit layer: Layer) -> Bool {
 
   true
 }
+
+pub fn numbers(first: Int, end: Int) -> List<Int> { List.filled_by(end - first, n => first + n) }

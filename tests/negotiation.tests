@@ -1,0 +1,84 @@
+import random
+import ../flash { Flash }
+import ../shrinkflash { Layer }
+import ../simulation { Chip, Quality }
+import ./helpers { fill, get, numbers, page_of, put, small }
+
+with Flash = Chip.new(small, Quality { endurance: 20 })
+
+test "a trimmed sector is free, and still part of the capacity" {
+  var layer = Layer.format()
+  fill(edit layer)
+  layer.trim([200, 7, 7])
+  expect get(edit layer, 7) == 0 and get(edit layer, 8) == 1008 and layer.state_of(200) == :free
+  expect layer.capacity == layer.sectors and layer.used == layer.sectors - 2
+  put(edit layer, 7, 1)
+  expect get(edit layer, 7) == 1
+}
+
+test "a released sector is gone for good, and is counted once" {
+  var layer = Layer.format()
+  expect layer.release([300, 5, 300]) == layer.sectors - 2
+  expect layer.release([5]) == layer.sectors - 2 and layer.release([]) == layer.capacity
+  layer.trim([5])
+  expect layer.state_of(5) == :released
+  expect put(edit layer, 5, 1) fails :released(5)
+  expect get(edit layer, 5) fails :released(5)
+}
+
+test "a list with a bad sector changes nothing" {
+  var layer = Layer.format()
+  put(edit layer, 200, 1)
+  expect layer.release([1, 200]) fails :in_use(200)
+  expect layer.release([1, -1]) fails :no_such_sector(-1)
+  expect layer.trim([200, layer.sectors]) fails :no_such_sector(_)
+  expect layer.capacity == layer.sectors and get(edit layer, 200) == 1
+}
+
+test "sectors that share a ledger page cost one program, in any order" {
+  var layer = Layer.format()
+  before = Flash.programs
+  _ = layer.release([1, 40, 2, 41, 3])
+  layer.trim([4, 5])
+  expect Flash.programs == before + 2
+}
+
+test "the host is asked before it's refused, and can fill what remains if it agrees" {
+  var layer = Layer.format(), rng = random.new(1)
+  expect layer.request() is none
+  fill(edit layer)
+  while layer.write(rng.below(layer.sectors), page_of(1)) is none {}
+
+  request = layer.request() else panic("a write returned one")
+  expect layer.capacity == layer.sectors
+  given = numbers(request.capacity_after, layer.sectors)
+  expect given.size == request.sectors
+  layer.trim(given)
+  expect layer.release(given) == request.capacity_after and layer.request() is none
+  for sector in 0..layer.capacity { put(edit layer, sector, 2) }
+}
+
+test "a host that ignored the request keeps its capacity, and can still give way later" {
+  var layer = Layer.format(), rng = random.new(each(0..4))
+  fill(edit layer)
+  loop {
+    put(edit layer, rng.below(layer.sectors), 1) catch :no_room { break }
+  }
+
+  expect layer.capacity == layer.sectors
+
+  // One sector at a time is the way that takes the most room.
+  while layer.request() is not none {
+    layer.trim([layer.capacity - 1])
+    _ = layer.release([layer.capacity - 1])
+  }
+
+  put(edit layer, 0, 2)
+  expect get(edit layer, 0) == 2 and layer.capacity > layer.sectors * 3 / 4
+}
+
+test "a host that stores little can go on writing without releasing anything" {
+  var layer = Layer.format()
+  while layer.blocks_at(3) > 0 { put(edit layer, 0, 1) }
+  expect layer.request() is not none and layer.capacity == layer.sectors
+}
