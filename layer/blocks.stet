@@ -18,6 +18,7 @@ pub data Block {
   // A tired block gives up one bit per cell when it's next erased.
   is_tired: Bool = false,
   live: Int = 0,
+  erases: Int = 0,
   // Blocks are numbered in the order they're opened, so a higher number means newer data.
   sequence: Int = 0,
 }
@@ -140,7 +141,7 @@ pub fn Blocks.recycle(edit self, block: Int) {
 
   density = @all[block].next_density()
   if density > 0 and Flash.erase(block, density) {
-    @all[block] = Block { state: :erased, density }
+    @all[block] = Block { state: :erased, density, erases: @all[block].erases + 1 }
     @add_erased(block)
   } else {
     Flash.retire(block)

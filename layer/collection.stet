@@ -12,6 +12,7 @@ fn Layer.append(edit self, address: Int, bytes: [u8], is_lost: Bool = false) -> 
   if errors is none { return false }
 
   @place(address, :stored(at))
+  if at.page == 0 { @level_wear(at.block) }
   true
 }
 

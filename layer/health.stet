@@ -6,6 +6,10 @@
 
 part of shrinkflash
 
+// Cold data is moved into a block that has had this many more erases than its own. So leveling adds
+// at most about one erase in this many.
+const wear_gap = 16
+
 fn Layer.reaches(self, errors: Int, percent: Int) -> Bool {
   errors * 100 >= @geometry.correctable_bits * percent
 }
@@ -52,4 +56,14 @@ fn Layer.tend(edit self) -> Bool {
 fn any_of(blocks: Set<Int>) -> Int? {
   for block in blocks { return block }
   none
+}
+
+// Compares a block that was just opened with one other, taking each in turn. Data that's never
+// rewritten would otherwise keep its blocks fresh while the rest wore out.
+fn Layer.level_wear(edit self, opened: Int) {
+  block = @blocks.sequence % @geometry.blocks
+  Block { state, is_tired, sequence, erases, .. } = @blocks.all[block]
+  is_cold = @blocks.sequence - sequence > @geometry.blocks
+  is_fresher = erases + wear_gap <= @blocks.all[opened].erases
+  if state is :closed and (is_tired or (is_cold and is_fresher)) { _ = @due.add(block) }
 }
