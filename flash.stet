@@ -36,6 +36,12 @@ pub data Tag {
   address: u32,
   // The page stands in for one whose data couldn't be read.
   is_lost: Bool = false,
+  // How many blocks had been opened for writing, counting this one.
+  sequence: Int,
+  // The block had already been found to need a lower density.
+  is_tired: Bool = false,
+  // How many sectors the chip was formatted with.
+  sectors: u32,
 }
 
 pub type Spare = blank | spoiled | tagged(Tag)
@@ -52,6 +58,10 @@ pub port Flash {
 
   // The chip remembers each block's density without power, as it would a bad-block mark.
   density(block: Int) readonly -> Density fails PowerLost
+
+  // It also remembers how often each has been erased. This only guides wear leveling, so it needn't
+  // be exact.
+  erases(block: Int) readonly -> u32 fails PowerLost
 
   // Reads a page's tag, which has stronger protection than its data and doesn't fade. A page is
   // spoiled if a program or an erase of it didn't finish, and is blank only if it can be

@@ -35,6 +35,9 @@ pub type Problem =
   | no_room
   | too_small
   | already_formatted
+  | not_formatted
+  | needs_mount
+  | ledger_damaged
   | corrupt
 
 Problem is Shown {
@@ -48,6 +51,9 @@ Problem is Shown {
       :no_room => "the flash has no safe room left to write in"
       :too_small => "the flash is too small to hold a sector and its reserve"
       :already_formatted => "the flash is already formatted"
+      :not_formatted => "the flash isn't formatted"
+      :needs_mount => "the flash lost power during a change, and has to be mounted again"
+      :ledger_damaged => "the record of which sectors are free or released is damaged"
       :corrupt => "the flash has a tag that this layer didn't write"
     }
   }
@@ -62,6 +68,9 @@ pub unique type Layer {
   ledger: Ledger,
   // The blocks whose data should be moved soon, even if that gains no room.
   due: Set<Int> = Set(),
+  // This is set while the chip is being changed, so it stays set if the power fails then. There's
+  // no telling how far the change got, but every mapped page is intact, so reads can go on.
+  needs_mount: Bool = false,
   // Sectors are numbered from 0 to one less than this, which never changes.
   pub readonly sectors: Int,
   // The sectors that haven't been released.
@@ -103,6 +112,7 @@ fn Layer.load(edit self, address: Int, at: Location, edit into: [u8]) -> Bool {
 pub fn Layer.write(edit self, sector: Int, bytes: [u8]) -> Request? fails Problem | PowerLost
     uses Flash {
   @check_transfer(sector, bytes.size)
+  @check_mounted()
   _ = @tend()
   used_after = if @mapping.get(sector) is :empty { @used + 1 } else { @used }
   loop {
@@ -119,4 +129,8 @@ fn Layer.check_transfer(self, sector: Int, size: Size) {
 
 fn Layer.check_sector(self, sector: Int) {
   if not 0 <= sector < @sectors { fail Problem.no_such_sector(sector) }
+}
+
+fn Layer.check_mounted(self) {
+  if @needs_mount { fail Problem.needs_mount }
 }

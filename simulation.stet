@@ -102,6 +102,11 @@ pub Chip is Flash {
     @blocks[block].density
   }
 
+  fn erases(self, block: Int) -> u32 fails PowerLost {
+    @check_power()
+    u32(@blocks[block].erases)
+  }
+
   fn read_tag(self, block: Int, page: Int) -> Spare fails PowerLost {
     @check_power()
     @pages[@index_of(block, page)].spare

@@ -1,6 +1,6 @@
 const small = Geometry { blocks: 2, rows: 2, page_size: 2 }
 const even = Quality { endurance: 100, spread_percent: 0, read_limit: 1000 }
-const label = Tag { address: 7 }
+const label = Tag { address: 7, sequence: 1, sectors: 9 }
 
 with Flash = Chip.new(small, even)
 

@@ -81,6 +81,21 @@ fn Blocks.open_next(edit self) -> Location? {
   Location { block, page: 0 }
 }
 
+// Opens a closed block again, at its first blank page.
+pub fn Blocks.reopen(edit self, at: Location) {
+  require @head is none and @all[at.block].state is :closed
+
+  @free += @size_of(at.block) - at.page
+  @head = at
+  @all[at.block].state = :open
+  @rerank(at.block)
+}
+
+// Whether one page was programmed after another.
+pub fn Blocks.is_newer(self, a: Location, b: Location) -> Bool {
+  (@all[a.block].sequence, a.page) > (@all[b.block].sequence, b.page)
+}
+
 // If this is the open block, gives up the blank pages that it has left.
 pub fn Blocks.close(edit self, block: Int) {
   if @head is some(head) and head.block == block {

@@ -6,8 +6,11 @@ part of shrinkflash
 // failed, in which case the old copy is still the live one.
 fn Layer.append(edit self, address: Int, bytes: [u8], is_lost: Bool = false) -> Bool {
   at = @blocks.take_page() else panic("the caller made room")
-  tag = Tag { address: u32(address), is_lost }
+  Block { sequence, is_tired, .. } = @blocks.all[at.block]
+  tag = Tag { address: u32(address), is_lost, sequence, is_tired, sectors: u32(@sectors) }
+  @needs_mount = true
   errors = Flash.program(at.block, at.page, tag, bytes)
+  @needs_mount = false
   @note_program(at.block, errors)
   if errors is none { return false }
 
@@ -49,7 +52,9 @@ fn Layer.collect(edit self, block: Int) {
     if @blocks.is_live(at) { @move(at, edit buffer) } else { at.page += 1 }
   }
 
+  @needs_mount = true
   @blocks.recycle(block)
+  @needs_mount = false
   _ = @due.swap_remove(block)
 }
 

@@ -24,6 +24,10 @@ fn Layer.note_program(edit self, block: Int, errors: Int?) {
     @blocks.close(block)
   }
 
+  @schedule_if_tired(block)
+}
+
+fn Layer.schedule_if_tired(edit self, block: Int) {
   if @blocks.all[block].is_tired and @blocks.all[block].state is :closed { _ = @due.add(block) }
 }
 

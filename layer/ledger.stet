@@ -35,6 +35,12 @@ pub fn Ledger.describe(self, mapping: Mapping, address: Int, edit page: [u8]) {
   }
 }
 
+// Returns none if the bits aren't a mark.
+pub fn Ledger.mark_in(self, page: [u8], sector: Int) -> Mark? {
+  position = sector % @sectors_per_page()
+  Mark.all.get((page[position >> 2] >> (2 * (position & 3))) & 3)
+}
+
 pub fn Ledger.set_mark(self, edit page: [u8], sector: Int, mark: Mark) {
   set_at(edit page, sector % @sectors_per_page(), mark)
 }

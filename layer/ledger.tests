@@ -13,4 +13,6 @@ test "a page has two bits for each sector, starting with the low ones" {
   expect page == [0b10_00_01, 0]
   ledger.set_mark(edit page, 10, :released)
   expect page == [0b01_00_01, 0]
+  expect ledger.mark_in(page, 9) == :free and ledger.mark_in(page, 10) == :released
+  expect ledger.mark_in([0, 0b11], 4) is none
 }

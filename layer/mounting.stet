@@ -1,41 +1,155 @@
-// Builds a Layer from what's on a chip.
+// Builds a Layer from what's on a chip. Nothing has to be saved at shutdown, because the tags and
+// the ledger always describe every call that has returned.
 
 part of shrinkflash
+
+// No chip lasts for this many erases, and counting on from a larger number could overflow.
+const max_sequence = 1 << 62
 
 // Sets up a chip that holds nothing yet, with as many sectors as it has comfortable room for.
 pub fn Layer.format(policy: Policy = Policy {}) -> Layer fails Problem | PowerLost uses Flash {
   geometry = Flash.geometry()
-  var all = List<Block>()
-  for block in 0..geometry.blocks {
-    if first_tag(geometry, block) is not none { fail Problem.already_formatted }
-    all.push(survey(block))
-  }
+  (blocks, sectors_found) = survey(geometry)
+  if sectors_found is not none { fail Problem.already_formatted }
 
-  blocks = Blocks.new(geometry, all)
-  reserve = Reserve.new(geometry, policy.spare_percent)
   largest_ledger = Ledger { sectors: blocks.usable, page_size: geometry.page_size }
+  reserve = Reserve.new(geometry, policy.spare_percent)
   sectors = reserve.comfortable(blocks.usable - largest_ledger.pages())
   if sectors == 0 { fail Problem.too_small }
 
+  // Any page would do, since every tag says how many sectors there are.
+  var layer = empty_layer(geometry, policy, blocks, sectors)
+  layer.record([0], :free)
+  layer
+}
+
+// Picks up a formatted chip where it was left, even by a power cut. This never changes the chip.
+pub fn Layer.mount(policy: Policy = Policy {}) -> Layer fails Problem | PowerLost uses Flash {
+  var layer = replay_log(policy)
+  if not layer.apply_ledger() { fail Problem.ledger_damaged }
+  layer
+}
+
+// Mounts a chip even if its ledger is damaged. The sectors that the damaged part covers keep their
+// data, but those that were trimmed or released may come back, with anything that they once held.
+pub fn Layer.mount_lossy(policy: Policy = Policy {}) -> Layer fails Problem | PowerLost uses Flash {
+  var layer = replay_log(policy)
+  _ = layer.apply_ledger()
+  layer
+}
+
+fn empty_layer(geometry: Geometry, policy: Policy, take blocks: Blocks, sectors: Size) -> Layer {
+  reserve = Reserve.new(geometry, policy.spare_percent)
   ledger = Ledger { sectors, page_size: geometry.page_size }
   mapping = Mapping.new(geometry, sectors + ledger.pages())
   Layer { geometry, policy, reserve, blocks, mapping, ledger, sectors, capacity: sectors }
 }
 
-fn survey(block: Int) -> Block {
-  density = Flash.density(block)
-  if density == 0 { return Block { state: :retired, density } }
-  Block { state: if Flash.read_tag(block, 0) is :blank { :erased } else { :closed }, density }
+// Finds each block's density and age, and the number of sectors if any page has a tag.
+fn survey(geometry: Geometry) -> (Blocks, u32?) {
+  var all = List<Block>(), sectors: u32? = none
+  for number in 0..geometry.blocks {
+    var block = Block {
+      state: :closed,
+      density: Flash.density(number),
+      erases: Flash.erases(number),
+    }
+
+    if block.density == 0 {
+      block.state = :retired
+    } else if Flash.read_tag(number, 0) is :blank {
+      block.state = :erased
+    } else if first_tag(number, geometry.rows * block.density) is some(tag) {
+      if not 1 <= tag.sequence <= max_sequence { fail Problem.corrupt }
+      block.sequence = tag.sequence
+      sectors = tag.sectors
+    }
+
+    all.push(block)
+  }
+
+  (Blocks.new(geometry, all), sectors)
 }
 
-fn first_tag(geometry: Geometry, block: Int) -> Tag? {
-  for page in 0..geometry.rows * Flash.density(block) {
+fn first_tag(block: Int, pages: Int) -> Tag? {
+  for page in 0..pages {
+    if Flash.read_tag(block, page) is :tagged(tag) { return tag }
+  }
+
+  none
+}
+
+// Maps each address to its newest page, by going through the blocks in the order they were written.
+fn replay_log(policy: Policy) -> Layer {
+  geometry = Flash.geometry()
+  (blocks, sectors_found) = survey(geometry)
+  sectors = sectors_found else fail Problem.not_formatted
+  if sectors > geometry.pages() { fail Problem.corrupt }
+
+  var order = List<Int>()
+  for number, block in blocks.all {
+    if block.state is :closed { order.push(number) }
+  }
+
+  order.sort_by_int(block => blocks.all[block].sequence)
+  var layer = empty_layer(geometry, policy, blocks, sectors), first_blank: Location? = none
+  for block in order { first_blank = layer.replay_block(block) }
+
+  // Writing goes on in the newest block. Otherwise a run of restarts would use up the erased ones.
+  if first_blank is some(at) { layer.blocks.reopen(at) }
+  for block in order { layer.schedule_if_tired(block) }
+  layer
+}
+
+// Returns the block's first blank page, if it has one.
+fn Layer.replay_block(edit self, block: Int) -> Location? {
+  for page in 0..@blocks.size_of(block) {
     match Flash.read_tag(block, page) {
-      :blank => return none
+      :blank => return Location { block, page }
       :spoiled => {}
-      :tagged(tag) => return tag
+      :tagged(tag) => {
+        if tag.sectors != @sectors or tag.address >= @mapping.size { fail Problem.corrupt }
+        if tag.is_tired { @blocks.mark_tired(block) }
+        @place(tag.address, :stored(Location { block, page }))
+      }
     }
   }
 
   none
+}
+
+// Frees and releases the sectors that the ledger says to. Returns false if part of it is damaged,
+// and schedules that part to be written again.
+fn Layer.apply_ledger(edit self) -> Bool {
+  var page = List.filled(@sector_size(), u8(0)), is_whole = true
+  for address in @sectors..@mapping.size {
+    :stored(at) = @mapping.get(address) else continue
+    if not (@read_page(at, edit page) and @apply_ledger_page(address, at, page)) {
+      _ = @due.add(at.block)
+      is_whole = false
+    }
+  }
+
+  is_whole
+}
+
+fn Layer.apply_ledger_page(edit self, address: Int, written_at: Location, page: [u8]) -> Bool {
+  var is_whole = true
+  (first, end) = @ledger.span_of(address)
+  for sector in first..end {
+    entry = @mapping.get(sector)
+    if entry is :stored(at) and @blocks.is_newer(at, written_at) { continue }
+
+    match @ledger.mark_in(page, sector) {
+      some(:free) => @place(sector, :empty)
+      some(:released) => {
+        @place(sector, :released)
+        @capacity -= 1
+      }
+      some(:in_use) if entry is :stored(_) => {}
+      else => is_whole = false
+    }
+  }
+
+  is_whole
 }

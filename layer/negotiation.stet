@@ -25,6 +25,7 @@ pub fn Layer.state_of(self, sector: Int) -> SectorState fails Problem {
 // Discards the data in some sectors, which become free. They still count toward the capacity, and
 // can be written again. If this runs out of room or power, only some of them may have been freed.
 pub fn Layer.trim(edit self, sectors: [Int]) fails Problem | PowerLost uses Flash {
+  @check_mounted()
   for sector in sectors { @check_sector(sector) }
 
   in_use = @those_marked(sectors, :in_use)
@@ -38,6 +39,7 @@ pub fn Layer.trim(edit self, sectors: [Int]) fails Problem | PowerLost uses Flas
 // none is released. If this runs out of room or power, only some may have been. It's safe to
 // release a sector again, and to release more or fewer than were asked for.
 pub fn Layer.release(edit self, sectors: [Int]) -> Int fails Problem | PowerLost uses Flash {
+  @check_mounted()
   for sector in sectors {
     if @state_of(sector) is :in_use { fail Problem.in_use(sector) }
   }

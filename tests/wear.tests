@@ -85,10 +85,13 @@ test "a full device that wears out refuses writes and keeps its data" {
   }
 }
 
-test "blocks that hold cold data take their share of the wear" {
+test "blocks that hold cold data take their share of the wear, across restarts" {
   var layer = Layer.format()
   fill(edit layer)
-  for n in 0..60_000 { put(edit layer, n % 5, 1000 + n % 5) }
+  for _ in 0..60 {
+    for n in 0..1000 { put(edit layer, n % 5, 1000 + n % 5) }
+    layer = Layer.mount()
+  }
 
   // Without leveling, most blocks would have no erases, and the rest several hundred.
   for block in 0..small.blocks { expect 100 <= Flash.erases_of(block) <= 150 }

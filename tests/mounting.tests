@@ -1,0 +1,102 @@
+import ../flash { Flash, PowerLost, Tag }
+import ../shrinkflash { Layer }
+import ../simulation { Chip, Progress, Quality }
+import ./helpers { copies_of, fill, get, is_as_filled, page_of, put, small }
+
+with Flash = Chip.new(small, Quality { spread_percent: 0 })
+
+test "a restart keeps data, trims and releases" {
+  var before = Layer.format()
+  fill(edit before)
+  before.trim([1, 2, 3])
+  _ = before.release([2])
+  put(edit before, 3, 33)
+  put(edit before, 4, 44)
+
+  var layer = Layer.mount()
+  expect [0, 1, 3, 4].map(sector => get(edit layer, sector)) == [1000, 0, 33, 44]
+  expect layer.state_of(2) == :released and layer.sectors == before.sectors
+  expect layer.capacity == layer.sectors - 1 and layer.used == layer.sectors - 2
+}
+
+test "a format that's cut off either happened or can be tried again" {
+  progress = each(Progress.all)
+  expect Layer.mount() fails :not_formatted
+  Flash.cut_power_after(0, progress)
+  expect Layer.format() fails PowerLost {}
+  Flash.restore_power()
+
+  var layer = if progress is :finished { Layer.mount() } else { Layer.format() }
+  fill(edit layer)
+  layer = Layer.mount()
+  expect is_as_filled(edit layer)
+}
+
+test "after a power cut, the old layer can read but has to be replaced to change anything" {
+  var layer = Layer.format()
+  put(edit layer, 0, 1)
+  Flash.cut_power_after(0)
+  expect put(edit layer, 0, 2) fails PowerLost {}
+  Flash.restore_power()
+  expect get(edit layer, 0) == 1
+  expect put(edit layer, 0, 2) fails :needs_mount
+  expect layer.trim([0]) fails :needs_mount
+  expect layer.release([1]) fails :needs_mount
+}
+
+test "a block that was found tired is downgraded despite a restart" {
+  Flash.wear(0, 780)
+  var layer = Layer.format()
+  for sector in 0..11 { put(edit layer, sector, 1) }
+  expect Flash.density_of(0) == 3
+
+  layer = Layer.mount()
+  put(edit layer, 20, 1)
+  expect Flash.density_of(0) == 2 and Layer.mount().blocks_at(2) == 1
+}
+
+test "a battery that keeps dying doesn't use up the room" {
+  var layer = Layer.format()
+  fill(edit layer)
+  for round in 0..400 {
+    Flash.cut_power_after(round % 3)
+    for n in 0..3 {
+      sector = (round * 37 + n * 101) % layer.sectors
+      put(edit layer, sector, 1000 + sector) catch PowerLost(_) { break }
+    }
+
+    Flash.restore_power()
+    layer = Layer.mount()
+  }
+
+  expect is_as_filled(edit layer)
+  fill(edit layer)
+}
+
+test "a damaged ledger is reported, and a lossy mount saves the data and mends it" {
+  var layer = Layer.format()
+  fill(edit layer)
+  layer.trim([1])
+  (block, page) = copies_of(layer.sectors).last() else panic("the trim wrote one")
+  Flash.damage(block, page, 41)
+  expect Layer.mount() fails :ledger_damaged
+
+  layer = Layer.mount_lossy()
+  put(edit layer, 1, 1001)
+  layer = Layer.mount()
+  expect is_as_filled(edit layer)
+}
+
+test "tags that this layer didn't write are refused" {
+  sectors = u32(Layer.format().sectors)
+  tag = each(
+    Tag { address: 0xffff_ffff, sequence: 2, sectors },
+    Tag { address: 0, sequence: 2, sectors: 0xffff_ffff },
+    Tag { address: 0, sequence: 2, sectors: 0 },
+    Tag { address: 0, sequence: Int.max_value(), sectors },
+    Tag { address: 0, sequence: -1, sectors },
+  )
+
+  _ = Flash.program(5, 0, tag, page_of(0))
+  expect Layer.mount() fails :corrupt
+}
