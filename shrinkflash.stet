@@ -28,6 +28,7 @@ pub type SectorState = Mark
 
 pub type Problem =
   | no_such_sector(Int)
+  | no_such_block(Int)
   | wrong_size
   | released(Int)
   | in_use(Int)
@@ -44,6 +45,7 @@ Problem is Shown {
   fn text(self) -> Text {
     match self {
       :no_such_sector(sector) => "there's no sector {sector}"
+      :no_such_block(block) => "there's no block {block}"
       :wrong_size => "the buffer isn't the size of a sector"
       :released(sector) => "sector {sector} has been released"
       :in_use(sector) => "sector {sector} holds data, so it can't be released"

@@ -17,6 +17,8 @@ pub data Block {
   density: Density,
   // A tired block gives up one bit per cell when it's next erased.
   is_tired: Bool = false,
+  // Some of its data is close to being unreadable.
+  is_fading: Bool = false,
   live: Int = 0,
   erases: Int = 0,
   // Blocks are numbered in the order they're opened, so a higher number means newer data.
@@ -132,6 +134,8 @@ pub fn Blocks.mark_tired(edit self, block: Int) {
   @rerank(block)
 }
 
+pub fn Blocks.mark_fading(edit self, block: Int) { @all[block].is_fading = true }
+
 // Returns the closed block that takes the least copying for each page that erasing it gives, or
 // none if no block would give more pages than it takes.
 pub fn Blocks.cheapest(self) -> Int? {
@@ -150,13 +154,15 @@ fn Blocks.rerank(edit self, block: Int) {
 }
 
 // Erases a closed block, at a lower density if it's tired. It's retired if it has no lower density
-// or can't be erased.
-pub fn Blocks.recycle(edit self, block: Int) {
+// or can't be erased. If the downgrade is put off, the block stays tired.
+pub fn Blocks.recycle(edit self, block: Int, may_downgrade: Bool = true) {
   require @all[block].state is :closed and @all[block].live == 0
 
-  density = @all[block].next_density()
+  before = @all[block]
+  density = if may_downgrade { before.next_density() } else { before.density }
+  is_tired = before.is_tired and not may_downgrade
   if density > 0 and Flash.erase(block, density) {
-    @all[block] = Block { state: :erased, density, erases: @all[block].erases + 1 }
+    @all[block] = Block { state: :erased, density, is_tired, erases: before.erases + 1 }
     @add_erased(block)
   } else {
     Flash.retire(block)

@@ -50,6 +50,14 @@ test "a tired block loses one bit per cell at each erase, and is then retired" {
   expect blocks.all[0].state is :retired and blocks.cheapest() == 1
 }
 
+test "a block whose downgrade is put off keeps its size for now" {
+  var blocks = new_blocks()
+  blocks.mark_tired(blocks.fill(0))
+  blocks.recycle(0, may_downgrade: false)
+  expect Flash.density(0) == 3 and blocks.free == 18 and blocks.usable == 16
+  expect blocks.next_size(0) == 4
+}
+
 test "a block that can't be erased is retired" {
   var blocks = new_blocks()
   Flash.break_block(blocks.fill(0), :cannot_erase)

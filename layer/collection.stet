@@ -45,7 +45,7 @@ fn Layer.make_room(edit self, pages: Int) -> Bool {
 
 // Moves a closed block's live pages and then erases it. If failures use up the room first, the
 // block keeps the rest of its pages.
-fn Layer.collect(edit self, block: Int) {
+fn Layer.collect(edit self, block: Int, may_downgrade: Bool = true) {
   var at = Location { block, page: 0 }, buffer = List.filled(@sector_size(), u8(0))
   while @blocks.all[block].live > 0 {
     if @blocks.free == 0 { return }
@@ -53,7 +53,7 @@ fn Layer.collect(edit self, block: Int) {
   }
 
   @needs_mount = true
-  @blocks.recycle(block)
+  @blocks.recycle(block, may_downgrade)
   @needs_mount = false
   _ = @due.swap_remove(block)
 }

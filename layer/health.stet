@@ -10,6 +10,30 @@ part of shrinkflash
 // at most about one erase in this many.
 const wear_gap = 16
 
+// Reads all live data, and moves what's fading while it can still be corrected. Nothing else looks
+// at data that the host doesn't read, so call this when the device is idle. Since it may find
+// blocks to downgrade, it returns the layer's request, if there is one.
+pub fn Layer.patrol(edit self) -> Request? fails Problem | PowerLost uses Flash {
+  for block in 0..@geometry.blocks { _ = @patrol_block(block) }
+  @request()
+}
+
+// Patrols one block, for a host that can only spare a moment at a time.
+pub fn Layer.patrol_block(edit self, block: Int) -> Request? fails Problem | PowerLost uses Flash {
+  if not 0 <= block < @geometry.blocks { fail Problem.no_such_block(block) }
+  @check_mounted()
+
+  var buffer = List.filled(@sector_size(), u8(0))
+  for page in 0..@blocks.size_of(block) {
+    at = Location { block, page }
+    if @blocks.is_live(at) { _ = @read_page(at, edit buffer) }
+  }
+
+  @schedule_if_tired(block)
+  while @tend() {}
+  @request()
+}
+
 fn Layer.reaches(self, errors: Int, percent: Int) -> Bool {
   errors * 100 >= @geometry.correctable_bits * percent
 }
@@ -39,7 +63,11 @@ fn Layer.read_page(edit self, at: Location, edit into: [u8]) -> Bool {
     return false
   }
 
-  if @reaches(errors, @policy.fading_percent) { _ = @due.add(at.block) }
+  if @reaches(errors, @policy.fading_percent) {
+    @blocks.mark_fading(at.block)
+    _ = @due.add(at.block)
+  }
+
   true
 }
 
@@ -50,9 +78,12 @@ fn Layer.tend(edit self) -> Bool {
 
   // A downgrade may give back fewer pages than the move takes.
   shortfall = max(0, @blocks.all[block].live - @blocks.next_size(block))
+  has_room = @make_room(@reserve.working_pages + shortfall)
+  if not @due.has(block) { return true }  // Making room has collected this very block.
 
-  // Making room may collect this very block, which is then no longer due.
-  if @make_room(@reserve.working_pages + shortfall) and @due.has(block) { @collect(block) }
+  // Without that room the downgrade has to wait, but fading data can't.
+  Block { is_fading, live, .. } = @blocks.all[block]
+  if has_room or (is_fading and live <= @blocks.free) { @collect(block, may_downgrade: has_room) }
   _ = @due.swap_remove(block)
   true
 }

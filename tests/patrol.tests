@@ -1,0 +1,62 @@
+import random
+import ../flash { Flash }
+import ../shrinkflash { Layer }
+import ../simulation { Chip, Quality }
+import ./helpers { copies_of, fill, get, is_as_filled, put, small }
+
+with Flash = Chip.new(small, Quality { spread_percent: 0 })
+
+test "patrols keep data that would otherwise fade away" {
+  is_patrolled = each(true, false)
+  for block in 0..small.blocks { Flash.wear(block, 600) }
+  var layer = Layer.format()
+  fill(edit layer)
+  for _ in 0..20 {
+    Flash.wait(180)
+    if is_patrolled { expect layer.patrol() is none }
+  }
+
+  if is_patrolled {
+    expect is_as_filled(edit layer) and Layer.mount().blocks_at(3) == 48
+  } else {
+    expect get(edit layer, 0) fails :unreadable(0)
+  }
+}
+
+test "a patrol of healthy data changes nothing" {
+  var layer = Layer.format()
+  fill(edit layer)
+  before = Flash.programs
+  expect layer.patrol() is none and Flash.programs == before and Flash.erase never called
+  expect layer.patrol_block(each(-1, 48)) fails :no_such_block(_)
+}
+
+test "a patrol mends a ledger page that has been lost, even in the open block" {
+  var layer = Layer.format()
+  _ = layer.release([1])
+  (block, page) = copies_of(layer.sectors).last() else panic("the release wrote one")
+  Flash.damage(block, page, 41)
+  _ = layer.patrol_block(block)
+  expect Layer.mount().state_of(1) == :released
+}
+
+test "patrols go on saving data after writes have been refused" {
+  // Refreshing wears a chip too, and ten years of it is more than 20 erases can give.
+  (endurance, years) = each((20, 5), (1000, 10))
+  with Flash = Chip.new(small, Quality { endurance, seed: each(0..8) }) {
+    for block in 0..small.blocks { Flash.wear(block, endurance * 55 / 100) }
+    var layer = Layer.format(), rng = random.new(1)
+    fill(edit layer)
+    loop {
+      sector = rng.below(layer.sectors)
+      put(edit layer, sector, 1000 + sector) catch :no_room { break }
+    }
+
+    for _ in 0..2 * years {
+      Flash.wait(180)
+      expect layer.patrol() is not none
+    }
+
+    expect is_as_filled(edit layer)
+  }
+}
