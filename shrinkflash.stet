@@ -83,6 +83,9 @@ pub unique type Layer {
 
 pub fn Layer.sector_size(self) -> Int { @geometry.page_size }
 
+// The bytes of memory that the mapping takes.
+pub fn Layer.mapping_size(self) -> Size { @mapping.size_in_bytes() }
+
 // How many blocks store that many bits per cell, where 0 counts the retired ones.
 pub fn Layer.blocks_at(self, density: Density) -> Int {
   @blocks.all.count(block => block.density == density)

@@ -3,7 +3,7 @@
 
 import random
 import ../flash { Flash, Geometry }
-import ../shrinkflash { Layer }
+import ../shrinkflash { Layer, Problem }
 import ../simulation { Chip, Quality }
 
 const geometry = Geometry { blocks: 64, rows: 16, page_size: 512 }
@@ -24,7 +24,10 @@ fn live() {
   print_row(layer, writes)
   loop {
     record = rng.below(records)
-    request = layer.write(record, contents(record, versions[record] + 1)) catch :no_room { break }
+    request = layer.write(record, contents(record, versions[record] + 1)) catch Problem.no_room {
+      break
+    }
+
     versions[record] += 1
     writes += 1
 
