@@ -9,7 +9,7 @@ pub module
 part layer/collection, layer/health, layer/mounting, layer/negotiation
 
 import ./flash { Density, Flash, Geometry, PowerLost, Tag }
-import ./layer/blocks { Block, Blocks }
+import ./layer/blocks { Block, Blocks, none_promoted }
 import ./layer/ledger { Ledger, Mark, mark_of }
 import ./layer/mapping { Entry, Location, Mapping }
 import ./layer/reserve { Reserve }
@@ -80,6 +80,17 @@ pub unique type Layer {
   // The sectors that hold data.
   pub readonly used: Int = 0,
 }
+  claim every pub method except [release] { @capacity == old @capacity }
+  claim every pub method { none_promoted(old @blocks.all, @blocks.all) }
+
+// Outside `recycle`, which needs a block with no live pages, nothing erases or retires one.
+claim never uses Flash.erase except [Blocks.recycle]
+claim never uses Flash.retire except [Blocks.recycle]
+
+// What the helpers that move data have in common.
+spec fn keeps_promises(before: Layer, after: Layer) -> Bool {
+  after.capacity == before.capacity and none_promoted(before.blocks.all, after.blocks.all)
+}
 
 pub fn Layer.sector_size(self) -> Int { @geometry.page_size }
 
@@ -94,6 +105,9 @@ pub fn Layer.blocks_at(self, density: Density) -> Int {
 // Fills a buffer with a sector's data. A free sector reads as zeros. This never changes the chip,
 // so data that it finds to be fading is moved by a later call.
 pub fn Layer.read(edit self, sector: Int, edit into: [u8]) fails Problem | PowerLost uses Flash {
+  claim not fails Problem.no_room and not fails Problem.needs_mount
+  claim Flash.program never called and Flash.erase never called and Flash.retire never called
+
   @check_transfer(sector, into.size)
   if @mapping.get(sector) is :stored(at) {
     if @load(sector, at, edit into) { return }

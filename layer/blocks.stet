@@ -19,7 +19,7 @@ pub data Block {
   is_tired: Bool = false,
   // Some of its data is close to being unreadable.
   is_fading: Bool = false,
-  live: Int = 0,
+  live: Size = 0,
   erases: Int = 0,
   // Blocks are numbered in the order they're opened, so a higher number means newer data.
   sequence: Int = 0,
@@ -44,6 +44,11 @@ pub type Blocks {
   pub readonly free: Int = 0,
   // The pages that the chip will have once its tired blocks have been downgraded.
   pub readonly usable: Int = 0,
+}
+  claim every pub method { none_promoted(old @all, @all) }
+
+pub spec fn none_promoted(before: [Block], after: [Block]) -> Bool {
+  after.size == before.size and every i, block in before { after[i].density <= block.density }
 }
 
 // Starts from blocks that have no live pages, and none of which is open.
@@ -157,6 +162,18 @@ fn Blocks.rerank(edit self, block: Int) {
 // or can't be erased. If the downgrade is put off, the block stays tired.
 pub fn Blocks.recycle(edit self, block: Int, may_downgrade: Bool = true) {
   require @all[block].state is :closed and @all[block].live == 0
+  proved require 0 <= block < @all.size and @all[block].live == 0
+
+  claim before Flash.erase(erased, density) {
+    erased == block and density <= old @all[block].density
+  }
+
+  claim before Flash.retire(retired) { retired == block }
+
+  // The density that's remembered is the one that the chip was given.
+  claim if succeeds and @all[block].density > 0 {
+    Flash.erase(block, @all[block].density) returned true
+  }
 
   before = @all[block]
   density = if may_downgrade { before.next_density() } else { before.density }

@@ -5,6 +5,8 @@ part of shrinkflash
 // Programs the next blank page, and makes it the live copy of an address. Returns false if the page
 // failed, in which case the old copy is still the live one.
 fn Layer.append(edit self, address: Int, bytes: [u8], is_lost: Bool = false) -> Bool {
+  claim keeps_promises(old self, self)
+
   at = @blocks.take_page() else panic("the caller made room")
   Block { sequence, is_tired, .. } = @blocks.all[at.block]
   tag = Tag { address: u32(address), is_lost, sequence, is_tired, sectors: u32(@sectors) }
@@ -21,6 +23,8 @@ fn Layer.append(edit self, address: Int, bytes: [u8], is_lost: Bool = false) -> 
 
 // Changes an entry of the mapping, and keeps the live pages and the used sectors in step with it.
 fn Layer.place(edit self, address: Int, entry: Entry) {
+  claim keeps_promises(old self, self)
+
   before = @mapping.get(address)
   if before is :stored(at) { @blocks.remove_live(at) }
   if entry is :stored(at) { @blocks.add_live(at) }
@@ -34,6 +38,8 @@ fn Layer.place(edit self, address: Int, entry: Entry) {
 // Collects blocks until that many pages are blank, or returns false if it can't. This ends because
 // each collection either gains pages or finds a block to downgrade.
 fn Layer.make_room(edit self, pages: Int) -> Bool {
+  claim keeps_promises(old self, self)
+
   while @blocks.free < pages {
     block = @blocks.cheapest() else return false
     if @blocks.all[block].live > @blocks.free { return false }

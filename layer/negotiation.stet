@@ -39,13 +39,24 @@ pub fn Layer.trim(edit self, sectors: [Int]) fails Problem | PowerLost uses Flas
 // none is released. If this runs out of room or power, only some may have been. It's safe to
 // release a sector again, and to release more or fewer than were asked for.
 pub fn Layer.release(edit self, sectors: [Int]) -> Int fails Problem | PowerLost uses Flash {
+  claim 0 <= old @capacity - @capacity <= sectors.size
+  claim if succeeds { result == @capacity }
+  claim if @capacity < old @capacity {
+    every sector in sectors { (old @mapping).get(sector) is not :stored(_) }
+  }
+
   @check_mounted()
   for sector in sectors {
     if @state_of(sector) is :in_use { fail Problem.in_use(sector) }
   }
 
   free = @those_marked(sectors, :free)
-  for group in free.chunks_by(sector => @ledger.address_for(sector)) {
+  groups = free.chunks_by(sector => @ledger.address_for(sector))
+  prove groups.sum(group => group.size) == free.size
+  for done, group in groups {
+    invariant old @capacity - @capacity == groups[..done].sum(each => each.size)
+    invariant none_promoted(old @blocks.all, @blocks.all)
+
     @record(group, :released)
     for sector in group { @place(sector, :released) }
     @capacity -= group.size
@@ -56,6 +67,8 @@ pub fn Layer.release(edit self, sectors: [Int]) -> Int fails Problem | PowerLost
 
 // Returns those of the sectors that have a mark, in order and once each.
 fn Layer.those_marked(self, sectors: [Int], mark: Mark) -> List<Int> {
+  claim result.size <= sectors.size
+
   var marked = sectors.filter(sector => mark_of(@mapping.get(sector)) == mark)
   marked.sort_by_int(sector => sector)
   marked.dedup()
@@ -65,6 +78,8 @@ fn Layer.those_marked(self, sectors: [Int], mark: Mark) -> List<Int> {
 // Saves a new mark for sectors that share a page of the ledger. This may use the working pages,
 // because freeing sectors is how a host gets room back.
 fn Layer.record(edit self, sectors: [Int], mark: Mark) {
+  claim keeps_promises(old self, self)
+
   address = @ledger.address_for(sectors[0])
   var page = List.filled(@sector_size(), u8(0))
   @ledger.describe(@mapping, address, edit page)

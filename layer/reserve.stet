@@ -23,12 +23,30 @@ pub fn Reserve.comfortable(self, usable: Size) -> Size { @sectors_leaving(3, usa
 // The sectors to ask the host for. It's only asked once a third of the reserve is gone, and then
 // for all of it, so that it isn't bothered at every downgrade.
 pub fn Reserve.wanted(self, capacity: Size, usable: Size) -> Size {
+  claim result <= capacity
+
+  // A host that gives what it's asked for can fill all that remains.
+  claim capacity - result <= @safe_limit(usable)
+
+  // A host that hasn't been asked can still do so after the loss of a whole block.
+  claim if result == 0 and usable >= @block_pages { capacity <= @safe_limit(usable - @block_pages) }
+
+  // It's never asked for more than would restore the reserve.
+  claim if result > 0 {
+    100 * (capacity - result)
+      >= (100 - @spare_percent) * (usable - @working_pages - 4 * @block_pages)
+  }
+
   if capacity > @sectors_leaving(2, usable) { capacity - @comfortable(usable) } else { 0 }
 }
 
 // The most sectors that may hold data. Beyond this, collection could run out of room, and would
 // wear out the chip by copying nearly full blocks.
-pub fn Reserve.safe_limit(self, usable: Size) -> Size { @sectors_leaving(1, usable) }
+pub fn Reserve.safe_limit(self, usable: Size) -> Size {
+  claim result == 0 or result + @working_pages + 2 * @block_pages <= usable
+
+  @sectors_leaving(1, usable)
+}
 
 // Each third of the reserve has a block and a third of the spare percentage. Below those are the
 // working pages, and one block for the dead pages in the open block, which can't be collected.
