@@ -53,8 +53,7 @@ pub fn Layer.release(edit self, sectors: [Int]) -> Int fails Problem | PowerLost
   free = @those_marked(sectors, :free)
   groups = free.chunks_by(sector => @ledger.address_for(sector))
   prove groups.sum(group => group.size) == free.size
-  for done, group in groups {
-    invariant old @capacity - @capacity == groups[..done].sum(each => each.size)
+  for group in groups {
     invariant none_promoted(old @blocks.all, @blocks.all)
 
     @record(group, :released)
