@@ -14,7 +14,7 @@ pub data Geometry {
   // The density of a new block.
   density: Density = 3,
   // The most wrong bits in a page that the chip's error correction can repair.
-  correctable_bits: Int = 40,
+  correctable_bits: u32 = 40,
 }
   where blocks >= 1,
     rows >= 1,

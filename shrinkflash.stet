@@ -56,7 +56,7 @@ Problem is Shown {
       :not_formatted => "the flash isn't formatted"
       :needs_mount => "the flash lost power during a change, and has to be mounted again"
       :ledger_damaged => "the record of which sectors are free or released is damaged"
-      :corrupt => "the flash has a tag that this layer didn't write"
+      :corrupt => "the flash has a tag or a density that this layer didn't give it"
     }
   }
 }

@@ -35,7 +35,7 @@ pub fn Layer.patrol_block(edit self, block: Int) -> Request? fails Problem | Pow
 }
 
 fn Layer.reaches(self, errors: Int, percent: Int) -> Bool {
-  errors * 100 >= @geometry.correctable_bits * percent
+  errors * 100 >= Int(@geometry.correctable_bits) * percent
 }
 
 // Takes what programming a page reported. A tired block is still sound enough to fill, which keeps

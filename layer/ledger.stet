@@ -37,6 +37,8 @@ pub fn Ledger.describe(self, mapping: Mapping, address: Int, edit page: [u8]) {
 
 // Returns none if the bits aren't a mark.
 pub fn Ledger.mark_in(self, page: [u8], sector: Int) -> Mark? {
+  require page.size == @page_size
+
   position = sector % @sectors_per_page()
   Mark.all.get((page[position >> 2] >> (2 * (position & 3))) & 3)
 }

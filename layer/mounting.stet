@@ -55,6 +55,7 @@ fn survey(geometry: Geometry) -> (Blocks, u32?) {
       erases: Flash.erases(number),
     }
 
+    if block.density > geometry.density { fail Problem.corrupt }
     if block.density == 0 {
       block.state = :retired
     } else if Flash.read_tag(number, 0) is :blank {

@@ -1,4 +1,4 @@
-import ../flash { Flash, PowerLost, Tag }
+import ../flash { Flash, PowerLost, Spare, Tag }
 import ../shrinkflash { Layer }
 import ../simulation { Chip, Progress, Quality }
 import ./helpers { copies_of, fill, get, is_as_filled, page_of, put, small }
@@ -99,4 +99,23 @@ test "tags that this layer didn't write are refused" {
 
   _ = Flash.program(5, 0, tag, page_of(0))
   expect Layer.mount() fails :corrupt
+}
+
+test "a density above the chip's own is refused" {
+  Flash.density.answer_next(4)
+  expect Layer.format() fails :corrupt
+}
+
+test "a block is kept if a live page's tag can't be read as it's moved" {
+  var layer = Layer.format()
+  fill(edit layer)
+  Flash.damage(1, 0, 30)
+  Flash.read_tag.answer_next(each(Spare.spoiled, :tagged(Tag {
+    address: 0,
+    sequence: 1,
+    sectors: 1,
+  })))
+
+  expect layer.patrol_block(1) fails :corrupt
+  expect Flash.erase never called and is_as_filled(edit layer)
 }
