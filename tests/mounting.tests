@@ -119,3 +119,11 @@ test "a block is kept if a live page's tag can't be read as it's moved" {
   expect layer.patrol_block(1) fails :corrupt
   expect Flash.erase never called and is_as_filled(edit layer)
 }
+
+test "a sector that the ledger says is in use can't silently go missing" {
+  var layer = Layer.format()
+  fill(edit layer)
+  layer.trim([0])
+  expect Flash.erase(copies_of(20)[0].0, 3)
+  expect Layer.mount() fails :ledger_damaged
+}

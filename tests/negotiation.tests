@@ -82,3 +82,38 @@ test "a host that stores little can go on writing without releasing anything" {
   while layer.blocks_at(3) > 0 { put(edit layer, 0, 1) }
   expect layer.request() is not none and layer.capacity == layer.sectors
 }
+
+test "a host that always agrees is never refused, though it keeps the device full" {
+  set_time_limit(120s)
+  with Flash =
+      Chip.new(small, Quality { endurance: 10, seed: each(0..3), spread_percent: each(0, 30) }) {
+    var layer = Layer.format(), rng = random.new(1)
+    fill(edit layer)
+    while layer.capacity > 0 {
+      request = layer.write(rng.below(layer.capacity), page_of(1)) else continue
+      given = numbers(request.capacity_after, layer.capacity)
+      layer.trim(given)
+      expect layer.release(given) == request.capacity_after and layer.used == layer.capacity
+    }
+
+    expect layer.blocks_at(3) == 0 and layer.blocks_at(2) == 0
+  }
+}
+
+test "at the safe limit, a new sector is refused and an old one can still be rewritten" {
+  with Flash = Chip.new(small) {
+    var layer = Layer.format()
+    for block in 40..48 { Flash.retire(block) }
+    layer = Layer.mount()
+
+    // 480 pages are left. 13 are for the ledger, 38 are working pages and 24 are two more blocks,
+    // and a third of 12% of the remaining 405 is 16.
+    for sector in 0..389 { put(edit layer, sector, 1) }
+    expect put(edit layer, 389, 1) fails :no_room
+    for sector in 0..389 { put(edit layer, sector, 2) }
+
+    layer.trim([0])
+    put(edit layer, 389, 3)
+    expect get(edit layer, 388) == 2 and get(edit layer, 389) == 3
+  }
+}
