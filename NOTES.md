@@ -15,3 +15,26 @@
 5. When no safe room remains, my write is refused and changes nothing, and I can still read.
 6. I'm asked for sectors before the reserve is gone, and if I give them, I can fill what remains.
 7. A power cut loses nothing that the layer had acknowledged.
+
+## Other rules that a user would notice
+- A free sector reads as zeros. Reading or writing a released one fails, and trimming it does
+  nothing.
+- A host may release more or fewer sectors than it was asked for, even unasked. It never gets one
+  back, except from `mount_lossy`, which is the one exception to rules 1 and 2.
+- A block is downgraded by one bit when a newly programmed page needs 50% of the error correction, a
+  program fails, or a page is lost. It's retired after one bit per cell, or if an erase fails.
+- Data that needs 75% of the error correction is moved by a later write or patrol, and its block
+  keeps its density. A host that only reads has to patrol.
+- If there's no room for a downgrade, it waits, and fading data is still moved.
+- A lost sector stays `:unreadable` until it's written or trimmed.
+- The reserve is 12% of the chip, on top of seven blocks, a 256th of the pages and the ledger. The
+  host is asked once a third of the 12% and one block are gone, and is asked for enough to restore
+  it.
+- Writes are refused when the sectors in use would take two thirds of the 12% and two blocks. That
+  goes by the data stored, so a host that stores little can go on writing without releasing
+  anything.
+- Trims and releases still work when writes are refused, and writes resume once there's room. If
+  failing blocks use up every blank page, those are refused too, and the device is read-only.
+- After a power cut during a change, the old Layer can read, and refuses changes with
+  `:needs_mount`. A write that was cut off leaves its sector with either the old data or the new.
+- `format` refuses a chip that has already been formatted. The policy isn't stored on the chip.
