@@ -42,6 +42,8 @@ test "after a power cut, the old layer can read but has to be replaced to change
   expect put(edit layer, 0, 2) fails :needs_mount
   expect layer.trim([0]) fails :needs_mount
   expect layer.release([1]) fails :needs_mount
+  expect layer.patrol() fails :needs_mount
+  expect layer.patrol_block(0) fails :needs_mount
 }
 
 test "a block that was found tired is downgraded despite a restart" {
@@ -126,4 +128,22 @@ test "a sector that the ledger says is in use can't silently go missing" {
   layer.trim([0])
   expect Flash.erase(copies_of(20)[0].0, 3)
   expect Layer.mount() fails :ledger_damaged
+}
+
+test "after a cut in an erase, the old layer can't raise the density that the chip was given" {
+  progress = each(Progress.all)
+  var layer = Layer.format()
+  for sector in 0..11 { put(edit layer, sector, 1) }
+  Flash.damage(0, 1, 41)
+
+  // The patrol moves the block's 12 pages, and then erases it at a lower density.
+  Flash.cut_power_after(12, progress)
+  expect layer.patrol_block(0) fails PowerLost {}
+  expect Flash.erase(0, 2) called
+  Flash.restore_power()
+
+  expect put(edit layer, 20, 2) fails :needs_mount
+  expect layer.patrol() fails :needs_mount
+  expect Flash.erase.calls.size == 1 and get(edit layer, 10) == 1
+  expect Layer.mount().blocks_at(2) == Int(progress is :finished)
 }

@@ -117,3 +117,26 @@ test "at the safe limit, a new sector is refused and an old one can still be rew
     expect get(edit layer, 388) == 2 and get(edit layer, 389) == 3
   }
 }
+
+test "trims and releases can use the last blank pages, and then the device is read-only" {
+  with Flash = Chip.new(small) {
+    var layer = Layer.format()
+    for sector in 0..23 { put(edit layer, sector, 1000 + sector) }
+
+    // Two blocks are full, and one is blank. That's far less than collection keeps ready.
+    for block in 3..small.blocks { Flash.retire(block) }
+    layer = Layer.mount()
+    expect put(edit layer, 0, 1) fails :no_room
+    layer.trim([0])
+    expect layer.release([0]) == layer.sectors - 1
+
+    for block in 0..3 { Flash.break_block(block, :cannot_program) }
+    expect layer.trim([1]) fails :no_room
+    expect layer.release([100]) fails :no_room
+    for restarts in 0..2 {
+      if restarts > 0 { layer = Layer.mount() }
+      expect layer.capacity == layer.sectors - 1 and layer.state_of(100) == :free
+      for sector in 1..23 { expect get(edit layer, sector) == 1000 + sector }
+    }
+  }
+}

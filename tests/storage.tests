@@ -1,5 +1,5 @@
 import random
-import ../flash { Flash, Geometry }
+import ../flash { Flash, Geometry, Spare, Tag }
 import ../shrinkflash { Layer }
 import ../simulation { Chip }
 import ./helpers { copies_of, fill, get, put, small }
@@ -62,6 +62,24 @@ test "a lost sector is reported, even after it's been moved, until it's written 
   expect get(edit layer, 3) fails :unreadable(3)
   put(edit layer, 3, 9)
   expect get(edit layer, 3) == 9
+}
+
+test "an unreadable sector leaves zeros in the buffer, and not what the chip put there" {
+  var layer = Layer.format(), buffer = [u8(0xff); 8]
+  put(edit layer, 3, 33)
+  (block, page) = copies_of(3)[0]
+  Flash.damage(block, page, 41)
+  expect layer.read(3, edit buffer) fails :unreadable(3)
+  expect buffer == [0; 8]
+}
+
+test "a page whose tag doesn't name the sector is never given as its data" {
+  var layer = Layer.format(), buffer = [u8(0xff); 8]
+  put(edit layer, 3, 33)
+  another = Tag { address: 4, sequence: 1, sectors: u32(layer.sectors) }
+  Flash.read_tag.answer_next(each(Spare.tagged(another), :spoiled, :blank))
+  expect layer.read(3, edit buffer) fails :unreadable(3)
+  expect buffer == [0; 8] and get(edit layer, 3) == 33
 }
 
 test "a write that the chip fails is tried again in another block" {
