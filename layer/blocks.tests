@@ -78,3 +78,20 @@ test "the cheapest block is judged by the pages that it will give" {
   blocks.remove_live(Location { block: 1, page: 0 })
   expect blocks.cheapest() == 1 and blocks.all.map(block => block.live) == [6, 2, 4]
 }
+
+test "at every pair of densities, the block with fewer copies for each page is the cheaper" {
+  geometry = Geometry { blocks: 2, rows: 3, page_size: 1, density: 4 }
+  (first, second) = (each(1..=4), each(1..=4))
+  for first_live in 0..3 * first {
+    for second_live in 0..3 * second {
+      all = [first, second].map(density => Block { state: :erased, density })
+      var blocks = Blocks.new(geometry, all)
+      _ = blocks.fill(first_live)
+      _ = blocks.fill(second_live)
+
+      // A tie goes to the block that was filled first.
+      is_second_cheaper = second_live * first < first_live * second
+      expect blocks.cheapest() == Int(is_second_cheaper)
+    }
+  }
+}

@@ -1,0 +1,53 @@
+// The policy isn't stored on the chip, so each way of starting a layer has to follow its own.
+
+import ../flash { Flash }
+import ../shrinkflash { Layer, Policy, Request }
+import ../simulation { Chip, Quality }
+import ./helpers { copies_of, fill, get, put, small }
+
+with Flash = Chip.new(small, Quality { spread_percent: 0 })
+
+type Start = format | mount | mount_lossy
+
+// A chip that's mounted was formatted with the default policy.
+fn start(how: Start, policy: Policy) -> Layer {
+  if how is :format { return Layer.format(policy) }
+  _ = Layer.format()
+  if how is :mount { Layer.mount(policy) } else { Layer.mount_lossy(policy) }
+}
+
+test "a block is downgraded at the policy's share of the error correction" {
+  (tired_percent, density) = each((25, 2), (50, 3))
+  Flash.wear(2, 600)  // That's about 14 of the 40 bits.
+  var layer = start(each(Start.all), Policy { tired_percent })
+  fill(edit layer)
+  expect Flash.density_of(2) == density
+}
+
+test "data is moved at the policy's share of the error correction" {
+  (errors, erases) = each((23, 0), (24, 1))
+  var layer = start(each(Start.all), Policy { fading_percent: 60 })
+  fill(edit layer)
+  (block, page) = copies_of(3)[0]
+  Flash.damage(block, page, errors)
+  _ = layer.patrol()
+  expect Flash.erases_of(block) == erases and get(edit layer, 3) == 1003
+}
+
+test "a new chip holds back the policy's share" {
+  // Of the 576 pages, 18 are for the largest ledger, 38 are working pages and 48 are four more
+  // blocks. The share is of the remaining 472.
+  (spare_percent, sectors) = each((0, 472), (12, 416), (50, 236), (99, 5))
+  layer = Layer.format(Policy { spare_percent })
+  expect layer.sectors == sectors and layer.request() is none
+}
+
+test "the request and the safe limit follow the policy of the mount" {
+  var layer = start(each(Start.mount, :mount_lossy), Policy { spare_percent: 60 })
+
+  // The ledger takes 13 pages, which leaves 477 for a full reserve, and 501 for the safe limit.
+  // That keeps back a third of the 60%.
+  expect layer.request() == Request { sectors: 225, capacity_after: 191 }
+  for sector in 0..401 { put(edit layer, sector, 1) }
+  expect put(edit layer, 401, 1) fails :no_room
+}
