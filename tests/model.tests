@@ -2,13 +2,55 @@
 
 import random
 import ../flash { Flash, Geometry, PowerLost }
-import ../shrinkflash { Layer, Problem }
+import ../shrinkflash { Layer, Policy, Problem }
 import ../simulation { Chip, Defect, Progress, Quality }
-import ./helpers { get, put }
 
 const tiny = Geometry { blocks: 24, rows: 2, page_size: 8 }
 
-type Sector = free | released | holds(Int)
+// A chip and a policy that are small enough to check after every step. The smallest of them still
+// has room for a sector.
+type Setup {
+  blocks: Int,
+  rows: Int,
+  page_size: Int,
+  density: Int,
+  tired_percent: Int,
+  fading_percent: Int,
+  spare_percent: Int,
+}
+  where 12 <= blocks <= 28,
+    1 <= rows <= 3,
+    1 <= page_size <= 9,
+    1 <= density <= 4,
+    1 <= tired_percent <= 100,
+    1 <= fading_percent <= 100,
+    0 <= spare_percent <= 99
+
+fn Setup.geometry(self) -> Geometry {
+  Geometry { blocks: @blocks, rows: @rows, page_size: @page_size, density: @density }
+}
+
+fn Setup.policy(self) -> Policy {
+  Policy {
+    tired_percent: min(@tired_percent, @fading_percent),
+    fading_percent: max(@tired_percent, @fading_percent),
+    spare_percent: @spare_percent,
+  }
+}
+
+// Every density, the narrowest blocks and pages, and both ends of each of the policy's ranges.
+const corners: List<(Geometry, Policy)> = [
+  (tiny, Policy {}),
+  (Geometry { blocks: 40, rows: 1, page_size: 1, density: 1 }, Policy { spare_percent: 0 }),
+  (Geometry { blocks: 20, rows: 3, page_size: 3, density: 2 }, Policy { tired_percent: 1 }),
+  (Geometry { blocks: 18, rows: 2, page_size: 5, density: 4 }, Policy { spare_percent: 40 }),
+  (
+    Geometry { blocks: 16, rows: 1, page_size: 2, density: 4, correctable_bits: 8 },
+    Policy { tired_percent: 100, fading_percent: 100, spare_percent: 99 },
+  ),
+]
+
+type Sector = free | released | holds(List<u8>)
 
 type Step =
   | write(u8)
@@ -23,6 +65,8 @@ type Step =
   | cut_power(u8, Progress)
 
 type Host {
+  geometry: Geometry,
+  policy: Policy,
   chip: Chip,
   layer: Layer,
   model: List<Sector>,
@@ -33,19 +77,30 @@ type Host {
 }
 
 // Nothing fades on this chip, so the model can expect every sector to be readable.
-fn new_host(endurance: Int, seed: Int = 0) -> Host {
-  var chip = Chip.new(tiny, Quality { endurance, seed, read_limit: Int.max_value() })
-  layer = with Flash = edit chip { Layer.format() }
+fn new_host(
+  endurance: Int,
+  seed: Int = 0,
+  geometry: Geometry = tiny,
+  policy: Policy = Policy {},
+) -> Host {
+  var chip = Chip.new(geometry, Quality { endurance, seed, read_limit: Int.max_value() })
+  layer = with Flash = edit chip { Layer.format(policy) }
   model = List.filled(layer.sectors, Sector.free)
-  Host { chip, layer, model, densities: List.filled(tiny.blocks, 3), rng: random.new(seed) }
+  densities = List.filled(geometry.blocks, Int(geometry.density))
+  Host { geometry, policy, chip, layer, model, densities, rng: random.new(seed) }
 }
 
 fn observe(edit layer: Layer, sector: Int) -> Sector {
+  var bytes = List.filled(layer.sector_size(), u8(0xff))
   match layer.state_of(sector) {
     :released => :released
-    :in_use => :holds(get(edit layer, sector))
+    :in_use => {
+      layer.read(sector, edit bytes)
+      :holds(bytes)
+    }
     :free => {
-      expect get(edit layer, sector) == 0
+      layer.read(sector, edit bytes)
+      expect bytes.all(byte => byte == 0)
       :free
     }
   }
@@ -56,7 +111,7 @@ fn observe(edit layer: Layer, sector: Int) -> Sector {
 fn Host.change(edit self, sectors: [Int], to: Sector) {
   with Flash = edit @chip {
     match to {
-      :holds(value) => put(edit @layer, sectors[0], value)
+      :holds(bytes) => _ = @layer.write(sectors[0], bytes)
       :free => @layer.trim(sectors)
       :released => _ = @layer.release(sectors)
     }
@@ -80,7 +135,7 @@ fn Host.change(edit self, sectors: [Int], to: Sector) {
 }
 
 fn Host.mount(edit self) -> Layer {
-  with Flash = edit @chip { Layer.mount() }
+  with Flash = edit @chip { Layer.mount(@policy) }
 }
 
 fn Host.observe(edit self, sector: Int) -> Sector {
@@ -95,10 +150,11 @@ fn Host.recover(edit self) {
 
 fn Host.write(edit self, sector: Int) {
   @writes += 1
+  bytes = List.filled_by(@geometry.page_size, n => u8.wrap((@writes >> (8 * (n % 2))) + n))
   if @model[sector] is :released {
-    with Flash = edit @chip { expect put(edit @layer, sector, @writes) fails :released(_) }
+    with Flash = edit @chip { expect @layer.write(sector, bytes) fails :released(_) }
   } else {
-    @change([sector], :holds(@writes))
+    @change([sector], :holds(bytes))
   }
 }
 
@@ -129,8 +185,8 @@ fn Host.run(edit self, step: Step) {
     }
     :patrol => with Flash = edit @chip { _ = @layer.patrol() } catch PowerLost(_) { @recover() }
     :restart => @layer = @mount()
-    :wear(block, erases) => @chip.wear(Int(block) % tiny.blocks, erases % 32)
-    :break_block(block, defect) => @chip.break_block(Int(block) % tiny.blocks, defect)
+    :wear(block, erases) => @chip.wear(Int(block) % @geometry.blocks, erases % 32)
+    :break_block(block, defect) => @chip.break_block(Int(block) % @geometry.blocks, defect)
     :cut_power(after, progress) => @chip.cut_power_after(after % 64, progress)
   }
 
@@ -149,7 +205,7 @@ fn Host.compare(edit self) {
     density = @chip.density_of(block)
   }
 
-  for density in 0..=3 {
+  for density in 0..=4 {
     expect @layer.blocks_at(density) == @densities.count(each => each == density)
   }
 }
@@ -165,9 +221,15 @@ test "the layer agrees with a plain list" (steps: List<Step>) {
   for step in steps { host.run(step) }
 }
 
+test "it agrees on any small chip, with any policy" (setup: Setup, steps: List<Step>) {
+  var host = new_host(endurance: 12, geometry: setup.geometry(), policy: setup.policy())
+  for step in steps { host.run(step) }
+}
+
 test "it agrees through a chip's whole life, until nothing is left to give" {
-  seed = each(0..6)
-  var host = new_host(endurance: 8, seed), rng = random.new(seed)
+  set_time_limit(120s)
+  (seed, (geometry, policy)) = (each(0..6), each(corners))
+  var host = new_host(endurance: 8, seed, geometry, policy), rng = random.new(seed)
   while host.layer.capacity > 0 {
     (a, b) = (u8(rng.below(256)), u8(rng.below(256)))
     host.run(match rng.below(8) {
@@ -180,7 +242,11 @@ test "it agrees through a chip's whole life, until nothing is left to give" {
     host.run(:give_way)
   }
 
-  expect host.cuts > 0 and host.layer.blocks_at(3) == 0 and host.layer.blocks_at(0) > 0
+  // The other chips run out of sectors sooner, since their reserve is most of what they have.
+  expect host.cuts > 0 and host.layer.blocks_at(geometry.density) < geometry.blocks
+  if geometry == tiny {
+    expect host.layer.blocks_at(3) == 0 and host.layer.blocks_at(0) > 0
+  }
 }
 
 test "it agrees whichever change the power is cut in" {
