@@ -1,4 +1,7 @@
-// Runs a host against a plain list of sectors, on a chip that wears, breaks and loses power.
+// Runs a host against a plain list of sectors, on a chip that wears, fades, breaks and loses power.
+//
+// The list says exactly which sectors are lost. It finds that out from the chip, as soon as the
+// harm is done, so the layer can't pass by calling a sector unreadable that it could have saved.
 
 import random
 import ../flash { Flash, Geometry, PowerLost }
@@ -50,7 +53,9 @@ const corners: List<(Geometry, Policy)> = [
   ),
 ]
 
-type Sector = free | released | holds(List<u8>)
+type Sector = free | released | holds(List<u8>) | lost
+
+fn Sector.is_in_use(self) -> Bool { self is :holds(_) | :lost }
 
 type Step =
   | write(u8)
@@ -63,6 +68,10 @@ type Step =
   | wear(u8, u8)
   | break_block(u8, Defect)
   | cut_power(u8, Progress)
+  | fade(u8)
+  | lose(u8)
+  | lose_ledger(u8)
+  | wait(u8)
 
 type Host {
   geometry: Geometry,
@@ -74,9 +83,10 @@ type Host {
   rng: random.Rng,
   writes: Int = 0,
   cuts: Int = 0,
+  lossy_restarts: Int = 0,
 }
 
-// Nothing fades on this chip, so the model can expect every sector to be readable.
+// Reads don't disturb this chip, so a page is only lost in a step that harms it.
 fn new_host(
   endurance: Int,
   seed: Int = 0,
@@ -95,7 +105,7 @@ fn observe(edit layer: Layer, sector: Int) -> Sector {
   match layer.state_of(sector) {
     :released => :released
     :in_use => {
-      layer.read(sector, edit bytes)
+      layer.read(sector, edit bytes) catch Problem.unreadable(_) { return :lost }
       :holds(bytes)
     }
     :free => {
@@ -114,10 +124,11 @@ fn Host.change(edit self, sectors: [Int], to: Sector) {
       :holds(bytes) => _ = @layer.write(sectors[0], bytes)
       :free => @layer.trim(sectors)
       :released => _ = @layer.release(sectors)
+      :lost => panic("no call asks for that")
     }
   } catch e {
     match e {
-      PowerLost(_) => @recover()
+      PowerLost(_) => @recover(sectors, to)
       Problem(:no_room) => if to is :holds(_) { return }  // A refused write changes nothing.
       else => panic("unexpected: {e}")
     }
@@ -134,18 +145,97 @@ fn Host.change(edit self, sectors: [Int], to: Sector) {
   }
 }
 
-fn Host.mount(edit self) -> Layer {
-  with Flash = edit @chip { Layer.mount(@policy) }
+// The block and page of each address's newest copy, going by the tags alone.
+fn Host.newest_copies(edit self) -> Map<Int, (Int, Int)> {
+  var copies = List<(Int, Int, Int, Int)>()
+  with Flash = edit @chip {
+    for block in 0..@geometry.blocks {
+      for page in 0..@geometry.rows * Flash.density(block) {
+        :tagged(tag) = Flash.read_tag(block, page) else continue
+        copies.push((tag.sequence, page, block, Int(tag.address)))
+      }
+    }
+  }
+
+  Map.of(copies.sorted(), ((_, page, block, address)) => (address, (block, page)))
+}
+
+// What a page holds, without asking the layer.
+fn Host.probe(edit self, at: (Int, Int)) -> Sector {
+  var bytes = List.filled(@geometry.page_size, u8(0))
+  with Flash = edit @chip {
+    is_stand_in = Flash.read_tag(at.0, at.1) is :tagged(tag) and tag.is_lost
+    if is_stand_in or Flash.read(at.0, at.1, edit bytes) is none { :lost } else { :holds(bytes) }
+  }
+}
+
+fn Host.ledger_address(self, sector: Int) -> Int {
+  @model.size + sector / (4 * @geometry.page_size)
+}
+
+// Gives an address's newest copy that many wrong bits, unless it's already lost.
+fn Host.damage(edit self, address: Int, errors: Int) {
+  at = @newest_copies().get(address) else return
+  if @probe(at) is :lost { return }
+  @chip.damage(at.0, at.1, errors)
+  @note_losses()
+}
+
+fn Host.note_losses(edit self) {
+  for sector, at in @newest_copies() {
+    if @model.get(sector) is some(:holds(_)) and @probe(at) is :lost { @model[sector] = :lost }
+  }
+}
+
+// Mounts the chip, and returns what the new layer should hold, or none for that if the ledger is
+// whole. Where it's lost, a free or released sector comes back as its newest copy.
+fn Host.mount(edit self) -> (Layer, List<Sector>?) {
+  copies = @newest_copies()
+  var expected = copy @model, is_damaged = false
+  for sector in 0..expected.size {
+    ledger_at = copies.get(@ledger_address(sector)) else continue
+    if @probe(ledger_at) is not :lost { continue }
+    is_damaged = true
+    if not expected[sector].is_in_use() {
+      expected[sector] = if copies.get(sector) is some(at) { @probe(at) } else { :free }
+    }
+  }
+
+  with Flash = edit @chip {
+    if not is_damaged { return (Layer.mount(@policy), none) }
+    expect Layer.mount(@policy) fails :ledger_damaged
+    (Layer.mount_lossy(@policy), expected)
+  }
+}
+
+fn Host.restart(edit self) {
+  (layer, after_loss) = @mount()
+  @layer = layer
+  if after_loss is some(model) {
+    @model = model
+    @lossy_restarts += 1
+  }
 }
 
 fn Host.observe(edit self, sector: Int) -> Sector {
   with Flash = edit @chip { observe(edit @layer, sector) }
 }
 
-fn Host.recover(edit self) {
+// Restarts after a cut in a call that was giving some sectors a new state. Until then, the old
+// layer can still read.
+fn Host.recover(edit self, changing: [Int] = [], to: Sector = :free) {
   @cuts += 1
   @chip.restore_power()
-  @layer = @mount()
+  with Flash = edit @chip {
+    for sector, expected in @model {
+      found = observe(edit @layer, sector)
+      expect found == expected or (found == to and changing.has(sector))
+    }
+
+    expect @layer.trim([]) fails :needs_mount
+  }
+
+  @restart()
 }
 
 fn Host.write(edit self, sector: Int) {
@@ -170,7 +260,7 @@ fn Host.run(edit self, step: Step) {
     :trim(first, count) => @change(@pick(first, count), :free)
     :release(first, count) => {
       sectors = @pick(first, count)
-      if sectors.any(sector => @model[sector] is :holds(_)) {
+      if sectors.any(sector => @model[sector].is_in_use()) {
         with Flash = edit @chip { expect @layer.release(sectors) fails :in_use(_) }
       } else {
         @change(sectors, :released)
@@ -184,20 +274,30 @@ fn Host.run(edit self, step: Step) {
       @change(sectors.filter(sector => @model[sector] is :free), :released)
     }
     :patrol => with Flash = edit @chip { _ = @layer.patrol() } catch PowerLost(_) { @recover() }
-    :restart => @layer = @mount()
+    :restart => @restart()
     :wear(block, erases) => @chip.wear(Int(block) % @geometry.blocks, erases % 32)
     :break_block(block, defect) => @chip.break_block(Int(block) % @geometry.blocks, defect)
     :cut_power(after, progress) => @chip.cut_power_after(after % 64, progress)
+    :fade(pick) => @damage(Int(pick) % @model.size, @geometry.correctable_bits)
+    :lose(pick) => @damage(Int(pick) % @model.size, @geometry.correctable_bits + 1)
+    :lose_ledger(pick) => {
+      @damage(@ledger_address(Int(pick) % @model.size), @geometry.correctable_bits + 1)
+    }
+    :wait(days) => {
+      @chip.wait(4 * u32(days))
+      @note_losses()
+    }
   }
 
-  @compare()
+  // Comparing reads every sector, and the next step should meet harm that the layer hasn't seen.
+  if step is not (:fade(_) | :lose(_) | :lose_ledger(_) | :wait(_)) { @compare() }
 }
 
 fn Host.compare(edit self) {
-  var remounted = @mount()
+  var (remounted, after_loss) = @mount()
   with Flash = edit @chip {
     expect_match(edit @layer, @model)
-    expect_match(edit remounted, @model)
+    expect_match(edit remounted, after_loss else @model)
   }
 
   for block, edit density in @densities {
@@ -213,17 +313,19 @@ fn Host.compare(edit self) {
 fn expect_match(edit layer: Layer, model: [Sector]) {
   for sector, expected in model { expect observe(edit layer, sector) == expected }
   expect layer.capacity == model.count(sector => sector != :released)
-  expect layer.used == model.count(sector => sector is :holds(_))
+  expect layer.used == model.count(sector => sector.is_in_use())
 }
 
 test "the layer agrees with a plain list" (steps: List<Step>) {
   var host = new_host(endurance: 12)
   for step in steps { host.run(step) }
+  host.compare()
 }
 
 test "it agrees on any small chip, with any policy" (setup: Setup, steps: List<Step>) {
   var host = new_host(endurance: 12, geometry: setup.geometry(), policy: setup.policy())
   for step in steps { host.run(step) }
+  host.compare()
 }
 
 test "it agrees through a chip's whole life, until nothing is left to give" {
@@ -267,6 +369,57 @@ test "it agrees whichever change the power is cut in" {
 
     if host.cuts == 0 {
       expect [1, 2, 4].all(block => host.densities[block] < 3) and host.densities[3] == 0
+      return
+    }
+
+    changes += 1
+  }
+}
+
+test "it agrees through a life in which pages fade and are lost" {
+  set_time_limit(120s)
+  (seed, (geometry, policy)) = (each(0..4), each(corners))
+  var host = new_host(endurance: 30, seed, geometry, policy), rng = random.new(seed)
+  var most_lost = 0
+  for _ in 0..600 {
+    (a, b) = (u8(rng.below(256)), u8(rng.below(256)))
+    host.run(match rng.below(16) {
+      0 => :trim(a, b)
+      1 => :patrol
+      2 | 3 => :cut_power(a % 16, Progress.all[b % 3])
+      4 | 5 => :restart
+      6 => :give_way
+      7 => :fade(a)
+      8 => :lose(a)
+      9 => if b < 128 { :lose_ledger(a) } else { :wait(a) }
+      else => :churn(a % 16)
+    })
+
+    most_lost = max(most_lost, host.model.count(sector => sector is :lost))
+  }
+
+  expect host.cuts > 0 and host.lossy_restarts > 0 and most_lost > 0
+}
+
+test "a lost sector stays lost whichever change the power is cut in" {
+  set_time_limit(120s)
+  (progress, first) = (each(Progress.all), each(Step.patrol, :churn(40), :trim(0, 4)))
+  var changes = 0
+  loop {
+    var host = new_host(endurance: 100)
+    for step in [Step.churn(120), :trim(3, 4), :release(3, 4), :write(1), :write(1), :write(40)] {
+      host.run(step)
+    }
+
+    // Sector 1 has an older copy that could still be read.
+    host.chip.cut_power_after(changes, progress)
+    for step in [Step.lose(1), :fade(40), :lose_ledger(3), first, :patrol, :restart] {
+      host.run(step)
+    }
+
+    if host.cuts == 0 {
+      expect changes > 6 and host.lossy_restarts == 0 and host.model[3] is :released
+      expect first is :churn(_) or host.model[1] is :lost
       return
     }
 
