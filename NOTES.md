@@ -30,6 +30,8 @@
 - The reserve is 12% of the chip, on top of seven blocks, a 256th of the pages and the ledger. The
   host is asked once a third of the 12% and one block are gone, and is asked for enough to restore
   it.
+- If several blocks give out during one write, as they can at one bit per cell, that write may be
+  refused before any has returned a request. `request()` then says what to give.
 - Writes are refused when the sectors in use would take two thirds of the 12% and two blocks. That
   goes by the data stored, so a host that stores little can go on writing without releasing
   anything.

@@ -1,6 +1,6 @@
 import random
-import ../flash { Flash }
-import ../shrinkflash { Layer }
+import ../flash { Flash, Geometry }
+import ../shrinkflash { Layer, Policy }
 import ../simulation { Chip, Quality }
 import ./helpers { fill, get, numbers, page_of, put, small }
 
@@ -97,6 +97,29 @@ test "a host that always agrees is never refused, though it keeps the device ful
     }
 
     expect layer.blocks_at(3) == 0 and layer.blocks_at(2) == 0
+  }
+}
+
+test "it can stay full at any density, and if blocks give out all at once it's told what to give" {
+  set_time_limit(120s)
+  (density, spare_percent) = (each(1, 2, 4), each(0, 12))
+  with Flash = Chip.new(Geometry { ..small, density }, Quality { endurance: 10, gain: 2 }) {
+    var layer = Layer.format(Policy { spare_percent }), rng = random.new(1), refusals = 0
+    fill(edit layer)
+    while layer.capacity > 0 {
+      put(edit layer, rng.below(layer.capacity), 1) catch :no_room {
+        refusals += 1
+        expect layer.request() is not none
+      }
+
+      request = layer.request() else continue
+      given = numbers(request.capacity_after, layer.capacity)
+      layer.trim(given)
+      expect layer.release(given) == request.capacity_after and layer.used == layer.capacity
+    }
+
+    // A tired block of this chip is lost whole, and one write can find several of them.
+    expect (refusals > 0) == (density == 1 and spare_percent == 0)
   }
 }
 
