@@ -4,6 +4,7 @@
 // range unused. So a downgrade renumbers nothing, and a lookup needs no table of blocks' offsets.
 
 import ../flash { Geometry }
+import ./bit_fields { Value, Width }
 
 pub data Location { block: Int, page: Int }
 
@@ -12,41 +13,63 @@ pub type Entry = empty | released | stored(Location)
 // Codes 0 and 1 stand for an empty entry and a released one.
 const first_page_code = 2
 
-// An entry is loaded as the 8 bytes that begin where it does.
-const padding = 8
-
 pub type Mapping {
   bytes: List<u8>,
-  block_pages: Int,
+  pub readonly blocks: Int,
+  pub readonly block_pages: Int,
   pub readonly size: Int,
-  pub readonly entry_bits: Int,
-} where block_pages >= 1, 1 <= entry_bits <= 33
+  pub readonly entry_bits: Width,
+  // The plain list that the bytes stand for. Claims elsewhere are about this.
+  pub readonly entries: ProofOnly<List<Entry>>,
+} where block_pages >= 1
+  claim @entries.size == @size
+  claim first_page_code + @blocks * @block_pages <= 1 << @entry_bits
+  claim is_packed(@entries, @bytes, @entry_bits, @block_pages)
+
+spec fn is_packed(entries: [Entry], bytes: [u8], entry_bits: Width, block_pages: Int) -> Bool {
+  opaque
+
+  block_pages >= 1 and every address, entry in entries {
+    entry == entry_for(bit_fields.value_at(bytes, address * entry_bits, entry_bits), block_pages)
+  }
+}
 
 // Makes a mapping whose entries are all empty.
 pub fn Mapping.new(geometry: Geometry, size: Size) -> Mapping {
+  claim result.size == size and every entry in result.entries { entry is :empty }
+  claim result.blocks == geometry.blocks and result.block_pages == geometry.rows * geometry.density
+
   entry_bits = Int(u64(first_page_code + geometry.pages() - 1).bit_width())
-  bytes = List.filled(size * entry_bits / 8 + padding, u8(0))
-  Mapping { bytes, block_pages: geometry.block_pages(), size, entry_bits }
+  bytes = List.filled(size * entry_bits / 8 + bit_fields.padding, u8(0))
+  prove every address in 0..size {
+    bit_fields.value_at(bytes, address * entry_bits, entry_bits) == 0
+  } by {
+    bit_fields.zeros_hold_zero(bytes, address * entry_bits, entry_bits)
+  }
+
+  Mapping {
+    bytes,
+    blocks: geometry.blocks,
+    block_pages: geometry.block_pages(),
+    size,
+    entry_bits,
+    entries: proof_only(range_list(0, size).map(_ => Entry.empty)),
+  }
 }
 
 pub fn Mapping.size_in_bytes(self) -> Size { @bytes.size }
 
 pub fn Mapping.get(self, address: Int) -> Entry {
   require 0 <= address < @size
+  claim result == @entries[address]
 
-  bit = address * @entry_bits
-  match Int((@bytes.load_le64(bit >> 3) >> (bit & 7)) & @mask()) {
-    0 => :empty
-    1 => :released
-    code => {
-      number = code - first_page_code
-      :stored(Location { block: number / @block_pages, page: number % @block_pages })
-    }
-  }
+  entry_for(bit_fields.load(@bytes, address * @entry_bits, @entry_bits), @block_pages)
 }
 
 pub fn Mapping.set(edit self, address: Int, entry: Entry) {
   require 0 <= address < @size
+  require if entry is :stored(at) { 0 <= at.block < @blocks and 0 <= at.page < @block_pages }
+  claim @entries == (old @entries).with_item_at(address, entry)
 
   code = match entry {
     :empty => 0
@@ -54,9 +77,25 @@ pub fn Mapping.set(edit self, address: Int, entry: Entry) {
     :stored(at) => first_page_code + at.block * @block_pages + at.page
   }
 
-  bit = address * @entry_bits
-  others = @bytes.load_le64(bit >> 3) & ~(@mask() << (bit & 7))
-  @bytes.store_le64(bit >> 3, others | (u64(code) << (bit & 7)))
+  prove entry_for(u64(code), @block_pages) == entry
+  bit_fields.store(edit @bytes, address * @entry_bits, @entry_bits, u64(code))
+  @entries = proof_only(@entries.with_item_at(address, entry))
+  prove every other in 0..@size {
+    other == address
+      or other * @entry_bits + @entry_bits <= address * @entry_bits
+      or address * @entry_bits + @entry_bits <= other * @entry_bits
+  }
 }
 
-fn Mapping.mask(self) -> u64 { (u64(1) << @entry_bits) - 1 }
+fn entry_for(code: Value, block_pages: Int) -> Entry {
+  require block_pages >= 1
+
+  match Int(code) {
+    0 => :empty
+    1 => :released
+    page_code => {
+      number = page_code - first_page_code
+      :stored(Location { block: number / block_pages, page: number % block_pages })
+    }
+  }
+}
