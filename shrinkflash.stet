@@ -9,7 +9,7 @@ pub module
 part layer/collection, layer/health, layer/mounting, layer/negotiation
 
 import ./flash { Density, Flash, Geometry, PowerLost, Tag }
-import ./layer/blocks { Block, Blocks, none_promoted }
+import ./layer/blocks { Block, Blocks, none_promoted, same_states }
 import ./layer/ledger { Ledger, Mark, mark_of }
 import ./layer/mapping { Entry, Location, Mapping }
 import ./layer/reserve { Reserve }
@@ -80,10 +80,25 @@ pub unique type Layer {
   // The sectors that hold data.
   pub readonly used: Int = 0,
 }
+  claim @blocks.geometry == @geometry
+  claim @mapping.blocks == @geometry.blocks
+  claim @mapping.block_pages == @geometry.rows * @geometry.density
+
+  // The mapping only names pages that have been programmed, and not erased since.
+  claim every entry in @mapping.entries {
+    if entry is :stored(at) { @blocks.is_written(at) }
+  }
+
+  // A block's count of live pages is the number of addresses that map to it.
+  claim every number, block in @blocks.all {
+    block.live == @mapping.entries.count(entry => entry.is_in(number))
+  }
+
   claim every pub method except [release] { @capacity == old @capacity }
   claim every pub method { none_promoted(old @blocks.all, @blocks.all) }
 
-// Outside `recycle`, which needs a block with no live pages, nothing erases or retires one.
+// Nothing erases or retires a block but `Layer.recycle`, which needs one that no address maps to.
+claim never uses Blocks.recycle except [Layer.recycle]
 claim never uses Flash.erase except [Blocks.recycle]
 claim never uses Flash.retire except [Blocks.recycle]
 

@@ -30,7 +30,7 @@ pub fn Block.next_density(self) -> Density {
 }
 
 pub type Blocks {
-  geometry: Geometry,
+  pub readonly geometry: Geometry,
   pub readonly all: List<Block>,
   live_pages: BitSet = BitSet.new(),
   // Erased blocks are used in turn, which spreads the wear.
@@ -45,7 +45,52 @@ pub type Blocks {
   // The pages that the chip will have once its tired blocks have been downgraded.
   pub readonly usable: Int = 0,
 }
+  claim are_possible(@all, @geometry)
+  claim if @head is some(head) {
+    @all.get(head.block) is some(block)
+      and block.state is :open
+      and 0 <= head.page < @geometry.rows * block.density
+  }
+  claim every block in @erased.items() { @all.get(block) is some(it) and it.state is :erased }
+  claim @erased.items().all_distinct(block => block)
   claim every pub method { none_promoted(old @all, @all) }
+  claim every pub method { @geometry == old @geometry }
+  claim every pub method except [add_live, remove_live] { same_live(old @all, @all) }
+
+  // Only `recycle` makes a page fit to be programmed again. `reopen` is for pages that never were.
+  claim every pub method except [recycle, reopen] {
+    every at: Location {
+      if (old self).is_written(at) { @is_written(at) }
+    }
+  }
+
+pub spec fn are_possible(all: [Block], geometry: Geometry) -> Bool {
+  all.size == geometry.blocks and every block in all {
+    block.density <= geometry.density and (block.density > 0 or block.state is :retired)
+  }
+}
+
+// Whether a page has been handed out since its block was erased, so that it may hold data.
+pub spec fn Blocks.is_written(self, at: Location) -> Bool {
+  block = @all.get(at.block) else return false
+  end = match block.state {
+    :closed => @geometry.rows * block.density
+    :open => if @head is some(head) and head.block == at.block { head.page } else { 0 }
+    :erased | :retired => 0
+  }
+
+  0 <= at.page < end
+}
+
+pub spec fn same_states(before: [Block], after: [Block]) -> Bool {
+  after.size == before.size and every i, block in before {
+    after[i].state == block.state and after[i].density == block.density
+  }
+}
+
+pub spec fn same_live(before: [Block], after: [Block]) -> Bool {
+  after.size == before.size and every i, block in before { after[i].live == block.live }
+}
 
 pub spec fn none_promoted(before: [Block], after: [Block]) -> Bool {
   after.size == before.size and every i, block in before { after[i].density <= block.density }
@@ -54,9 +99,13 @@ pub spec fn none_promoted(before: [Block], after: [Block]) -> Bool {
 // Starts from blocks that have no live pages, and none of which is open.
 pub fn Blocks.new(geometry: Geometry, take all: List<Block>) -> Blocks {
   require all.size == geometry.blocks
+  proved require are_possible(all, geometry)
+  claim result.all == all and result.geometry == geometry
 
   var blocks = Blocks { geometry, all, ranking: Ranking.new(geometry.blocks) }
   for block in 0..geometry.blocks {
+    invariant every erased in blocks.erased.items() { erased < block }
+
     blocks.usable += blocks.next_size(block)
     blocks.sequence = max(blocks.sequence, blocks.all[block].sequence)
     if blocks.all[block].state is :erased { blocks.add_erased(block) }
@@ -73,10 +122,16 @@ pub fn Blocks.next_size(self, block: Int) -> Int { @geometry.rows * @all[block].
 
 // Uses up the next blank page, which the caller has to program. Returns none if there isn't one.
 pub fn Blocks.take_page(edit self) -> Location? {
+  claim if result is some(at) { not (old self).is_written(at) and @is_written(at) }
+
   at = @head else try @open_next()
-  @free -= 1
-  @head = Location { ..at, page: at.page + 1 }
-  if at.page + 1 == @size_of(at.block) { @close(at.block) }
+  if at.page + 1 == @size_of(at.block) {
+    @close(at.block)
+  } else {
+    @free -= 1
+    @head = Location { ..at, page: at.page + 1 }
+  }
+
   at
 }
 
@@ -85,12 +140,19 @@ fn Blocks.open_next(edit self) -> Location? {
   @sequence += 1
   @all[block].state = :open
   @all[block].sequence = @sequence
-  Location { block, page: 0 }
+  @head = Location { block, page: 0 }
+  @head
 }
 
 // Opens a closed block again, at its first blank page.
 pub fn Blocks.reopen(edit self, at: Location) {
   require @head is none and @all[at.block].state is :closed
+  proved require @is_written(at)
+  claim every other: Location {
+    if (old self).is_written(other) and (other.block != at.block or other.page < at.page) {
+      @is_written(other)
+    }
+  }
 
   @free += @size_of(at.block) - at.page
   @head = at
@@ -114,11 +176,21 @@ pub fn Blocks.close(edit self, block: Int) {
 }
 
 pub fn Blocks.add_live(edit self, at: Location) {
+  claim @all == (old @all).with_item_at(at.block, Block {
+    ..old @all[at.block],
+    live: old @all[at.block].live + 1,
+  })
+
   if not @live_pages.add(@number_of(at)) { panic("a page holds one sector") }
   @count_live(at.block, 1)
 }
 
 pub fn Blocks.remove_live(edit self, at: Location) {
+  claim @all == (old @all).with_item_at(at.block, Block {
+    ..old @all[at.block],
+    live: old @all[at.block].live - 1,
+  })
+
   if not @live_pages.remove(@number_of(at)) { panic("a mapped page is live") }
   @count_live(at.block, -1)
 }
@@ -169,6 +241,9 @@ pub fn Blocks.recycle(edit self, block: Int, may_downgrade: Bool = true) {
   }
 
   claim before Flash.retire(retired) { retired == block }
+  claim every at: Location {
+    if at.block != block { @is_written(at) == (old self).is_written(at) }
+  }
 
   // The density that's remembered is the one that the chip was given.
   claim if succeeds and @all[block].density > 0 {
@@ -191,6 +266,10 @@ pub fn Blocks.recycle(edit self, block: Int, may_downgrade: Bool = true) {
 }
 
 fn Blocks.add_erased(edit self, block: Int) {
+  proved require @all.get(block) is some(it)
+    and it.state is :erased
+    and not @erased.items().has(block)
+
   @erased.push_back(block)
   @free += @size_of(block)
 }

@@ -7,6 +7,11 @@ part of shrinkflash
 fn Layer.append(edit self, address: Int, bytes: [u8], is_lost: Bool = false) -> Bool {
   claim keeps_promises(old self, self)
 
+  // No page that holds data is programmed again.
+  claim before Flash.program(block, page, _, _) {
+    not (old @mapping.entries).has(:stored(Location { block, page }))
+  }
+
   at = @blocks.take_page() else panic("the caller made room")
   Block { sequence, is_tired, .. } = @blocks.all[at.block]
   tag = Tag { address: u32(address), is_lost, sequence, is_tired, sectors: u32(@sectors) }
@@ -23,7 +28,11 @@ fn Layer.append(edit self, address: Int, bytes: [u8], is_lost: Bool = false) -> 
 
 // Changes an entry of the mapping, and keeps the live pages and the used sectors in step with it.
 fn Layer.place(edit self, address: Int, entry: Entry) {
+  proved require if entry is :stored(at) { @blocks.is_written(at) }
   claim keeps_promises(old self, self)
+  claim @mapping.entries == (old @mapping.entries).with_item_at(address, entry)
+  claim same_states(old @blocks.all, @blocks.all)
+  claim every at: Location { @blocks.is_written(at) == (old @blocks).is_written(at) }
 
   before = @mapping.get(address)
   if before is :stored(at) { @blocks.remove_live(at) }
@@ -52,11 +61,23 @@ fn Layer.make_room(edit self, pages: Int) -> Bool {
 // Moves a closed block's live pages and then erases it. If failures use up the room first, the
 // block keeps the rest of its pages.
 fn Layer.collect(edit self, block: Int, may_downgrade: Bool = true) {
+  claim keeps_promises(old self, self)
+
   var at = Location { block, page: 0 }, buffer = List.filled(@sector_size(), u8(0))
   while @blocks.all[block].live > 0 {
     if @blocks.free == 0 { return }
     if @blocks.is_live(at) { @move(at, edit buffer) } else { at.page += 1 }
   }
+
+  @recycle(block, may_downgrade)
+}
+
+fn Layer.recycle(edit self, block: Int, may_downgrade: Bool) {
+  proved require 0 <= block < @blocks.all.size
+  proved require every entry in @mapping.entries { not entry.is_in(block) }
+  claim before Flash.erase(erased, _) { erased == block }
+  claim before Flash.retire(retired) { retired == block }
+  claim keeps_promises(old self, self)
 
   @needs_mount = true
   @blocks.recycle(block, may_downgrade)
@@ -67,6 +88,8 @@ fn Layer.collect(edit self, block: Int, may_downgrade: Bool = true) {
 // Makes one attempt to move a live page. One that can't be read is replaced by a page that says so,
 // since otherwise its sector would seem to be free.
 fn Layer.move(edit self, from: Location, edit buffer: [u8]) {
+  claim keeps_promises(old self, self)
+
   :tagged(tag) = Flash.read_tag(from.block, from.page) else fail Problem.corrupt
   if tag.address >= @mapping.size or @mapping.get(tag.address) != :stored(from) {
     fail Problem.corrupt

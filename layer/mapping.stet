@@ -10,6 +10,8 @@ pub data Location { block: Int, page: Int }
 
 pub type Entry = empty | released | stored(Location)
 
+pub spec fn Entry.is_in(self, block: Int) -> Bool { self is :stored(at) and at.block == block }
+
 // Codes 0 and 1 stand for an empty entry and a released one.
 const first_page_code = 2
 
@@ -68,7 +70,7 @@ pub fn Mapping.get(self, address: Int) -> Entry {
 
 pub fn Mapping.set(edit self, address: Int, entry: Entry) {
   require 0 <= address < @size
-  require if entry is :stored(at) { 0 <= at.block < @blocks and 0 <= at.page < @block_pages }
+  proved require if entry is :stored(at) { 0 <= at.block < @blocks and 0 <= at.page < @block_pages }
   claim @entries == (old @entries).with_item_at(address, entry)
 
   code = match entry {

@@ -39,6 +39,10 @@ pub fn Layer.mount_lossy(policy: Policy = Policy {}) -> Layer fails Problem | Po
 }
 
 fn empty_layer(geometry: Geometry, policy: Policy, take blocks: Blocks, sectors: Size) -> Layer {
+  proved require blocks.geometry == geometry and every block in blocks.all { block.live == 0 }
+  claim identical(result.blocks, blocks)
+    and every entry in result.mapping.entries { entry is :empty }
+
   reserve = Reserve.new(geometry, policy.spare_percent)
   ledger = Ledger { sectors, page_size: geometry.page_size }
   mapping = Mapping.new(geometry, sectors + ledger.pages())
@@ -47,6 +51,10 @@ fn empty_layer(geometry: Geometry, policy: Policy, take blocks: Blocks, sectors:
 
 // Finds each block's density and age, and the number of sectors if any page has a tag.
 fn survey(geometry: Geometry) -> (Blocks, u32?) {
+  claim if succeeds {
+    result.0.geometry == geometry and every block in result.0.all { block.live == 0 }
+  }
+
   var all = List<Block>(), sectors: u32? = none
   for number in 0..geometry.blocks {
     var block = Block {
@@ -94,7 +102,22 @@ fn replay_log(policy: Policy) -> Layer {
 
   order.sort_by_int(block => blocks.all[block].sequence)
   var layer = empty_layer(geometry, policy, blocks, sectors), first_blank: Location? = none
-  for block in order { first_blank = layer.replay_block(block) }
+  prove order.all_distinct(block => block)
+  for done, block in order {
+    invariant every later in order {
+      layer.blocks.all.get(later) is some(it) and it.state is :closed
+    }
+
+    invariant every i in done..order.size {
+      every entry in layer.mapping.entries { not entry.is_in(order[i]) }
+    }
+
+    invariant if first_blank is some(at) {
+      layer.blocks.is_written(at) and layer.maps_nothing_from(at)
+    }
+
+    first_blank = layer.replay_block(block)
+  }
 
   // Writing goes on in the newest block. Otherwise a run of restarts would use up the erased ones.
   if first_blank is some(at) { layer.blocks.reopen(at) }
@@ -102,9 +125,28 @@ fn replay_log(policy: Policy) -> Layer {
   layer
 }
 
+// No address maps to this page, or to a later one in its block.
+spec fn Layer.maps_nothing_from(self, from: Location) -> Bool {
+  every entry in @mapping.entries {
+    if entry is :stored(at) and at.block == from.block { at.page < from.page }
+  }
+}
+
 // Returns the block's first blank page, if it has one.
 fn Layer.replay_block(edit self, block: Int) -> Location? {
+  proved require @blocks.all.get(block) is some(it) and it.state is :closed
+  proved require every entry in @mapping.entries { not entry.is_in(block) }
+  claim same_states(old @blocks.all, @blocks.all)
+  claim every address, entry in @mapping.entries {
+    entry.is_in(block) or (old @mapping.entries).get(address) == entry
+  }
+
+  claim if succeeds and result is some(at) { @blocks.is_written(at) and @maps_nothing_from(at) }
+
   for page in 0..@blocks.size_of(block) {
+    invariant same_states(old @blocks.all, @blocks.all)
+    invariant @maps_nothing_from(Location { block, page })
+
     match Flash.read_tag(block, page) {
       :blank => return Location { block, page }
       :spoiled => {}

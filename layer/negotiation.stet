@@ -42,7 +42,7 @@ pub fn Layer.release(edit self, sectors: [Int]) -> Int fails Problem | PowerLost
   claim 0 <= old @capacity - @capacity <= sectors.size
   claim if succeeds { result == @capacity }
   claim if @capacity < old @capacity {
-    every sector in sectors { (old @mapping).get(sector) is not :stored(_) }
+    every sector in sectors { (old @mapping.entries).get(sector) is not some(:stored(_)) }
   }
 
   @check_mounted()
