@@ -94,7 +94,14 @@ pub unique type Layer {
     block.live == @mapping.entries.count(entry => entry.is_in(number))
   }
 
+  claim 0 <= @sectors <= @mapping.size and @ledger.sectors == @sectors
+  claim @capacity == @mapping.entries[..@sectors].count(entry => entry is not :released)
+  claim @used == @mapping.entries[..@sectors].count(entry => entry is :stored(_))
+  claim every method { @sectors == old @sectors }
   claim every pub method except [release] { @capacity == old @capacity }
+
+  // A call that's added later changes no sector, unless it's listed here and says which.
+  claim every pub method except [write, trim, release] { keeps_sectors(old self, self) }
   claim every pub method { none_promoted(old @blocks.all, @blocks.all) }
 
 // Nothing erases or retires a block but `Layer.recycle`, which needs one that no address maps to.
@@ -102,9 +109,30 @@ claim never uses Blocks.recycle except [Layer.recycle]
 claim never uses Flash.erase except [Blocks.recycle]
 claim never uses Flash.retire except [Blocks.recycle]
 
+// What `state_of` gives for a sector, or none if there's no such sector.
+pub spec fn Layer.state(self, sector: Int) -> SectorState? {
+  if not 0 <= sector < @sectors { return none }
+  match @mapping.entries[sector] {
+    :empty => :free
+    :released => :released
+    :stored(_) => :in_use
+  }
+}
+
+// A sector is as it was, though its data may be in another page.
+pub spec fn is_kept(before: Layer, after: Layer, sector: Int) -> Bool {
+  after.state(sector) == before.state(sector)
+}
+
+pub spec fn keeps_sectors(before: Layer, after: Layer) -> Bool {
+  every sector: Int { is_kept(before, after, sector) }
+}
+
 // What the helpers that move data have in common.
 spec fn keeps_promises(before: Layer, after: Layer) -> Bool {
-  after.capacity == before.capacity and none_promoted(before.blocks.all, after.blocks.all)
+  after.capacity == before.capacity
+    and none_promoted(before.blocks.all, after.blocks.all)
+    and keeps_sectors(before, after)
 }
 
 pub fn Layer.sector_size(self) -> Int { @geometry.page_size }
@@ -145,11 +173,18 @@ fn Layer.load(edit self, address: Int, at: Location, edit into: [u8]) -> Bool {
 // host to release sectors, each write returns its request.
 pub fn Layer.write(edit self, sector: Int, bytes: [u8]) -> Request? fails Problem | PowerLost
     uses Flash {
+  claim if succeeds { @state(sector) == :in_use }
+  claim if fails { keeps_sectors(old self, self) }
+  claim every other: Int { other == sector or is_kept(old self, self, other) }
+  claim if (old self).state(sector) == :released { fails Problem.released(sector) }
+
   @check_transfer(sector, bytes.size)
   @check_mounted()
   _ = @tend()
   used_after = if @mapping.get(sector) is :empty { @used + 1 } else { @used }
   loop {
+    invariant keeps_promises(old self, self)
+
     is_safe = used_after <= @reserve.safe_limit(@usable_for_sectors())
     if not (is_safe and @make_room(@reserve.working_pages + 1)) { fail Problem.no_room }
     if @append(sector, bytes) { return @request() }

@@ -5,7 +5,14 @@ part of shrinkflash
 // Programs the next blank page, and makes it the live copy of an address. Returns false if the page
 // failed, in which case the old copy is still the live one.
 fn Layer.append(edit self, address: Int, bytes: [u8], is_lost: Bool = false) -> Bool {
-  claim keeps_promises(old self, self)
+  proved require @state(address) != :released
+  claim @capacity == old @capacity and none_promoted(old @blocks.all, @blocks.all)
+  claim every other: Int { other == address or is_kept(old self, self, other) }
+  claim if succeeds and result {
+    @state(address) is none | some(:in_use)
+  } else {
+    is_kept(old self, self, address)
+  }
 
   // No page that holds data is programmed again.
   claim before Flash.program(block, page, _, _) {
@@ -26,11 +33,14 @@ fn Layer.append(edit self, address: Int, bytes: [u8], is_lost: Bool = false) -> 
   true
 }
 
-// Changes an entry of the mapping, and keeps the live pages and the used sectors in step with it.
+// Changes an entry of the mapping, and keeps the live pages and the counts of sectors in step.
 fn Layer.place(edit self, address: Int, entry: Entry) {
   proved require if entry is :stored(at) { @blocks.is_written(at) }
-  claim keeps_promises(old self, self)
   claim @mapping.entries == (old @mapping.entries).with_item_at(address, entry)
+  claim @capacity
+    == old @capacity
+      + Int((old self).state(address) == :released)
+      - Int(@state(address) == :released)
   claim same_states(old @blocks.all, @blocks.all)
   claim every at: Location { @blocks.is_written(at) == (old @blocks).is_written(at) }
 
@@ -39,6 +49,7 @@ fn Layer.place(edit self, address: Int, entry: Entry) {
   if entry is :stored(at) { @blocks.add_live(at) }
   if address < @sectors {
     @used += Int(entry is :stored(_)) - Int(before is :stored(_))
+    @capacity -= Int(entry is :released) - Int(before is :released)
   }
 
   @mapping.set(address, entry)

@@ -30,7 +30,10 @@ pub fn Layer.patrol_block(edit self, block: Int) -> Request? fails Problem | Pow
   }
 
   @schedule_if_tired(block)
-  while @tend() {}
+  while @tend() {
+    invariant keeps_promises(old self, self)
+  }
+
   @request()
 }
 

@@ -185,10 +185,7 @@ fn Layer.apply_ledger_page(edit self, address: Int, written_at: Location, page: 
 
     match @ledger.mark_in(page, sector) {
       some(:free) => @place(sector, :empty)
-      some(:released) => {
-        @place(sector, :released)
-        @capacity -= 1
-      }
+      some(:released) => @place(sector, :released)
       some(:in_use) if entry is :stored(_) => {}
       else => is_whole = false
     }

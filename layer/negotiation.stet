@@ -18,6 +18,8 @@ pub fn Layer.request(self) -> Request? {
 fn Layer.usable_for_sectors(self) -> Size { max(0, @blocks.usable - @ledger.pages()) }
 
 pub fn Layer.state_of(self, sector: Int) -> SectorState fails Problem {
+  claim if succeeds { @state(sector) == result } else { @state(sector) is none }
+
   @check_sector(sector)
   mark_of(@mapping.get(sector))
 }
@@ -25,24 +27,45 @@ pub fn Layer.state_of(self, sector: Int) -> SectorState fails Problem {
 // Discards the data in some sectors, which become free. They still count toward the capacity, and
 // can be written again. If this runs out of room or power, only some of them may have been freed.
 pub fn Layer.trim(edit self, sectors: [Int]) fails Problem | PowerLost uses Flash {
+  claim every sector: Int {
+    is_kept(old self, self, sector)
+      or (sectors.has(sector) and (old self).state(sector) == :in_use and @state(sector) == :free)
+  }
+
+  claim if succeeds {
+    every sector in sectors { @state(sector) is some(:free | :released) }
+  }
+
   @check_mounted()
   for sector in sectors { @check_sector(sector) }
 
-  in_use = @those_marked(sectors, :in_use)
-  for group in in_use.chunks_by(sector => @ledger.address_for(sector)) {
-    @record(group, :free)
-    for sector in group { @place(sector, :empty) }
-  }
+  @set_entries(@those_marked(sectors, :in_use), :empty)
 }
 
 // Gives up free sectors for good, and returns the capacity that remains. If any of them holds data,
 // none is released. If this runs out of room or power, only some may have been. It's safe to
 // release a sector again, and to release more or fewer than were asked for.
 pub fn Layer.release(edit self, sectors: [Int]) -> Int fails Problem | PowerLost uses Flash {
+  claim every sector: Int {
+    is_kept(old self, self, sector)
+      or (sectors.has(sector) and (old self).state(sector) == :free and @state(sector) == :released)
+  }
+
+  claim if succeeds {
+    every sector in sectors { @state(sector) == :released }
+  }
+
+  claim if succeeds {
+    old @capacity - @capacity == range_list(0, @sectors)
+      .count(sector => sectors.has(sector) and (old self).state(sector) == :free)
+  } by {
+    count_released(old self, self, sectors, @sectors)
+  }
+
   claim 0 <= old @capacity - @capacity <= sectors.size
   claim if succeeds { result == @capacity }
   claim if @capacity < old @capacity {
-    every sector in sectors { (old @mapping.entries).get(sector) is not some(:stored(_)) }
+    every sector in sectors { (old self).state(sector) != :in_use }
   }
 
   @check_mounted()
@@ -50,23 +73,99 @@ pub fn Layer.release(edit self, sectors: [Int]) -> Int fails Problem | PowerLost
     if @state_of(sector) is :in_use { fail Problem.in_use(sector) }
   }
 
-  free = @those_marked(sectors, :free)
-  groups = free.chunks_by(sector => @ledger.address_for(sector))
-  prove groups.sum(group => group.size) == free.size
-  for group in groups {
-    invariant none_promoted(old @blocks.all, @blocks.all)
+  @set_entries(@those_marked(sectors, :free), :released)
+  @capacity
+}
 
-    @record(group, :released)
-    for sector in group { @place(sector, :released) }
-    @capacity -= group.size
+// Of the first `end` sectors, those that leave the capacity are the free ones that were listed.
+proof fn count_released(before: Layer, after: Layer, listed: [Int], end: Int) {
+  require 0 <= end <= before.sectors, after.sectors == before.sectors
+  require every sector in 0..end {
+    (after.state(sector) == :released)
+      == (before.state(sector) == :released
+        or (listed.has(sector) and before.state(sector) == :free))
   }
 
-  @capacity
+  claim before.mapping.entries[..end].count(entry => entry is not :released)
+      - after.mapping.entries[..end].count(entry => entry is not :released)
+    == range_list(0, end).count(sector => listed.has(sector) and before.state(sector) == :free)
+
+  if end > 0 { count_released(before, after, listed, end - 1) }
+}
+
+// Frees or releases sectors, saving each page of the ledger before it takes effect.
+fn Layer.set_entries(edit self, sectors: [Int], entry: Entry) {
+  spec most = if entry is :released { sectors.size } else { 0 }
+
+  proved require entry is not :stored(_)
+  proved require every sector in sectors { @state(sector) is some(:free | :in_use) }
+  claim none_promoted(old @blocks.all, @blocks.all)
+  claim 0 <= old @capacity - @capacity <= most
+  claim every sector: Int {
+    is_kept(old self, self, sector) or (sectors.has(sector) and @state(sector) == mark_of(entry))
+  }
+
+  claim if succeeds {
+    every sector in sectors { @state(sector) == mark_of(entry) }
+  }
+
+  groups = sectors.chunks_by(sector => @ledger.address_for(sector))
+  prove groups.flat_map(group => group) == sectors
+  spec var done = 0
+  for at, group in groups {
+    invariant 0 <= done <= sectors.size and groups[at..].flat_map(rest => rest) == sectors[done..]
+    invariant none_promoted(old @blocks.all, @blocks.all)
+    invariant 0 <= old @capacity - @capacity <= min(done, most)
+    invariant every i in 0..done { @state(sectors[i]) == mark_of(entry) }
+    invariant every sector: Int {
+      is_kept(old self, self, sector) or (sectors.has(sector) and @state(sector) == mark_of(entry))
+    }
+
+    prove done + group.size <= sectors.size and group == sectors[done..done + group.size]
+    @record(group, mark_of(entry))
+    @place_all(group, entry)
+    spec done += group.size
+  }
+}
+
+fn Layer.place_all(edit self, sectors: [Int], entry: Entry) {
+  proved require entry is not :stored(_)
+  proved require every sector in sectors {
+    @state(sector) is not none and (entry is :released or @state(sector) != :released)
+  }
+
+  claim same_states(old @blocks.all, @blocks.all)
+  claim 0 <= old @capacity - @capacity <= if entry is :released { sectors.size } else { 0 }
+  claim every sector: Int {
+    if sectors.has(sector) {
+      @state(sector) == mark_of(entry)
+    } else {
+      is_kept(old self, self, sector)
+    }
+  }
+
+  for done, sector in sectors {
+    invariant same_states(old @blocks.all, @blocks.all)
+    invariant 0 <= old @capacity - @capacity <= if entry is :released { done } else { 0 }
+    invariant every other: Int {
+      if sectors[..done].has(other) {
+        @state(other) == mark_of(entry)
+      } else {
+        is_kept(old self, self, other)
+      }
+    }
+
+    @place(sector, entry)
+  }
 }
 
 // Returns those of the sectors that have a mark, in order and once each.
 fn Layer.those_marked(self, sectors: [Int], mark: Mark) -> List<Int> {
+  proved require every sector in sectors { @state(sector) is not none }
   claim result.size <= sectors.size
+  claim every sector: Int {
+    result.has(sector) == (sectors.has(sector) and @state(sector) == mark)
+  }
 
   var marked = sectors.filter(sector => mark_of(@mapping.get(sector)) == mark)
   marked.sort_by_int(sector => sector)
@@ -77,6 +176,7 @@ fn Layer.those_marked(self, sectors: [Int], mark: Mark) -> List<Int> {
 // Saves a new mark for sectors that share a page of the ledger. This may use the working pages,
 // because freeing sectors is how a host gets room back.
 fn Layer.record(edit self, sectors: [Int], mark: Mark) {
+  proved require every sector in sectors { @state(sector) is not none }
   claim keeps_promises(old self, self)
 
   address = @ledger.address_for(sectors[0])
@@ -84,6 +184,8 @@ fn Layer.record(edit self, sectors: [Int], mark: Mark) {
   @ledger.describe(@mapping, address, edit page)
   for sector in sectors { @ledger.set_mark(edit page, sector, mark) }
   loop {
+    invariant keeps_promises(old self, self)
+
     has_room = @make_room(@reserve.working_pages + 1) or @blocks.free > 0
     if not has_room { fail Problem.no_room }
     if @append(address, page) { return }
