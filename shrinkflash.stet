@@ -100,6 +100,11 @@ pub unique type Layer {
   claim every method { @sectors == old @sectors }
   claim every pub method except [release] { @capacity == old @capacity }
 
+  // Only a failure sets this, and nothing clears it.
+  claim every method {
+    if succeeds or old @needs_mount { @needs_mount == old @needs_mount }
+  }
+
   // A call that's added later changes no sector, unless it's listed here and says which.
   claim every pub method except [write, trim, release] { keeps_sectors(old self, self) }
   claim every pub method { none_promoted(old @blocks.all, @blocks.all) }
@@ -108,6 +113,13 @@ pub unique type Layer {
 claim never uses Blocks.recycle except [Layer.recycle]
 claim never uses Flash.erase except [Blocks.recycle]
 claim never uses Flash.retire except [Blocks.recycle]
+
+// Only `append` programs a page. It and `recycle` need a layer that hasn't had a change cut off.
+claim never uses Flash.program except [Layer.append]
+
+spec fn leaves_chip_alone() -> Bool {
+  Flash.program never called and Flash.erase never called and Flash.retire never called
+}
 
 // What `state_of` gives for a sector, or none if there's no such sector.
 pub spec fn Layer.state(self, sector: Int) -> SectorState? {
@@ -149,7 +161,7 @@ pub fn Layer.blocks_at(self, density: Density) -> Int {
 // so data that it finds to be fading is moved by a later call.
 pub fn Layer.read(edit self, sector: Int, edit into: [u8]) fails Problem | PowerLost uses Flash {
   claim not fails Problem.no_room and not fails Problem.needs_mount
-  claim Flash.program never called and Flash.erase never called and Flash.retire never called
+  claim leaves_chip_alone()
 
   @check_transfer(sector, into.size)
   if @mapping.get(sector) is :stored(at) {

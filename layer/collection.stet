@@ -5,6 +5,7 @@ part of shrinkflash
 // Programs the next blank page, and makes it the live copy of an address. Returns false if the page
 // failed, in which case the old copy is still the live one.
 fn Layer.append(edit self, address: Int, bytes: [u8], is_lost: Bool = false) -> Bool {
+  proved require not @needs_mount
   proved require @state(address) != :released
   claim @capacity == old @capacity and none_promoted(old @blocks.all, @blocks.all)
   claim every other: Int { other == address or is_kept(old self, self, other) }
@@ -13,6 +14,8 @@ fn Layer.append(edit self, address: Int, bytes: [u8], is_lost: Bool = false) -> 
   } else {
     is_kept(old self, self, address)
   }
+
+  claim if Flash.program failed _ { @needs_mount }
 
   // No page that holds data is programmed again.
   claim before Flash.program(block, page, _, _) {
@@ -58,6 +61,7 @@ fn Layer.place(edit self, address: Int, entry: Entry) {
 // Collects blocks until that many pages are blank, or returns false if it can't. This ends because
 // each collection either gains pages or finds a block to downgrade.
 fn Layer.make_room(edit self, pages: Int) -> Bool {
+  proved require not @needs_mount
   claim keeps_promises(old self, self)
 
   while @blocks.free < pages {
@@ -72,6 +76,7 @@ fn Layer.make_room(edit self, pages: Int) -> Bool {
 // Moves a closed block's live pages and then erases it. If failures use up the room first, the
 // block keeps the rest of its pages.
 fn Layer.collect(edit self, block: Int, may_downgrade: Bool = true) {
+  proved require not @needs_mount
   claim keeps_promises(old self, self)
 
   var at = Location { block, page: 0 }, buffer = List.filled(@sector_size(), u8(0))
@@ -84,10 +89,12 @@ fn Layer.collect(edit self, block: Int, may_downgrade: Bool = true) {
 }
 
 fn Layer.recycle(edit self, block: Int, may_downgrade: Bool) {
+  proved require not @needs_mount
   proved require 0 <= block < @blocks.all.size
   proved require every entry in @mapping.entries { not entry.is_in(block) }
   claim before Flash.erase(erased, _) { erased == block }
   claim before Flash.retire(retired) { retired == block }
+  claim if fails { @needs_mount }  // The chip may now have a lower density than the one on record.
   claim keeps_promises(old self, self)
 
   @needs_mount = true
@@ -99,6 +106,7 @@ fn Layer.recycle(edit self, block: Int, may_downgrade: Bool) {
 // Makes one attempt to move a live page. One that can't be read is replaced by a page that says so,
 // since otherwise its sector would seem to be free.
 fn Layer.move(edit self, from: Location, edit buffer: [u8]) {
+  proved require not @needs_mount
   claim keeps_promises(old self, self)
 
   :tagged(tag) = Flash.read_tag(from.block, from.page) else fail Problem.corrupt

@@ -76,6 +76,7 @@ fn Layer.read_page(edit self, at: Location, edit into: [u8]) -> Bool {
 
 // Moves the data out of one block that's due, if there's room. Returns false if none is due.
 fn Layer.tend(edit self) -> Bool {
+  proved require not @needs_mount
   claim keeps_promises(old self, self)
 
   block = any_of(@due) else return false

@@ -8,6 +8,9 @@ const max_sequence = 1 << 62
 
 // Sets up a chip that holds nothing yet, with as many sectors as it has comfortable room for.
 pub fn Layer.format(policy: Policy = Policy {}) -> Layer fails Problem | PowerLost uses Flash {
+  claim if succeeds { result.capacity == result.sectors > 0 and result.used == 0 }
+  claim if fails Problem.already_formatted { leaves_chip_alone() }
+
   geometry = Flash.geometry()
   (blocks, sectors_found) = survey(geometry)
   if sectors_found is not none { fail Problem.already_formatted }
@@ -25,6 +28,9 @@ pub fn Layer.format(policy: Policy = Policy {}) -> Layer fails Problem | PowerLo
 
 // Picks up a formatted chip where it was left, even by a power cut. This never changes the chip.
 pub fn Layer.mount(policy: Policy = Policy {}) -> Layer fails Problem | PowerLost uses Flash {
+  claim leaves_chip_alone()
+  claim if succeeds { has_chips_densities(result.blocks.all) }
+
   var layer = replay_log(policy)
   if not layer.apply_ledger() { fail Problem.ledger_damaged }
   layer
@@ -33,9 +39,19 @@ pub fn Layer.mount(policy: Policy = Policy {}) -> Layer fails Problem | PowerLos
 // Mounts a chip even if its ledger is damaged. The sectors that the damaged part covers keep their
 // data, but those that were trimmed or released may come back, with anything that they once held.
 pub fn Layer.mount_lossy(policy: Policy = Policy {}) -> Layer fails Problem | PowerLost uses Flash {
+  claim leaves_chip_alone()
+  claim if succeeds { has_chips_densities(result.blocks.all) }
+
   var layer = replay_log(policy)
   _ = layer.apply_ledger()
   layer
+}
+
+// Each block's density is the one that the chip gave for it.
+spec fn has_chips_densities(blocks: [Block]) -> Bool {
+  every number, block in blocks {
+    any Flash.density(asked) returned density { asked == number and density == block.density }
+  }
 }
 
 fn empty_layer(geometry: Geometry, policy: Policy, take blocks: Blocks, sectors: Size) -> Layer {
@@ -55,8 +71,12 @@ fn survey(geometry: Geometry) -> (Blocks, u32?) {
     result.0.geometry == geometry and every block in result.0.all { block.live == 0 }
   }
 
+  claim if succeeds { has_chips_densities(result.0.all) }
+
   var all = List<Block>(), sectors: u32? = none
   for number in 0..geometry.blocks {
+    invariant all.size == number and has_chips_densities(all)
+
     var block = Block {
       state: :closed,
       density: Flash.density(number),
@@ -90,6 +110,8 @@ fn first_tag(block: Int, pages: Int) -> Tag? {
 
 // Maps each address to its newest page, by going through the blocks in the order they were written.
 fn replay_log(policy: Policy) -> Layer {
+  claim if succeeds { has_chips_densities(result.blocks.all) }
+
   geometry = Flash.geometry()
   (blocks, sectors_found) = survey(geometry)
   sectors = sectors_found else fail Problem.not_formatted
@@ -101,9 +123,11 @@ fn replay_log(policy: Policy) -> Layer {
   }
 
   order.sort_by_int(block => blocks.all[block].sequence)
+  spec surveyed = blocks.all
   var layer = empty_layer(geometry, policy, blocks, sectors), first_blank: Location? = none
   prove order.all_distinct(block => block)
   for done, block in order {
+    invariant same_states(surveyed, layer.blocks.all)
     invariant every later in order {
       layer.blocks.all.get(later) is some(it) and it.state is :closed
     }
@@ -164,6 +188,8 @@ fn Layer.replay_block(edit self, block: Int) -> Location? {
 // Frees and releases the sectors that the ledger says to. Returns false if part of it is damaged,
 // and schedules that part to be written again.
 fn Layer.apply_ledger(edit self) -> Bool {
+  claim same_states(old @blocks.all, @blocks.all)
+
   var page = List.filled(@sector_size(), u8(0)), is_whole = true
   for address in @sectors..@mapping.size {
     :stored(at) = @mapping.get(address) else continue
@@ -177,6 +203,8 @@ fn Layer.apply_ledger(edit self) -> Bool {
 }
 
 fn Layer.apply_ledger_page(edit self, address: Int, written_at: Location, page: [u8]) -> Bool {
+  claim same_states(old @blocks.all, @blocks.all)
+
   var is_whole = true
   (first, end) = @ledger.span_of(address)
   for sector in first..end {

@@ -97,6 +97,7 @@ proof fn count_released(before: Layer, after: Layer, listed: [Int], end: Int) {
 fn Layer.set_entries(edit self, sectors: [Int], entry: Entry) {
   spec most = if entry is :released { sectors.size } else { 0 }
 
+  proved require not @needs_mount
   proved require entry is not :stored(_)
   proved require every sector in sectors { @state(sector) is some(:free | :in_use) }
   claim none_promoted(old @blocks.all, @blocks.all)
@@ -176,6 +177,7 @@ fn Layer.those_marked(self, sectors: [Int], mark: Mark) -> List<Int> {
 // Saves a new mark for sectors that share a page of the ledger. This may use the working pages,
 // because freeing sectors is how a host gets room back.
 fn Layer.record(edit self, sectors: [Int], mark: Mark) {
+  proved require not @needs_mount
   proved require every sector in sectors { @state(sector) is not none }
   claim keeps_promises(old self, self)
 
