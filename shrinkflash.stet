@@ -94,10 +94,14 @@ pub unique type Layer {
     block.live == @mapping.entries.count(entry => entry.is_in(number))
   }
 
-  claim 0 <= @sectors <= @mapping.size and @ledger.sectors == @sectors
+  claim @ledger.sectors == @sectors and @sectors <= @mapping.size
+  claim every sector in 0..@sectors { @ledger.home_of(sector) < @mapping.size }
+  claim @ledger.page_size == @geometry.page_size
   claim @capacity == @mapping.entries[..@sectors].count(entry => entry is not :released)
   claim @used == @mapping.entries[..@sectors].count(entry => entry is :stored(_))
-  claim every method { @sectors == old @sectors }
+  claim every method {
+    @ledger == old @ledger and @mapping.size == old @mapping.size
+  }
   claim every pub method except [release] { @capacity == old @capacity }
 
   // Only a failure sets this, and nothing clears it.

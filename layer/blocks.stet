@@ -84,7 +84,9 @@ pub spec fn Blocks.is_written(self, at: Location) -> Bool {
 
 pub spec fn same_states(before: [Block], after: [Block]) -> Bool {
   after.size == before.size and every i, block in before {
-    after[i].state == block.state and after[i].density == block.density
+    after[i].state == block.state
+      and after[i].density == block.density
+      and after[i].sequence == block.sequence
   }
 }
 

@@ -36,6 +36,40 @@ fn Layer.append(edit self, address: Int, bytes: [u8], is_lost: Bool = false) -> 
   true
 }
 
+// Appends a page of the ledger that has each sector's state, or a new mark if it's changing.
+fn Layer.append_ledger(
+  edit self,
+  address: Int,
+  edit page: [u8],
+  changing: [Int] = [],
+  mark: Mark = :free,
+) -> Bool {
+  proved require not @needs_mount and address >= @sectors and page.size == @geometry.page_size
+  proved require every sector in changing { @ledger.covers(address, sector) }
+  claim keeps_promises(old self, self)
+  claim before Flash.program(_, _, tag, bytes) {
+    tag.address == address and every sector: Int {
+      if (old @ledger).covers(address, sector) {
+        (old @ledger).says(bytes, sector)
+          == if changing.has(sector) { mark } else { (old self).state(sector) }
+      }
+    }
+  }
+
+  @ledger.describe(@mapping, address, edit page)
+  for done, sector in changing {
+    invariant every other: Int {
+      if @ledger.covers(address, other) {
+        @ledger.says(page, other) == if changing[..done].has(other) { mark } else { @state(other) }
+      }
+    }
+
+    @ledger.set_mark(edit page, sector, mark)
+  }
+
+  @append(address, page)
+}
+
 // Changes an entry of the mapping, and keeps the live pages and the counts of sectors in step.
 fn Layer.place(edit self, address: Int, entry: Entry) {
   proved require if entry is :stored(at) { @blocks.is_written(at) }
@@ -106,6 +140,7 @@ fn Layer.recycle(edit self, block: Int, may_downgrade: Bool) {
 // Makes one attempt to move a live page. One that can't be read is replaced by a page that says so,
 // since otherwise its sector would seem to be free.
 fn Layer.move(edit self, from: Location, edit buffer: [u8]) {
+  proved require buffer.size == @geometry.page_size
   proved require not @needs_mount
   claim keeps_promises(old self, self)
 
@@ -120,7 +155,6 @@ fn Layer.move(edit self, from: Location, edit buffer: [u8]) {
   } else {
     // A ledger page overrides every page that's older. A mere copy would call a sector free that
     // has been written since.
-    @ledger.describe(@mapping, tag.address, edit buffer)
-    _ = @append(tag.address, buffer)
+    _ = @append_ledger(tag.address, edit buffer)
   }
 }

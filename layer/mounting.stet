@@ -30,6 +30,9 @@ pub fn Layer.format(policy: Policy = Policy {}) -> Layer fails Problem | PowerLo
 pub fn Layer.mount(policy: Policy = Policy {}) -> Layer fails Problem | PowerLost uses Flash {
   claim leaves_chip_alone()
   claim if succeeds { has_chips_densities(result.blocks.all) }
+  claim if succeeds {
+    every address in result.sectors..result.mapping.size { result.has_applied(address) }
+  }
 
   var layer = replay_log(policy)
   if not layer.apply_ledger() { fail Problem.ledger_damaged }
@@ -111,6 +114,9 @@ fn first_tag(block: Int, pages: Int) -> Tag? {
 // Maps each address to its newest page, by going through the blocks in the order they were written.
 fn replay_log(policy: Policy) -> Layer {
   claim if succeeds { has_chips_densities(result.blocks.all) }
+  claim if succeeds {
+    every entry in result.mapping.entries { entry is not :released }
+  }
 
   geometry = Flash.geometry()
   (blocks, sectors_found) = survey(geometry)
@@ -185,13 +191,59 @@ fn Layer.replay_block(edit self, block: Int) -> Location? {
   none
 }
 
+// A sector is released if and only if a page of the ledger says so, unless it was written later.
+spec fn Layer.is_as_marked(self, sector: Int, written_at: Location, page: [u8]) -> Bool {
+  is_newer =
+    @mapping.entries.get(sector) is some(:stored(at)) and is_later(@blocks.all, at, written_at)
+  is_newer or (@state(sector) == :released) == (@ledger.says(page, sector) == :released)
+}
+
+spec fn Layer.follows(self, address: Int, written_at: Location, page: [u8]) -> Bool {
+  every sector: Int {
+    if @ledger.covers(address, sector) { @is_as_marked(sector, written_at, page) }
+  }
+}
+
+spec fn is_later(blocks: [Block], a: Location, b: Location) -> Bool {
+  blocks.get(a.block) is some(x)
+    and blocks.get(b.block) is some(y)
+    and (x.sequence > y.sequence or (x.sequence == y.sequence and a.page > b.page))
+}
+
+// What the chip gave for the page of the ledger at an address decides which of its sectors are
+// released. If it has no such page, none of them is.
+spec fn Layer.has_applied(self, address: Int) -> Bool {
+  if @mapping.entries.get(address) is some(:stored(at)) {
+    any Flash.read(block, page, bytes) returned some(_) {
+      block == at.block and page == at.page and @follows(address, at, bytes)
+    }
+  } else {
+    every sector: Int {
+      if @ledger.covers(address, sector) { @state(sector) != :released }
+    }
+  }
+}
+
 // Frees and releases the sectors that the ledger says to. Returns false if part of it is damaged,
 // and schedules that part to be written again.
 fn Layer.apply_ledger(edit self) -> Bool {
+  proved require every entry in @mapping.entries { entry is not :released }
   claim same_states(old @blocks.all, @blocks.all)
+  claim if succeeds and result {
+    every address in @sectors..@mapping.size { @has_applied(address) }
+  }
 
   var page = List.filled(@sector_size(), u8(0)), is_whole = true
   for address in @sectors..@mapping.size {
+    invariant same_states(old @blocks.all, @blocks.all)
+    invariant every sector in 0..@sectors {
+      @ledger.home_of(sector) < address or @state(sector) != :released
+    }
+
+    invariant if is_whole {
+      every done in @sectors..address { @has_applied(done) }
+    }
+
     :stored(at) = @mapping.get(address) else continue
     if not (@read_page(at, edit page) and @apply_ledger_page(address, at, page)) {
       _ = @due.add(at.block)
@@ -203,11 +255,28 @@ fn Layer.apply_ledger(edit self) -> Bool {
 }
 
 fn Layer.apply_ledger_page(edit self, address: Int, written_at: Location, page: [u8]) -> Bool {
+  proved require address >= @sectors
+  proved require every sector: Int {
+    if @ledger.covers(address, sector) { @state(sector) != :released }
+  }
+
   claim same_states(old @blocks.all, @blocks.all)
+  claim every other in 0..@mapping.size {
+    @ledger.covers(address, other) or @mapping.entries[other] == (old @mapping.entries)[other]
+  }
+
+  claim @follows(address, written_at, page)
 
   var is_whole = true
   (first, end) = @ledger.span_of(address)
   for sector in first..end {
+    invariant same_states(old @blocks.all, @blocks.all)
+    invariant every other in 0..@mapping.size {
+      first <= other < sector or @mapping.entries[other] == (old @mapping.entries)[other]
+    }
+
+    invariant every done in first..sector { @is_as_marked(done, written_at, page) }
+
     entry = @mapping.get(sector)
     if entry is :stored(at) and @blocks.is_newer(at, written_at) { continue }
 

@@ -114,6 +114,7 @@ fn Layer.set_entries(edit self, sectors: [Int], entry: Entry) {
   prove groups.flat_map(group => group) == sectors
   spec var done = 0
   for at, group in groups {
+    invariant @ledger == old @ledger
     invariant 0 <= done <= sectors.size and groups[at..].flat_map(rest => rest) == sectors[done..]
     invariant none_promoted(old @blocks.all, @blocks.all)
     invariant 0 <= old @capacity - @capacity <= min(done, most)
@@ -169,8 +170,17 @@ fn Layer.those_marked(self, sectors: [Int], mark: Mark) -> List<Int> {
   }
 
   var marked = sectors.filter(sector => mark_of(@mapping.get(sector)) == mark)
+  spec listed = marked
+
+  // These steps make the proof several times as fast.
+  prove every sector: Int {
+    listed.has(sector) == (sectors.has(sector) and @state(sector) == mark)
+  }
+
   marked.sort_by_int(sector => sector)
+  prove every sector: Int { marked.has(sector) == listed.has(sector) }
   marked.dedup()
+  prove every sector: Int { marked.has(sector) == listed.has(sector) }
   marked
 }
 
@@ -178,18 +188,16 @@ fn Layer.those_marked(self, sectors: [Int], mark: Mark) -> List<Int> {
 // because freeing sectors is how a host gets room back.
 fn Layer.record(edit self, sectors: [Int], mark: Mark) {
   proved require not @needs_mount
-  proved require every sector in sectors { @state(sector) is not none }
+  proved require every sector in sectors { @ledger.covers(@ledger.home_of(sectors[0]), sector) }
   claim keeps_promises(old self, self)
 
   address = @ledger.address_for(sectors[0])
   var page = List.filled(@sector_size(), u8(0))
-  @ledger.describe(@mapping, address, edit page)
-  for sector in sectors { @ledger.set_mark(edit page, sector, mark) }
   loop {
     invariant keeps_promises(old self, self)
 
     has_room = @make_room(@reserve.working_pages + 1) or @blocks.free > 0
     if not has_room { fail Problem.no_room }
-    if @append(address, page) { return }
+    if @append_ledger(address, edit page, sectors, mark) { return }
   }
 }
