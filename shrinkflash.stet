@@ -6,12 +6,13 @@
 
 pub module
 
-part layer/collection, layer/health, layer/mounting, layer/negotiation
+part layer/collection, layer/health, layer/mounting, layer/negotiation, layer/promises
 
 import ./flash { Density, Flash, Geometry, PowerLost, Tag }
 import ./layer/blocks { Block, Blocks, none_promoted, same_states }
 import ./layer/ledger { Ledger, Mark, mark_of }
 import ./layer/mapping { Entry, Location, Mapping }
+import ./layer/pages { Pages, keeps_faults }
 import ./layer/reserve { Reserve }
 
 pub data Policy {
@@ -68,6 +69,7 @@ pub unique type Layer {
   blocks: Blocks,
   mapping: Mapping,
   ledger: Ledger,
+  pages: Pages = Pages.new(),
   // The blocks whose data should be moved soon, even if that gains no room.
   due: Set<Int> = Set(),
   // This is set while the chip is being changed, so it stays set if the power fails then. There's
@@ -104,6 +106,8 @@ pub unique type Layer {
   }
   claim every pub method except [release] { @capacity == old @capacity }
 
+  claim every method { keeps_faults(old @pages, @pages) }
+
   // Only a failure sets this, and nothing clears it.
   claim every method {
     if succeeds or old @needs_mount { @needs_mount == old @needs_mount }
@@ -119,37 +123,8 @@ claim never uses Flash.erase except [Blocks.recycle]
 claim never uses Flash.retire except [Blocks.recycle]
 
 // Only `append` programs a page. It and `recycle` need a layer that hasn't had a change cut off.
-claim never uses Flash.program except [Layer.append]
-
-spec fn leaves_chip_alone() -> Bool {
-  Flash.program never called and Flash.erase never called and Flash.retire never called
-}
-
-// What `state_of` gives for a sector, or none if there's no such sector.
-pub spec fn Layer.state(self, sector: Int) -> SectorState? {
-  if not 0 <= sector < @sectors { return none }
-  match @mapping.entries[sector] {
-    :empty => :free
-    :released => :released
-    :stored(_) => :in_use
-  }
-}
-
-// A sector is as it was, though its data may be in another page.
-pub spec fn is_kept(before: Layer, after: Layer, sector: Int) -> Bool {
-  after.state(sector) == before.state(sector)
-}
-
-pub spec fn keeps_sectors(before: Layer, after: Layer) -> Bool {
-  every sector: Int { is_kept(before, after, sector) }
-}
-
-// What the helpers that move data have in common.
-spec fn keeps_promises(before: Layer, after: Layer) -> Bool {
-  after.capacity == before.capacity
-    and none_promoted(before.blocks.all, after.blocks.all)
-    and keeps_sectors(before, after)
-}
+claim never uses Flash.program except [Pages.program]
+claim never uses Pages.program except [Layer.append]
 
 pub fn Layer.sector_size(self) -> Int { @geometry.page_size }
 
@@ -166,6 +141,25 @@ pub fn Layer.blocks_at(self, density: Density) -> Int {
 pub fn Layer.read(edit self, sector: Int, edit into: [u8]) fails Problem | PowerLost uses Flash {
   claim not fails Problem.no_room and not fails Problem.needs_mount
   claim leaves_chip_alone()
+  claim if succeeds and @is_chip_faithful() {
+    match (old self).content(sector) {
+      :zeros => every byte in into { byte == 0 }
+      :holds(bytes) => into == bytes
+      :unseen => true
+      :lost | :absent => false
+    }
+  }
+
+  // It only fails for a reason.
+  claim if fails Problem(problem) {
+    match problem {
+      :no_such_sector(_) => @state(sector) is none
+      :released(_) => @state(sector) == :released
+      :wrong_size => into.size != @geometry.page_size
+      :unreadable(_) => @may_be_lost(sector) or (old self).content(sector) is :lost | :unseen
+      else => false
+    }
+  }
 
   @check_transfer(sector, into.size)
   if @mapping.get(sector) is :stored(at) {
@@ -180,7 +174,7 @@ pub fn Layer.read(edit self, sector: Int, edit into: [u8]) fails Problem | Power
 // Returns false if the page's data is lost.
 fn Layer.load(edit self, address: Int, at: Location, edit into: [u8]) -> Bool {
   @read_page(at, edit into)
-    and Flash.read_tag(at.block, at.page) is :tagged(tag)
+    and @pages.read_tag(at) is :tagged(tag)
     and tag.address == address
     and not tag.is_lost
 }
@@ -189,7 +183,10 @@ fn Layer.load(edit self, address: Int, at: Location, edit into: [u8]) -> Bool {
 // host to release sectors, each write returns its request.
 pub fn Layer.write(edit self, sector: Int, bytes: [u8]) -> Request? fails Problem | PowerLost
     uses Flash {
-  claim if succeeds { @state(sector) == :in_use }
+  claim if succeeds {
+    @state(sector) == :in_use and @content(sector) == :holds(bytes)
+  }
+
   claim if fails { keeps_sectors(old self, self) }
   claim every other: Int { other == sector or is_kept(old self, self, other) }
   claim if (old self).state(sector) == :released { fails Problem.released(sector) }

@@ -10,7 +10,9 @@ fn Layer.append(edit self, address: Int, bytes: [u8], is_lost: Bool = false) -> 
   claim @capacity == old @capacity and none_promoted(old @blocks.all, @blocks.all)
   claim every other: Int { other == address or is_kept(old self, self, other) }
   claim if succeeds and result {
-    @state(address) is none | some(:in_use)
+    @state(address) is none
+      or (@state(address) == :in_use
+        and @content(address) == if is_lost { Content.lost } else { Content.holds(bytes) })
   } else {
     is_kept(old self, self, address)
   }
@@ -26,7 +28,7 @@ fn Layer.append(edit self, address: Int, bytes: [u8], is_lost: Bool = false) -> 
   Block { sequence, is_tired, .. } = @blocks.all[at.block]
   tag = Tag { address: u32(address), is_lost, sequence, is_tired, sectors: u32(@sectors) }
   @needs_mount = true
-  errors = Flash.program(at.block, at.page, tag, bytes)
+  errors = @pages.program(at, tag, bytes)
   @needs_mount = false
   @note_program(at.block, errors)
   if errors is none { return false }
@@ -132,6 +134,7 @@ fn Layer.recycle(edit self, block: Int, may_downgrade: Bool) {
   claim keeps_promises(old self, self)
 
   @needs_mount = true
+  @pages.forget(block)
   @blocks.recycle(block, may_downgrade)
   @needs_mount = false
   _ = @due.swap_remove(block)
@@ -144,7 +147,7 @@ fn Layer.move(edit self, from: Location, edit buffer: [u8]) {
   proved require not @needs_mount
   claim keeps_promises(old self, self)
 
-  :tagged(tag) = Flash.read_tag(from.block, from.page) else fail Problem.corrupt
+  :tagged(tag) = @pages.read_tag(from) else fail Problem.corrupt
   if tag.address >= @mapping.size or @mapping.get(tag.address) != :stored(from) {
     fail Problem.corrupt
   }

@@ -60,7 +60,7 @@ fn Layer.schedule_if_tired(edit self, block: Int) {
 
 // Reads a page and notes its errors. Returns false if it's beyond repair.
 fn Layer.read_page(edit self, at: Location, edit into: [u8]) -> Bool {
-  errors = Flash.read(at.block, at.page, edit into) else {
+  errors = @pages.read(at, edit into) else {
     @blocks.mark_tired(at.block)
     _ = @due.add(at.block)
     return false

@@ -193,12 +193,14 @@ fn Layer.replay_block(edit self, block: Int) -> Location? {
 
 // A sector is released if and only if a page of the ledger says so, unless it was written later.
 spec fn Layer.is_as_marked(self, sector: Int, written_at: Location, page: [u8]) -> Bool {
-  is_newer =
-    @mapping.entries.get(sector) is some(:stored(at)) and is_later(@blocks.all, at, written_at)
-  is_newer or (@state(sector) == :released) == (@ledger.says(page, sector) == :released)
+  entry = @mapping.entries.get(sector) else return false
+  is_newer = entry is :stored(at) and is_later(@blocks.all, at, written_at)
+  is_newer or (entry is :released) == (@ledger.says(page, sector) == :released)
 }
 
 spec fn Layer.follows(self, address: Int, written_at: Location, page: [u8]) -> Bool {
+  opaque
+
   every sector: Int {
     if @ledger.covers(address, sector) { @is_as_marked(sector, written_at, page) }
   }
@@ -245,13 +247,47 @@ fn Layer.apply_ledger(edit self) -> Bool {
     }
 
     :stored(at) = @mapping.get(address) else continue
+    spec before = self
     if not (@read_page(at, edit page) and @apply_ledger_page(address, at, page)) {
       _ = @due.add(at.block)
       is_whole = false
     }
+
+    // Each page only affects its own sectors, so what the earlier ones said still holds.
+    prove every sector in 0..@sectors {
+      @ledger.home_of(sector) == address
+        or @mapping.entries[sector] == before.mapping.entries[sector]
+    }
+
+    prove every done in @sectors..address { @mapping.entries[done] == before.mapping.entries[done] }
+    prove every done in @sectors..address {
+      if @mapping.entries[done] is :stored(earlier) {
+        every bytes: List<u8> {
+          if before.follows(done, earlier, bytes) { @follows(done, earlier, bytes) }
+        }
+      }
+    } by {
+      still_follows(before, self, done)
+    }
+
+    prove if is_whole { @has_applied(address) }
   }
 
   is_whole
+}
+
+proof fn still_follows(before: Layer, after: Layer, address: Int) {
+  require after.ledger == before.ledger, same_states(before.blocks.all, after.blocks.all)
+  require every sector in 0..before.sectors {
+    before.ledger.home_of(sector) != address
+      or after.mapping.entries[sector] == before.mapping.entries[sector]
+  }
+
+  claim every at: Location {
+    every bytes: List<u8> {
+      if before.follows(address, at, bytes) { after.follows(address, at, bytes) }
+    }
+  }
 }
 
 fn Layer.apply_ledger_page(edit self, address: Int, written_at: Location, page: [u8]) -> Bool {
