@@ -2,7 +2,7 @@
 // the whole library are checked against all of them.
 
 import ./flash { Flash }
-import ./shrinkflash { Layer }
+import ./shrinkflash { Layer, Problem }
 import ./simulation { Chip }
 
 pub type Call = write(Int, List<u8>) | trim(List<Int>) | patrol
@@ -23,4 +23,58 @@ pub fn run_without_releasing(edit layer: Layer, edit chip: Chip, calls: [Call]) 
       continue
     }
   }
+}
+
+pub type OtherCall =
+  | write(Int, List<u8>)
+  | read(Int)
+  | trim(List<Int>)
+  | release(List<Int>)
+  | patrol
+  | patrol_block(Int)
+
+spec fn discards(call: OtherCall, sector: Int) -> Bool {
+  (call is :write(written, _) and written == sector)
+    or (call is :trim(sectors) and sectors.has(sector))
+}
+
+// Whatever a host does between a write and a read, and whichever of those calls fail, it reads what
+// it wrote. It's only told that the sector is unreadable if the chip failed to read it. This
+// supposes that the chip gives no wrong answers, and that the host doesn't mount it again.
+pub fn write_and_read_back(
+  edit layer: Layer,
+  sector: Int,
+  bytes: [u8],
+  between: [OtherCall],
+  edit into: [u8],
+) -> Bool uses Flash {
+  spec leaves_it = every call in between { not discards(call, sector) }
+
+  claim if succeeds and leaves_it and layer.is_chip_faithful() {
+    if result { into == bytes } else { layer.may_be_lost(sector) }
+  }
+
+  _ = layer.write(sector, bytes)
+  for call in between {
+    invariant if leaves_it {
+      layer.state(sector) == :in_use
+        and (layer.content(sector) == :holds(bytes)
+          or (layer.content(sector) is :lost and layer.may_be_lost(sector))
+          or not layer.is_chip_faithful())
+    }
+
+    match call {
+      :write(other, data) => _ = layer.write(other, data)
+      :read(other) => layer.read(other, edit into)
+      :trim(sectors) => layer.trim(sectors)
+      :release(sectors) => _ = layer.release(sectors)
+      :patrol => _ = layer.patrol()
+      :patrol_block(block) => _ = layer.patrol_block(block)
+    } catch _ {
+      continue
+    }
+  }
+
+  layer.read(sector, edit into) catch Problem.unreadable(_) { return false }
+  true
 }
