@@ -103,6 +103,33 @@ test "tags that this layer didn't write are refused" {
   expect Layer.mount() fails :corrupt
 }
 
+test "a chip that claims more sectors than it has pages is refused" {
+  _ = Flash.program(0, 0, Tag { address: 0, sequence: 1, sectors: 577 }, page_of(0))
+  expect Layer.mount() fails :corrupt
+}
+
+test "a ledger page whose bits aren't marks is reported, and is mended after a lossy mount" {
+  var layer = Layer.format()
+  put(edit layer, 0, 1)
+  sectors = u32(layer.sectors)
+  _ = Flash.program(0, 2, Tag { address: sectors, sequence: 1, sectors }, [0xff; 8])
+  expect Layer.mount() fails :ledger_damaged
+
+  layer = Layer.mount_lossy()
+  put(edit layer, 100, 2)
+  layer = Layer.mount()
+  expect get(edit layer, 0) == 1 and layer.used == 2 and layer.capacity == layer.sectors
+}
+
+test "writing goes on in the same block after a restart" {
+  _ = Layer.format()
+  for sector in 0..11 {
+    var layer = Layer.mount()
+    put(edit layer, sector, 1)
+    expect copies_of(sector) == [(0, sector + 1)]
+  }
+}
+
 test "a density above the chip's own is refused" {
   Flash.density.answer_next(4)
   expect Layer.format() fails :corrupt
@@ -112,11 +139,9 @@ test "a block is kept if a live page's tag can't be read as it's moved" {
   var layer = Layer.format()
   fill(edit layer)
   Flash.damage(1, 0, 30)
-  Flash.read_tag.answer_next(each(Spare.spoiled, :tagged(Tag {
-    address: 0,
-    sequence: 1,
-    sectors: 1,
-  })))
+  tag = Tag { address: 0, sequence: 1, sectors: 1 }
+  beyond = Tag { ..tag, address: 0xffff_ffff }
+  Flash.read_tag.answer_next(each(Spare.spoiled, :tagged(tag), :tagged(beyond)))
 
   expect layer.patrol_block(1) fails :corrupt
   expect Flash.erase never called and is_as_filled(edit layer)

@@ -144,9 +144,11 @@ test "at the safe limit, a new sector is refused and an old one can still be rew
 test "trims and releases can use the last blank pages, and then the device is read-only" {
   with Flash = Chip.new(small) {
     var layer = Layer.format()
-    for sector in 0..23 { put(edit layer, sector, 1000 + sector) }
+    written = each(23, 31)
+    for sector in 0..written { put(edit layer, sector, 1000 + sector) }
 
-    // Two blocks are full, and one is blank. That's far less than collection keeps ready.
+    // That leaves 12 blank pages, which is far less than collection keeps ready, or 4, which is too
+    // few to collect any block.
     for block in 3..small.blocks { Flash.retire(block) }
     layer = Layer.mount()
     expect put(edit layer, 0, 1) fails :no_room
@@ -159,7 +161,7 @@ test "trims and releases can use the last blank pages, and then the device is re
     for restarts in 0..2 {
       if restarts > 0 { layer = Layer.mount() }
       expect layer.capacity == layer.sectors - 1 and layer.state_of(100) == :free
-      for sector in 1..23 { expect get(edit layer, sector) == 1000 + sector }
+      for sector in 1..written { expect get(edit layer, sector) == 1000 + sector }
     }
   }
 }

@@ -2,7 +2,7 @@ import random
 import ../flash { Flash }
 import ../shrinkflash { Layer }
 import ../simulation { Chip, Quality }
-import ./helpers { copies_of, fill, get, is_as_filled, put, small }
+import ./helpers { copies_of, fill, get, is_as_filled, numbers, put, small }
 
 with Flash = Chip.new(small, Quality { spread_percent: 0 })
 
@@ -59,4 +59,46 @@ test "patrols go on saving data after writes have been refused" {
 
     expect is_as_filled(edit layer)
   }
+}
+
+test "a patrol looks at every page of a block" {
+  var layer = Layer.format()
+  fill(edit layer)
+  Flash.damage(1, each(0..12), 30)
+  expect layer.patrol_block(1) is none
+  expect Flash.erases_of(1) == 1 and is_as_filled(edit layer)
+}
+
+// A full device with 27 blank pages, which is too few for a downgrade.
+fn layer_without_room() -> Layer {
+  var layer = Layer.format()
+  fill(edit layer)
+  for block in 37..small.blocks { Flash.retire(block) }
+  Layer.mount()
+}
+
+test "without room for a downgrade, fading data is moved and its block keeps its density" {
+  var layer = layer_without_room()
+  Flash.damage(1, 0, 41)  // Block 1 loses sector 11, and so needs a downgrade.
+  Flash.damage(1, 1, 30)
+  request = layer.patrol_block(1)
+  expect request is not none and request == layer.request()
+  expect Flash.erases_of(1) == 1 and Flash.density_of(1) == 3 and get(edit layer, 12) == 1012
+}
+
+test "a downgrade that had to wait is done once there's room, by a patrol or by writes" {
+  var layer = layer_without_room()
+  Flash.damage(1, 0, 41)  // Block 1 loses sector 11, and so needs a downgrade.
+  _ = layer.patrol_block(1)
+  expect Flash.erase never called
+
+  layer.trim([11] + numbers(200, layer.sectors))
+  expect Flash.density_of(1) == 3
+  if each(true, false) {
+    _ = layer.patrol_block(1)
+  } else {
+    for _ in 0..small.pages() { put(edit layer, 200, 1) }
+  }
+
+  expect Flash.density_of(1) == 2 and get(edit layer, 12) == 1012
 }

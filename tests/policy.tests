@@ -1,6 +1,6 @@
 // The policy isn't stored on the chip, so each way of starting a layer has to follow its own.
 
-import ../flash { Flash }
+import ../flash { Flash, Geometry }
 import ../shrinkflash { Layer, Policy, Request }
 import ../simulation { Chip, Quality }
 import ./helpers { copies_of, fill, get, put, small }
@@ -32,6 +32,25 @@ test "data is moved at the policy's share of the error correction" {
   Flash.damage(block, page, errors)
   _ = layer.patrol()
   expect Flash.erases_of(block) == erases and get(edit layer, 3) == 1003
+}
+
+test "the shares are of the chip's own error correction" {
+  (errors, erases) = each((74, 0), (75, 1))
+  with Flash = Chip.new(Geometry { ..small, correctable_bits: 100 }) {
+    var layer = Layer.format()
+    fill(edit layer)
+    Flash.damage(1, 0, errors)
+    _ = layer.patrol()
+    expect Flash.erases_of(1) == erases
+  }
+}
+
+test "a block takes no more pages once a new one needs the policy's share for fading" {
+  (fading_percent, programs) = each((50, 1), (75, 12))
+  Flash.wear(2, 780)  // That's about 24 of the 40 bits.
+  var layer = start(each(Start.all), Policy { fading_percent })
+  fill(edit layer)
+  expect Flash.program.calls.count(call => call.args.block == 2) == programs
 }
 
 test "a new chip holds back the policy's share" {

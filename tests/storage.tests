@@ -15,12 +15,12 @@ test "a sector reads as zeros until it's written, and then as its last write" {
 }
 
 test "a bad sector number or buffer is refused" {
-  var layer = Layer.format(), short = [u8(0); 7]
+  var layer = Layer.format(), misfit = List.filled(each(0, 7, 9), u8(0))
   sector = each(Int.min_value(), -1, layer.sectors, Int.max_value())
   expect get(edit layer, sector) fails :no_such_sector(_)
   expect put(edit layer, sector, 1) fails :no_such_sector(_)
-  expect layer.write(0, short) fails :wrong_size
-  expect layer.read(0, edit short) fails :wrong_size
+  expect layer.write(0, misfit) fails :wrong_size
+  expect layer.read(0, edit misfit) fails :wrong_size
 }
 
 test "formatting never destroys data" {
