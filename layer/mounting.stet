@@ -9,6 +9,12 @@ const max_sequence = 1 << 62
 // Sets up a chip that holds nothing yet, with as many sectors as it has comfortable room for.
 pub fn Layer.format(policy: Policy = Policy {}) -> Layer fails Problem | PowerLost uses Flash {
   claim if succeeds { result.capacity == result.sectors > 0 and result.used == 0 }
+  claim if succeeds {
+    every number, block in result.blocks.all {
+      any Flash.density(asked) returned density { asked == number and block.density <= density }
+    }
+  }
+
   claim if fails Problem.already_formatted { leaves_chip_alone() }
 
   geometry = Flash.geometry()
