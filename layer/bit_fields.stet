@@ -48,13 +48,9 @@ pub fn store(edit bytes: [u8], bit: Int, width: Width, value: u64) {
     } by {
       if 8 * (bit >> 3) <= n < 8 * (bit >> 3) + 64 {
         prove bit_at(bytes, n) == has_bit(after, n - 8 * (bit >> 3))
-        prove bit_at(old bytes, n) == has_bit(before, n - 8 * (bit >> 3))
-      } else {
-        prove bytes[n >> 3] == (old bytes)[n >> 3]
       }
     }
 
-    field_is_its_bits(bytes, bit, width)
     no_high_bits(value, width)
     same_bits(value_at(bytes, bit, width), value)
     prove every other: Int {
@@ -73,11 +69,6 @@ pub fn store(edit bytes: [u8], bit: Int, width: Width, value: u64) {
 
 fn mask(width: Width) -> u64 { (u64(1) << width) - 1 }
 
-pub proof fn zeros_hold_zero(bytes: [u8], bit: Int, width: Width) {
-  require every byte in bytes { byte == 0 }
-  claim value_at(bytes, bit, width) == 0
-}
-
 spec fn bit_at(bytes: [u8], n: Int) -> Bool {
   0 <= n < 8 * bytes.size and has_bit(bytes[n >> 3], n & 7)
 }
@@ -94,14 +85,6 @@ proof fn field_is_its_bits(bytes: [u8], bit: Int, width: Width) {
   }
 
   word_is_its_bytes(bytes, bit >> 3)
-  extracted_bits(bytes.load_le64(bit >> 3), bit & 7, width)
-}
-
-proof fn extracted_bits(word: u64, shift: Int, width: Width) {
-  require 0 <= shift < 8
-  claim every k in 0..64 {
-    has_bit((word >> shift) & mask(width), k) == (k < width and has_bit(word, shift + k))
-  }
 }
 
 proof fn replaced_bits(word: u64, shift: Int, width: Width, value: u64) {

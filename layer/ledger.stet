@@ -84,11 +84,6 @@ pub fn Ledger.describe(self, mapping: Mapping, address: Int, edit page: [u8]) {
 
     set_at(edit page, sector - first, mark_of(mapping.get(sector)))
   }
-
-  prove every sector in first..end { @says(page, sector) == mark_at(page, sector - first) } by {
-    prove sector / (4 * @page_size) == address - @sectors
-    prove sector % (4 * @page_size) == sector - first
-  }
 }
 
 // Returns none if the bits aren't a mark.
@@ -122,11 +117,6 @@ fn set_at(edit page: [u8], position: Int, mark: Mark) {
   edit byte = page[position >> 2]
   proof other_marks_stay(byte, position & 3, u8(Int(mark)))
   byte = (byte & ~(u8(3) << shift)) | (u8(Int(mark)) << shift)
-  prove every other in 0..4 * page.size {
-    other == position or mark_at(page, other) == mark_at(old page, other)
-  } by {
-    cases other >> 2 == position >> 2
-  }
 }
 
 proof fn other_marks_stay(byte: u8, slot: Int, bits: u8) {

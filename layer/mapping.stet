@@ -43,11 +43,6 @@ pub fn Mapping.new(geometry: Geometry, size: Size) -> Mapping {
 
   entry_bits = Int(u64(first_page_code + geometry.pages() - 1).bit_width())
   bytes = List.filled(size * entry_bits / 8 + bit_fields.padding, u8(0))
-  prove every address in 0..size {
-    bit_fields.value_at(bytes, address * entry_bits, entry_bits) == 0
-  } by {
-    bit_fields.zeros_hold_zero(bytes, address * entry_bits, entry_bits)
-  }
 
   Mapping {
     bytes,

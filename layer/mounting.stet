@@ -84,8 +84,6 @@ fn survey(geometry: Geometry) -> (Blocks, u32?) {
 
   var all = List<Block>(), sectors: u32? = none
   for number in 0..geometry.blocks {
-    invariant all.size == number and has_chips_densities(all)
-
     var block = Block {
       state: :closed,
       density: Flash.density(number),
@@ -140,9 +138,6 @@ fn replay_log(policy: Policy) -> Layer {
   prove order.all_distinct(block => block)
   for done, block in order {
     invariant same_states(surveyed, layer.blocks.all)
-    invariant every later in order {
-      layer.blocks.all.get(later) is some(it) and it.state is :closed
-    }
 
     invariant every i in done..order.size {
       every entry in layer.mapping.entries { not entry.is_in(order[i]) }
@@ -180,9 +175,6 @@ fn Layer.replay_block(edit self, block: Int) -> Location? {
   claim if succeeds and result is some(at) { @blocks.is_written(at) and @maps_nothing_from(at) }
 
   for page in 0..@blocks.size_of(block) {
-    invariant same_states(old @blocks.all, @blocks.all)
-    invariant @maps_nothing_from(Location { block, page })
-
     match Flash.read_tag(block, page) {
       :blank => return Location { block, page }
       :spoiled => {}
@@ -243,7 +235,6 @@ fn Layer.apply_ledger(edit self) -> Bool {
 
   var page = List.filled(@sector_size(), u8(0)), is_whole = true
   for address in @sectors..@mapping.size {
-    invariant same_states(old @blocks.all, @blocks.all)
     invariant every sector in 0..@sectors {
       @ledger.home_of(sector) < address or @state(sector) != :released
     }
@@ -312,7 +303,6 @@ fn Layer.apply_ledger_page(edit self, address: Int, written_at: Location, page: 
   var is_whole = true
   (first, end) = @ledger.span_of(address)
   for sector in first..end {
-    invariant same_states(old @blocks.all, @blocks.all)
     invariant every other in 0..@mapping.size {
       first <= other < sector or @mapping.entries[other] == (old @mapping.entries)[other]
     }

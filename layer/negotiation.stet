@@ -114,9 +114,7 @@ fn Layer.set_entries(edit self, sectors: [Int], entry: Entry) {
   prove groups.flat_map(group => group) == sectors
   spec var done = 0
   for at, group in groups {
-    invariant @ledger == old @ledger
     invariant 0 <= done <= sectors.size and groups[at..].flat_map(rest => rest) == sectors[done..]
-    invariant none_promoted(old @blocks.all, @blocks.all)
     invariant 0 <= old @capacity - @capacity <= min(done, most)
     invariant every i in 0..done { @state(sectors[i]) == mark_of(entry) }
     invariant every sector: Int {
@@ -147,8 +145,6 @@ fn Layer.place_all(edit self, sectors: [Int], entry: Entry) {
   }
 
   for done, sector in sectors {
-    invariant same_states(old @blocks.all, @blocks.all)
-    invariant 0 <= old @capacity - @capacity <= if entry is :released { done } else { 0 }
     invariant every other: Int {
       if sectors[..done].has(other) {
         @state(other) == mark_of(entry)
