@@ -7,6 +7,7 @@
 pub module
 
 part layer/collection, layer/health, layer/mounting, layer/negotiation, layer/promises
+part proofs/layer
 
 import ./flash { Density, Flash, Geometry, PowerLost, Tag }
 import ./layer/blocks { Block, Blocks, none_promoted, same_states }
@@ -82,9 +83,16 @@ pub unique type Layer {
   // The sectors that hold data.
   pub readonly used: Int = 0,
 }
+  // The parts are all for the same chip and the same sectors.
   claim @blocks.geometry == @geometry
   claim @mapping.blocks == @geometry.blocks
   claim @mapping.block_pages == @geometry.rows * @geometry.density
+  claim @ledger.page_size == @geometry.page_size
+  claim @ledger.sectors == @sectors and @sectors <= @mapping.size
+  claim every sector in 0..@sectors { @ledger.home_of(sector) < @mapping.size }
+  claim every method {
+    @ledger == old @ledger and @mapping.size == old @mapping.size
+  }
 
   // The mapping only names pages that have been programmed, and not erased since.
   claim every entry in @mapping.entries {
@@ -96,26 +104,20 @@ pub unique type Layer {
     block.live == @mapping.entries.count(entry => entry.is_in(number))
   }
 
-  claim @ledger.sectors == @sectors and @sectors <= @mapping.size
-  claim every sector in 0..@sectors { @ledger.home_of(sector) < @mapping.size }
-  claim @ledger.page_size == @geometry.page_size
+  // The counts that a host sees are those of the mapping.
   claim @capacity == @mapping.entries[..@sectors].count(entry => entry is not :released)
   claim @used == @mapping.entries[..@sectors].count(entry => entry is :stored(_))
-  claim every method {
-    @ledger == old @ledger and @mapping.size == old @mapping.size
-  }
-  claim every pub method except [release] { @capacity == old @capacity }
 
+  // These cover a call that's added later too, unless it's listed and says what it changes.
+  claim every pub method except [release] { @capacity == old @capacity }
+  claim every pub method except [write, trim, release] { keeps_sectors(old self, self) }
+  claim every pub method { none_promoted(old @blocks.all, @blocks.all) }
   claim every method { keeps_faults(old @pages, @pages) }
 
   // Only a failure sets this, and nothing clears it.
   claim every method {
     if succeeds or old @needs_mount { @needs_mount == old @needs_mount }
   }
-
-  // A call that's added later changes no sector, unless it's listed here and says which.
-  claim every pub method except [write, trim, release] { keeps_sectors(old self, self) }
-  claim every pub method { none_promoted(old @blocks.all, @blocks.all) }
 
 // Nothing erases or retires a block but `Layer.recycle`, which needs one that no address maps to.
 claim never uses Blocks.recycle except [Layer.recycle]

@@ -56,13 +56,6 @@ pub fn Layer.mount_lossy(policy: Policy = Policy {}) -> Layer fails Problem | Po
   layer
 }
 
-// Each block's density is the one that the chip gave for it.
-spec fn has_chips_densities(blocks: [Block]) -> Bool {
-  every number, block in blocks {
-    any Flash.density(asked) returned density { asked == number and density == block.density }
-  }
-}
-
 fn empty_layer(geometry: Geometry, policy: Policy, take blocks: Blocks, sectors: Size) -> Layer {
   proved require blocks.geometry == geometry and every block in blocks.all { block.live == 0 }
   claim identical(result.blocks, blocks)
@@ -138,7 +131,6 @@ fn replay_log(policy: Policy) -> Layer {
   prove order.all_distinct(block => block)
   for done, block in order {
     invariant same_states(surveyed, layer.blocks.all)
-
     invariant every i in done..order.size {
       every entry in layer.mapping.entries { not entry.is_in(order[i]) }
     }
@@ -154,13 +146,6 @@ fn replay_log(policy: Policy) -> Layer {
   if first_blank is some(at) { layer.blocks.reopen(at) }
   for block in order { layer.schedule_if_tired(block) }
   layer
-}
-
-// No address maps to this page, or to a later one in its block.
-spec fn Layer.maps_nothing_from(self, from: Location) -> Bool {
-  every entry in @mapping.entries {
-    if entry is :stored(at) and at.block == from.block { at.page < from.page }
-  }
 }
 
 // Returns the block's first blank page, if it has one.
@@ -187,41 +172,6 @@ fn Layer.replay_block(edit self, block: Int) -> Location? {
   }
 
   none
-}
-
-// A sector is released if and only if a page of the ledger says so, unless it was written later.
-spec fn Layer.is_as_marked(self, sector: Int, written_at: Location, page: [u8]) -> Bool {
-  entry = @mapping.entries.get(sector) else return false
-  is_newer = entry is :stored(at) and is_later(@blocks.all, at, written_at)
-  is_newer or (entry is :released) == (@ledger.says(page, sector) == :released)
-}
-
-spec fn Layer.follows(self, address: Int, written_at: Location, page: [u8]) -> Bool {
-  opaque
-
-  every sector: Int {
-    if @ledger.covers(address, sector) { @is_as_marked(sector, written_at, page) }
-  }
-}
-
-spec fn is_later(blocks: [Block], a: Location, b: Location) -> Bool {
-  blocks.get(a.block) is some(x)
-    and blocks.get(b.block) is some(y)
-    and (x.sequence > y.sequence or (x.sequence == y.sequence and a.page > b.page))
-}
-
-// What the chip gave for the page of the ledger at an address decides which of its sectors are
-// released. If it has no such page, none of them is.
-spec fn Layer.has_applied(self, address: Int) -> Bool {
-  if @mapping.entries.get(address) is some(:stored(at)) {
-    any Flash.read(block, page, bytes) returned some(_) {
-      block == at.block and page == at.page and @follows(address, at, bytes)
-    }
-  } else {
-    every sector: Int {
-      if @ledger.covers(address, sector) { @state(sector) != :released }
-    }
-  }
 }
 
 // Frees and releases the sectors that the ledger says to. Returns false if part of it is damaged,
@@ -271,20 +221,6 @@ fn Layer.apply_ledger(edit self) -> Bool {
   }
 
   is_whole
-}
-
-proof fn still_follows(before: Layer, after: Layer, address: Int) {
-  require after.ledger == before.ledger, same_states(before.blocks.all, after.blocks.all)
-  require every sector in 0..before.sectors {
-    before.ledger.home_of(sector) != address
-      or after.mapping.entries[sector] == before.mapping.entries[sector]
-  }
-
-  claim every at: Location {
-    every bytes: List<u8> {
-      if before.follows(address, at, bytes) { after.follows(address, at, bytes) }
-    }
-  }
 }
 
 fn Layer.apply_ledger_page(edit self, address: Int, written_at: Location, page: [u8]) -> Bool {

@@ -77,22 +77,6 @@ pub fn Layer.release(edit self, sectors: [Int]) -> Int fails Problem | PowerLost
   @capacity
 }
 
-// Of the first `end` sectors, those that leave the capacity are the free ones that were listed.
-proof fn count_released(before: Layer, after: Layer, listed: [Int], end: Int) {
-  require 0 <= end <= before.sectors, after.sectors == before.sectors
-  require every sector in 0..end {
-    (after.state(sector) == :released)
-      == (before.state(sector) == :released
-        or (listed.has(sector) and before.state(sector) == :free))
-  }
-
-  claim before.mapping.entries[..end].count(entry => entry is not :released)
-      - after.mapping.entries[..end].count(entry => entry is not :released)
-    == range_list(0, end).count(sector => listed.has(sector) and before.state(sector) == :free)
-
-  if end > 0 { count_released(before, after, listed, end - 1) }
-}
-
 // Frees or releases sectors, saving each page of the ledger before it takes effect.
 fn Layer.set_entries(edit self, sectors: [Int], entry: Entry) {
   spec most = if entry is :released { sectors.size } else { 0 }

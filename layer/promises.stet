@@ -59,3 +59,45 @@ spec fn keeps_promises(before: Layer, after: Layer) -> Bool {
     and none_promoted(before.blocks.all, after.blocks.all)
     and keeps_sectors(before, after)
 }
+
+// Each block's density is the one that the chip gave for it.
+spec fn has_chips_densities(blocks: [Block]) -> Bool {
+  every number, block in blocks {
+    any Flash.density(asked) returned density { asked == number and density == block.density }
+  }
+}
+
+// A sector is released if and only if a page of the ledger says so, unless it was written later.
+spec fn Layer.is_as_marked(self, sector: Int, written_at: Location, page: [u8]) -> Bool {
+  entry = @mapping.entries.get(sector) else return false
+  is_newer = entry is :stored(at) and is_later(@blocks.all, at, written_at)
+  is_newer or (entry is :released) == (@ledger.says(page, sector) == :released)
+}
+
+spec fn Layer.follows(self, address: Int, written_at: Location, page: [u8]) -> Bool {
+  opaque
+
+  every sector: Int {
+    if @ledger.covers(address, sector) { @is_as_marked(sector, written_at, page) }
+  }
+}
+
+spec fn is_later(blocks: [Block], a: Location, b: Location) -> Bool {
+  blocks.get(a.block) is some(x)
+    and blocks.get(b.block) is some(y)
+    and (x.sequence > y.sequence or (x.sequence == y.sequence and a.page > b.page))
+}
+
+// What the chip gave for the page of the ledger at an address decides which of its sectors are
+// released. If it has no such page, none of them is.
+spec fn Layer.has_applied(self, address: Int) -> Bool {
+  if @mapping.entries.get(address) is some(:stored(at)) {
+    any Flash.read(block, page, bytes) returned some(_) {
+      block == at.block and page == at.page and @follows(address, at, bytes)
+    }
+  } else {
+    every sector: Int {
+      if @ledger.covers(address, sector) { @state(sector) != :released }
+    }
+  }
+}
