@@ -80,24 +80,57 @@ being downgraded. One run gave:
 | Mounting | 0.7 s | 0.04 s |
 
 ## What's proved
-- Only `release` changes a mounted layer's capacity. It never raises it, lowers it by no more than
-  the number of sectors it was given, and leaves it alone if the mapping says that one holds data.
-- No call raises the density that the layer has on record for a block, and no block is erased at a
-  higher density than that.
-- A block is erased, downgraded or retired only when its count of live pages is zero.
-- A read is never refused for lack of room, and never programs, erases or retires anything.
-- The arithmetic of the reserve: a capacity that's reduced as asked is within the safe limit, and
-  one that draws no request would still be within it if a whole block were lost.
+These hold for every geometry and policy, and for calls that fail as well as those that succeed.
+The claims are on `Layer` and its methods, in the words of layer/promises.stet.
+
+- **Capacity.** It's always the number of sectors that aren't released, and `used` is the number
+  that hold data. Only `release` changes it. A release that succeeds lowers it by exactly the free
+  sectors that were listed, each counted once. If one of them holds data, none is released. A
+  mounted layer never gives a released sector back.
+- **Live data is moved first.** No block is erased, downgraded or retired while a sector or a page
+  of the ledger maps to it, and no page that's mapped is programmed again. Each block's count of
+  live pages agrees with the mapping, and the bit-packed mapping behaves as a plain list.
+- **No promotion.** Both mounts record the densities that the chip reports, and `format` records
+  none higher. No call raises one, and no block is erased at a higher density than its record. Once
+  a program, an erase or a retirement has been cut off, that layer never changes the chip again.
+- **Other sectors are left alone.** A write changes only its own sector, and one that's refused
+  changes none. A trim or a release changes only the listed sectors, and all that it should if it
+  succeeds. A read or a patrol changes none. This covers each sector's state, and its data as below.
+- **A read gives the last write,** whatever other calls came between, and zeros for a free sector.
+  A sector only becomes unreadable if the chip has failed to read one of its pages. This supposes
+  that the chip never returns other data or another tag than a page was programmed with. It covers
+  what was written since the layer was formatted or mounted.
+- **Reads continue.** A read is never refused for lack of room or because a change was cut off.
+  Neither a read nor a mount programs, erases or retires anything.
+- **The ledger.** The function that writes a page of it marks each sector with its state, or with
+  the one that it's being given. After `mount`, a sector is released just if the ledger page that
+  was read says so, unless the sector has a newer page.
+- **The arithmetic of the reserve.** A capacity that's reduced as asked is within the safe limit,
+  and one that draws no request would still be within it if a whole block were lost.
+
+## Where the proofs stop
+- They're about one `Layer`, from its mount on. They don't say that a mount finds what the last
+  layer left, or that a trim or a release has reached the chip when it returns.
+- What the chip was given and what it answered is noted, for proofs alone, by layer/pages.stet. The
+  claims about data rely on those notes being right, so read that file with them.
+- They don't say that a write, a trim or a release is ever accepted, or that a call ends.
 
 ## What's only tested
-- That a read returns the last write, that the mapping and the counts of live pages are right, and
-  that the capacity falls by exactly the sectors released.
-- That data, trims, releases and densities survive a restart. One test cuts the power before, during
-  and after each change to the chip in a run with downgrades and defects.
-- That writes are refused at the safe limit and not before, and that a host which always agrees can
-  keep the device full for its whole life.
-- The error thresholds, patrols and wear leveling.
+- That data, trims and releases survive a restart, and that a mount picks each address's newest
+  page. Two tests cut the power before, during and after each change to the chip, one in a run with
+  downgrades and defects and one with lost and fading pages.
+- What `mount_lossy` brings back, and that a damaged ledger or a foreign tag is reported.
+- That writes are refused at the safe limit and not before, that trims and releases can use the last
+  blank pages, and that a host which always agrees can keep the device full for its whole life.
+- The error thresholds, the policy, patrols, wear leveling and the choice of a block to collect.
 
-Several of these compare the layer with a plain list of sectors (tests/model.tests). Indexes and
-arithmetic that aren't proved safe are checked at run time, and the simulated chip panics if a block
-is promoted or a page is programmed out of order.
+tests/model.tests compares the layer with a plain list of sectors, on generated geometries and
+policies at one to four bits per cell. Its chip wears, breaks and loses power, and its data and
+ledger pages fade and are lost. The list says exactly which sectors may be unreadable.
+
+## What's checked at run time
+The layer panics if a block that it recycles isn't closed, if it has no blank page where it made
+room for one, or if its bit for a live page is wrong when the mapping changes. So it does at an
+index or a sum that's out of range, where that isn't proved. It fails with `:corrupt` if a page that
+it moves has a tag that the mapping doesn't agree with, and a read checks its page's tag. The
+simulated chip panics if a block is promoted or a page is programmed out of order.
