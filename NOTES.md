@@ -6,6 +6,10 @@
   system can mark the released ones as bad and needn't move anything.
 - **Does the layer have to survive a restart?** The spec doesn't say, but a tablet's battery runs
   out, so here every rule holds across a power cut at any moment.
+- **What if several blocks give out during one write?** On a chip that starts at one bit per cell, a
+  tired block is lost whole, and one write can use up what's left of the reserve. That write is then
+  refused before the host has been asked, which falls short of rule 6. Nothing is lost, `request()`
+  says what to give, and writes resume. Asking sooner would cost such a chip capacity.
 
 ## Rules that must always hold
 1. I read back what I last wrote. If the flash has lost it, I'm told, and never get other data.
@@ -30,8 +34,6 @@
 - The reserve is 12% of the chip, on top of seven blocks, a 256th of the pages and the ledger. The
   host is asked once a third of the 12% and one block are gone, and is asked for enough to restore
   it.
-- If several blocks give out during one write, as they can at one bit per cell, that write may be
-  refused before any has returned a request. `request()` then says what to give.
 - Writes are refused when the sectors in use would take two thirds of the 12% and two blocks. That
   goes by the data stored, so a host that stores little can go on writing without releasing
   anything.
