@@ -5,7 +5,7 @@ import random
 import ../flash { Flash, Geometry }
 import ../shrinkflash { Layer, Policy }
 import ../simulation { Chip, Quality }
-import ./helpers { get, numbers, put, small }
+import ./helpers { copies_of, get, numbers, put, small }
 
 // A host that keeps its device full, and gives up sectors that are scattered all over it.
 type Host {
@@ -95,5 +95,90 @@ test "a fading page doesn't cost the last blank pages, which a trim needs" {
     _ = layer.patrol()
     layer.trim([0])
     expect get(edit layer, 0) == 0 and get(edit layer, 23) == 1023
+  }
+}
+
+test "nor does harm to any other page, however few blank ones are left" {
+  (written, harmed, errors) = (each(24..35), each(0..35), each(30, 41))
+  with Flash = Chip.new(small) {
+    var layer = Layer.format()
+    for sector in 0..written { put(edit layer, sector, 1000 + sector) }
+    for block in 3..small.blocks { Flash.retire(block) }
+    layer = Layer.mount()
+
+    for (block, page) in copies_of(harmed) { Flash.damage(block, page, errors) }
+    _ = layer.patrol()
+    layer.trim([0])
+    expect layer.used == written - 1
+  }
+}
+
+// What a chip goes through. No block gets so worn that a program fails.
+type History {
+  wear_percent: Int,
+  later_wear_percent: Int,
+  // The share of the blocks that get the later wear, and the share that lose some pages.
+  worn_percent: Int,
+  harmed_percent: Int,
+  days: Int,
+}
+  where 0 <= wear_percent <= 93,
+    0 <= later_wear_percent <= 93,
+    0 <= worn_percent <= 100,
+    0 <= harmed_percent <= 100,
+    0 <= days <= 3000
+
+fn History.draw(edit rng: random.Rng) -> History {
+  History {
+    wear_percent: rng.below(94),
+    later_wear_percent: rng.below(94),
+    worn_percent: min(rng.below(200), 100),
+    harmed_percent: rng.below(2) * min(rng.below(200), 100),
+    days: rng.below(2) * rng.below(3000),
+  }
+}
+
+// The host's own erases hardly add to the wear of a chip that lasts this long.
+const erases_per_percent = 1000
+
+fn History.age(self, edit chip: Chip, geometry: Geometry, edit rng: random.Rng) {
+  chip.wait(u32(@days))
+  for block in 0..geometry.blocks {
+    if rng.below(100) < @worn_percent {
+      chip.wear(block, max(@later_wear_percent - @wear_percent, 0) * erases_per_percent)
+    }
+
+    if rng.below(100) < @harmed_percent {
+      for page in 0..geometry.rows * chip.density_of(block) {
+        if rng.below(3) == 0 { chip.damage(block, page, geometry.correctable_bits + 1) }
+      }
+    }
+  }
+}
+
+// All of it is drawn from the seed, since generated values lean toward small chips in good health.
+test "whatever a chip has been through, a host that agrees can go on writing" (seed: Int) {
+  set_time_limit(120s)
+  var rng = random.new(seed)
+  for _ in 0..4 {
+    geometry = Geometry {
+      blocks: rng.between(20, 80),
+      rows: rng.between(1, 6),
+      page_size: rng.between(1, 32),
+      density: rng.between(1, 4),
+    }
+
+    fading_percent = rng.between(1, 100)
+    tired_percent = rng.between(1, fading_percent)
+    policy = Policy { tired_percent, fading_percent, spare_percent: rng.below(30) }
+    history = History.draw(edit rng)
+    quality = Quality { endurance: 100 * erases_per_percent, spread_percent: 0, seed }
+
+    var chip = Chip.new(geometry, quality)
+    for block in 0..geometry.blocks { chip.wear(block, history.wear_percent * erases_per_percent) }
+    var host = with Flash = edit chip { new_host(policy, gives_singly: rng.below(2) == 0, seed) }
+    with Flash = edit chip { host.work() }
+    history.age(edit chip, geometry, edit rng)
+    with Flash = edit chip { host.work() }
   }
 }
