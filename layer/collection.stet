@@ -111,16 +111,21 @@ fn Layer.make_room(edit self, pages: Int) -> Bool {
 
 // Moves a closed block's live pages and then erases it. If failures use up the room first, the
 // block keeps the rest of its pages.
-fn Layer.collect(edit self, block: Int, may_downgrade: Bool = true) {
+fn Layer.collect(edit self, block: Int) {
   proved require not @needs_mount
   claim keeps_promises(old self, self)
 
+  moved = @blocks.all[block].live
   var at = Location { block, page: 0 }, buffer = List.filled(@sector_size(), u8(0))
   while @blocks.all[block].live > 0 {
     if @blocks.free == 0 { return }
     if @blocks.is_live(at) { @move(at, edit buffer) } else { at.page += 1 }
   }
 
+  // A downgrade waits if it gains nothing while the working pages are short. That can't be decided
+  // any sooner, since the move itself may find that the block is tired.
+  regained = @blocks.next_size(block)
+  may_downgrade = regained > moved or @blocks.free + regained >= @reserve.working_pages
   @recycle(block, may_downgrade)
 }
 
