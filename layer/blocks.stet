@@ -122,6 +122,11 @@ pub fn Blocks.size_of(self, block: Int) -> Int { @geometry.rows * @all[block].de
 // The pages that a block will have once it has been erased.
 pub fn Blocks.next_size(self, block: Int) -> Int { @geometry.rows * @all[block].next_density() }
 
+// The blank pages that aren't in the open block.
+pub fn Blocks.erased_pages(self) -> Int {
+  if @head is some(head) { @free - (@size_of(head.block) - head.page) } else { @free }
+}
+
 // Uses up the next blank page, which the caller has to program. Returns none if there isn't one.
 pub fn Blocks.take_page(edit self) -> Location? {
   claim if result is some(at) { not (old self).is_written(at) and @is_written(at) }

@@ -42,13 +42,14 @@ fn Layer.reaches(self, errors: Int, percent: Int) -> Bool {
 }
 
 // Takes what programming a page reported. A tired block is still sound enough to fill, which keeps
-// the blank pages from vanishing when many blocks tire together.
+// the blank pages from vanishing when many blocks tire together. One that's close to failing is
+// only filled if collection can't do without it.
 fn Layer.note_program(edit self, block: Int, errors: Int?) {
   if errors is some(count) and not @reaches(count, @policy.fading_percent) {
     if @reaches(count, @policy.tired_percent) { @blocks.mark_tired(block) }
   } else {
     @blocks.mark_tired(block)
-    @blocks.close(block)
+    if @blocks.erased_pages() >= @reserve.last_pages() { @blocks.close(block) }
   }
 
   @schedule_if_tired(block)
@@ -80,6 +81,13 @@ fn Layer.tend(edit self) -> Bool {
   claim keeps_promises(old self, self)
 
   block = any_of(@due) else return false
+
+  // Closing the open block would only waste its blank pages if its data has nowhere else to go.
+  if @blocks.all[block].state is :open and @blocks.all[block].live > @blocks.erased_pages() {
+    _ = @due.swap_remove(block)
+    return true
+  }
+
   @blocks.close(block)
 
   // A downgrade may give back fewer pages than the move takes.
