@@ -227,6 +227,21 @@ pub fn Blocks.cheapest(self) -> Int? {
   if @all[block].live < @next_size(block) { block } else { none }
 }
 
+// Returns the closed block with the most dead pages, of those whose live ones have room to move.
+// Unlike `cheapest`, this ignores downgrades, and has to look at every block.
+pub fn Blocks.most_dead(self) -> Int? {
+  var best: Int? = none, most = 0
+  for number, block in @all {
+    dead = @size_of(number) - block.live
+    if block.state is :closed and block.live <= @free and dead > most {
+      best = number
+      most = dead
+    }
+  }
+
+  best
+}
+
 fn Blocks.rerank(edit self, block: Int) {
   it = @all[block]
   density = it.next_density()

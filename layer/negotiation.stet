@@ -108,6 +108,7 @@ fn Layer.set_entries(edit self, sectors: [Int], entry: Entry) {
     prove done + group.size <= sectors.size and group == sectors[done..done + group.size]
     @record(group, mark_of(entry))
     @place_all(group, entry)
+    @replace_ledger_room()
     spec done += group.size
   }
 }
@@ -180,4 +181,14 @@ fn Layer.record(edit self, sectors: [Int], mark: Mark) {
     if not has_room { fail Problem.no_room }
     if @append_ledger(address, edit page, sectors, mark) { return }
   }
+}
+
+// Wins back the page that a record took, if blank ones are running out. Once the only dead pages
+// are in tired blocks, that means erasing one whose downgrade has to wait.
+fn Layer.replace_ledger_room(edit self) {
+  proved require not @needs_mount
+  claim keeps_promises(old self, self)
+
+  if @make_room(@reserve.last_pages()) { return }
+  if @blocks.most_dead() is some(block) { @collect(block) }
 }

@@ -426,3 +426,27 @@ test "a lost sector stays lost whichever change the power is cut in" {
     changes += 1
   }
 }
+
+test "it agrees whichever change the power is cut in, when blank pages are short" {
+  set_time_limit(120s)
+  (progress, is_worn) = (each(Progress.all), each(true, false))
+  var changes = 0
+  loop {
+    // Either every block is about to fail, or nearly every one has lost a page.
+    var host = new_host(endurance: 1000)
+    for sector in 0..host.model.size { host.write(sector) }
+    host.run(:churn(100))
+    if is_worn {
+      for block in 0..tiny.blocks { host.chip.wear(block, 900) }
+    } else {
+      for sector in 0..host.model.size by 2 { host.run(:lose(u8(sector))) }
+    }
+
+    host.chip.cut_power_after(changes, progress)
+    host.run(:churn(10))
+    for sector in 0..20 { host.change([sector], :free) }
+    host.compare()
+    if host.cuts == 0 { return }
+    changes += 1
+  }
+}
