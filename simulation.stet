@@ -83,6 +83,12 @@ pub fn Chip.damage(edit self, block: Int, page: Int, errors: Size) {
   @pages[@index_of(block, page)].errors = F32(errors)
 }
 
+// Makes a page blank and leaves the rest of its block alone, as an erase that's cut off may.
+pub fn Chip.erase_page(edit self, block: Int, page: Int) {
+  @pages[@index_of(block, page)] = Page {}
+  @blocks[block].programmed = min(@blocks[block].programmed, page)
+}
+
 // Lets that many more programs, erases and retirements finish, and cuts the power in the next one.
 pub fn Chip.cut_power_after(edit self, changes: Size, progress: Progress = :halfway) {
   @cut = PowerCut { changes_left: changes, progress }
@@ -128,7 +134,9 @@ pub Chip is Flash {
 
   fn program(edit self, block: Int, page: Int, tag: Tag, bytes: [u8]) -> Int? fails PowerLost {
     index = @index_of(block, page)
-    if page != @blocks[block].programmed { panic("pages are programmed once each, in order") }
+    if page != @blocks[block].programmed or @pages[index].spare is not :blank {
+      panic("pages are programmed once each, in order")
+    }
 
     progress = @begin_change()
     @programs += 1

@@ -172,3 +172,18 @@ test "after a cut in an erase, the old layer can't raise the density that the ch
   expect Flash.erase.calls.size == 1 and get(edit layer, 10) == 1
   expect Layer.mount().blocks_at(2) == Int(progress is :finished)
 }
+
+test "a block whose erase only reached its first pages doesn't bring old data back" {
+  var layer = Layer.format()
+  for value in 1..=2 {
+    for sector in 0..23 { put(edit layer, sector, value) }
+  }
+
+  // Block 1 has the first copies of sectors 11 to 22, so it could have been collected.
+  for page in 0..3 { Flash.erase_page(1, page) }
+  layer = Layer.mount()
+  for sector in 100..104 { put(edit layer, sector, 3) }
+
+  layer = Layer.mount()
+  for sector in 0..23 { expect get(edit layer, sector) == 2 }
+}
