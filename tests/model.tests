@@ -235,7 +235,20 @@ fn Host.recover(edit self, changing: [Int] = [], to: Sector = :free) {
     expect @layer.trim([]) fails :needs_mount
   }
 
+  @erase_in_part()
   @restart()
+}
+
+// A block that has no newest copy may be the one whose erase was cut off, and then any of its pages
+// may be blank.
+fn Host.erase_in_part(edit self) {
+  needed = @newest_copies().values().map(((block, _)) => block)
+  for block in 0..@geometry.blocks {
+    if needed.has(block) or @rng.below(2) == 0 { continue }
+    for page in 0..@geometry.rows * @chip.density_of(block) {
+      if @rng.below(2) == 0 { @chip.erase_page(block, page) }
+    }
+  }
 }
 
 fn Host.write(edit self, sector: Int) {
