@@ -65,7 +65,7 @@ pub port Flash {
 
   // Reads a page's tag, which has stronger protection than its data and doesn't fade. A page is
   // spoiled if a program or an erase of it didn't finish, and is blank only if it can be
-  // programmed.
+  // programmed. An erase that's cut off may leave each page blank, spoiled or as it was.
   read_tag(block: Int, page: Int) readonly -> Spare fails PowerLost
 
   // Returns how many bits had to be corrected, or none if the page is beyond repair.

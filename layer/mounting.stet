@@ -84,11 +84,12 @@ fn survey(geometry: Geometry) -> (Blocks, u32?) {
     }
 
     if block.density > geometry.density { fail Problem.corrupt }
+    pages = geometry.rows * block.density
     if block.density == 0 {
       block.state = :retired
-    } else if Flash.read_tag(number, 0) is :blank {
+    } else if is_blank(number, pages) {
       block.state = :erased
-    } else if first_tag(number, geometry.rows * block.density) is some(tag) {
+    } else if first_tag(number, pages) is some(tag) {
       if not 1 <= tag.sequence <= max_sequence { fail Problem.corrupt }
       block.sequence = tag.sequence
       sectors = tag.sectors
@@ -98,6 +99,15 @@ fn survey(geometry: Geometry) -> (Blocks, u32?) {
   }
 
   (Blocks.new(geometry, all), sectors)
+}
+
+// The first page can't speak for the rest, since an erase that was cut off may have stopped there.
+fn is_blank(block: Int, pages: Int) -> Bool {
+  for page in 0..pages {
+    if Flash.read_tag(block, page) is not :blank { return false }
+  }
+
+  true
 }
 
 fn first_tag(block: Int, pages: Int) -> Tag? {
@@ -148,7 +158,7 @@ fn replay_log(policy: Policy) -> Layer {
   layer
 }
 
-// Returns the block's first blank page, if it has one.
+// Returns the first of the blank pages that end the block, if it has any.
 fn Layer.replay_block(edit self, block: Int) -> Location? {
   proved require @blocks.all.get(block) is some(it) and it.state is :closed
   proved require every entry in @mapping.entries { not entry.is_in(block) }
@@ -159,9 +169,10 @@ fn Layer.replay_block(edit self, block: Int) -> Location? {
 
   claim if succeeds and result is some(at) { @blocks.is_written(at) and @maps_nothing_from(at) }
 
+  var end = 0
   for page in 0..@blocks.size_of(block) {
     match Flash.read_tag(block, page) {
-      :blank => return Location { block, page }
+      :blank => continue
       :spoiled => {}
       :tagged(tag) => {
         if tag.sectors != @sectors or tag.address >= @mapping.size { fail Problem.corrupt }
@@ -169,9 +180,11 @@ fn Layer.replay_block(edit self, block: Int) -> Location? {
         @place(tag.address, :stored(Location { block, page }))
       }
     }
+
+    end = page + 1
   }
 
-  none
+  if end < @blocks.size_of(block) { Location { block, page: end } } else { none }
 }
 
 // Frees and releases the sectors that the ledger says to. Returns false if part of it is damaged,
