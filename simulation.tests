@@ -74,3 +74,21 @@ test "half an erase leaves old pages, no blank ones, and the old density" {
   expect Flash.density(0) == 3 and Flash.read_tag(0, 1) == :tagged(label)
   expect [0, 2, 3, 4, 5].all(page => Flash.read_tag(0, page) == :spoiled)
 }
+
+test "damage sets a page's errors, however old the page is" {
+  _ = Flash.program(0, 0, label, "hi")
+  Flash.wait(730)
+  Flash.damage(0, 0, 30)
+  expect errors_of(0, 0) == 30
+}
+
+test "a second defect doesn't cure the first" {
+  Flash.break_block(0, :cannot_program)
+  Flash.break_block(0, :cannot_erase)
+  expect Flash.program(0, 0, label, "hi") is none and not Flash.erase(0, 3)
+}
+
+test "a block can be worn beyond what its count of erases can say" {
+  Flash.wear(0, 1 << 32)
+  expect Flash.erases(0) == 0xffff_ffff
+}
