@@ -92,3 +92,32 @@ test "a block can be worn beyond what its count of erases can say" {
   Flash.wear(0, 1 << 32)
   expect Flash.erases(0) == 0xffff_ffff
 }
+
+type Harm = wait(u16) | wear(u64) | break_block(Defect) | damage(u8)
+
+test "the chip shows each harm that it's given, whatever came before" (harms: List<Harm>) {
+  with Flash = Chip.new(small, Quality { ..even, read_limit: Int.max_value() }) {
+    _ = Flash.program(0, 0, label, "hi")
+    var defects = List<Defect>()
+    for harm in harms {
+      match harm {
+        :wait(days) => Flash.wait(days)
+        :wear(erases) => {
+          Flash.wear(0, Int(erases >> 24))
+          expect Flash.erases(0) == min(Flash.erases_of(0), 0xffff_ffff)
+        }
+        :break_block(defect) => {
+          Flash.break_block(1, defect)
+          defects.push(defect)
+        }
+        :damage(errors) => {
+          Flash.damage(0, 0, errors)
+          expect errors_of(0, 0) == if errors <= 40 { some(Int(errors)) } else { none }
+        }
+      }
+    }
+
+    expect (Flash.program(1, 0, label, "hi") is none) == defects.has(:cannot_program)
+    expect Flash.erase(1, 3) != defects.has(:cannot_erase)
+  }
+}
