@@ -34,7 +34,8 @@ type Block {
   erases: Int = 0,
   reads: Int = 0,
   programmed: Int = 0,
-  defect: Defect? = none,
+  can_program: Bool = true,
+  can_erase: Bool = true,
 }
 
 type Page { spare: Spare = :blank, errors: F32 = 0.0, day: u32 = 0 }
@@ -76,11 +77,19 @@ pub fn Chip.wait(edit self, days: u32) { @today += days }
 pub fn Chip.wear(edit self, block: Int, erases: Size) { @blocks[block].erases += erases }
 
 // Makes a block fail from now on, with no warning from its error counts.
-pub fn Chip.break_block(edit self, block: Int, defect: Defect) { @blocks[block].defect = defect }
+pub fn Chip.break_block(edit self, block: Int, defect: Defect) {
+  match defect {
+    :cannot_program => @blocks[block].can_program = false
+    :cannot_erase => @blocks[block].can_erase = false
+  }
+}
 
-// Sets how many bits of a programmed page are wrong.
+// Sets how many bits of a programmed page are wrong, apart from those that reads have disturbed. It
+// fades from there.
 pub fn Chip.damage(edit self, block: Int, page: Int, errors: Size) {
-  @pages[@index_of(block, page)].errors = F32(errors)
+  edit damaged = @pages[@index_of(block, page)]
+  damaged.errors = F32(errors)
+  damaged.day = @today
 }
 
 // Makes a page blank and leaves the rest of its block alone, as an erase that's cut off may.
@@ -110,7 +119,7 @@ pub Chip is Flash {
 
   fn erases(self, block: Int) -> u32 fails PowerLost {
     @check_power()
-    u32(@blocks[block].erases)
+    u32(min(@blocks[block].erases, u32.max_value()))  // The port lets this be inexact.
   }
 
   fn read_tag(self, block: Int, page: Int) -> Spare fails PowerLost {
@@ -142,7 +151,7 @@ pub Chip is Flash {
     @programs += 1
     @blocks[block].programmed += 1
     errors = @errors_from_wear(block)
-    is_sound = progress is :finished and @blocks[block].defect != :cannot_program
+    is_sound = progress is :finished and @blocks[block].can_program
     count = if is_sound { @correctable(errors) } else { none }
     spare: Spare = if count is none { :spoiled } else { :tagged(tag) }
     @pages[index] = Page { spare, errors: F32(errors), day: @today }
@@ -157,7 +166,7 @@ pub Chip is Flash {
     progress = @begin_change()
     edit state = @blocks[block]
     edit pages = @pages.chunk(block, @shape.block_pages())
-    is_erased = progress is :finished and state.defect != :cannot_erase
+    is_erased = progress is :finished and state.can_erase
     if is_erased {
       pages.fill(Page {})
       state = Block { ..state, density, erases: state.erases + 1, reads: 0, programmed: 0 }
