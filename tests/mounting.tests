@@ -187,3 +187,29 @@ test "a block whose erase only reached its first pages doesn't bring old data ba
   layer = Layer.mount()
   for sector in 0..23 { expect get(edit layer, sector) == 2 }
 }
+
+test "a block whose first page is spoiled is still known to be the newest" {
+  var layer = Layer.format()
+  for _ in 0..11 { put(edit layer, 0, 1) }
+  Flash.cut_power_after(0)
+  expect put(edit layer, 0, 2) fails PowerLost {}
+  Flash.restore_power()
+
+  // The layer goes on after a failed program like this when blank pages are short.
+  _ = Flash.program(1, 1, Tag { address: 0, sequence: 2, sectors: u32(layer.sectors) }, page_of(3))
+  layer = Layer.mount()
+  expect get(edit layer, 0) == 3
+}
+
+test "a restart may forget that a block is tired, until the block shows it again" {
+  var layer = Layer.format()
+  fill(edit layer)
+  Flash.damage(1, 0, 41)
+  expect get(edit layer, 11) fails :unreadable(11)
+
+  layer = Layer.mount()
+  put(edit layer, 0, 1)
+  expect Flash.density_of(1) == 3
+  _ = layer.patrol()
+  expect Flash.density_of(1) == 2
+}

@@ -97,3 +97,12 @@ test "blocks that hold cold data take their share of the wear, across restarts" 
   for block in 0..small.blocks { expect 100 <= Flash.erases_of(block) <= 150 }
   expect is_as_filled(edit layer)
 }
+
+test "data that the host keeps rewriting isn't moved to level wear" {
+  for block in 0..small.blocks by 2 { Flash.wear(block, 100) }
+  var layer = Layer.format()
+  for n in 0..5000 { put(edit layer, n % 300, 1) }
+
+  // Only the ledger's page is cold.
+  expect Flash.program.calls.count(call => call.args.tag.address < layer.sectors) == 5000
+}
