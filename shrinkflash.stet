@@ -189,6 +189,7 @@ pub fn Layer.write(edit self, sector: Int, bytes: [u8]) -> Request? fails Proble
     @state(sector) == :in_use and @content(sector) == :holds(bytes)
   }
 
+  claim if succeeds { result == @request() }
   claim if fails { keeps_sectors(old self, self) }
   claim every other: Int { other == sector or is_kept(old self, self, other) }
   claim if (old self).state(sector) == :released { fails Problem.released(sector) }

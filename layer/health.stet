@@ -14,12 +14,16 @@ const wear_gap = 16
 // at data that the host doesn't read, so call this when the device is idle. Since it may find
 // blocks to downgrade, it returns the layer's request, if there is one.
 pub fn Layer.patrol(edit self) -> Request? fails Problem | PowerLost uses Flash {
+  claim if succeeds { result == @request() }
+
   for block in 0..@geometry.blocks { _ = @patrol_block(block) }
   @request()
 }
 
 // Patrols one block, for a host that can only spare a moment at a time.
 pub fn Layer.patrol_block(edit self, block: Int) -> Request? fails Problem | PowerLost uses Flash {
+  claim if succeeds { result == @request() }
+
   if not 0 <= block < @geometry.blocks { fail Problem.no_such_block(block) }
   @check_mounted()
 

@@ -11,6 +11,16 @@ pub data Request {
 
 // Returns what the layer is asking for, or none while its reserve is large enough.
 pub fn Layer.request(self) -> Request? {
+  spec usable = @usable_for_sectors()
+
+  // A host that agrees can fill what remains. One that isn't asked could even lose a block first.
+  claim if result is some(asked) {
+    0 < asked.sectors == @capacity - asked.capacity_after
+      and 0 <= asked.capacity_after <= @reserve.safe_limit(usable)
+  } else {
+    usable < @reserve.block_pages or @capacity <= @reserve.safe_limit(usable - @reserve.block_pages)
+  }
+
   sectors = @reserve.wanted(@capacity, @usable_for_sectors())
   if sectors > 0 { Request { sectors, capacity_after: @capacity - sectors } } else { none }
 }
