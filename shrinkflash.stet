@@ -14,7 +14,7 @@ import ./layer/blocks { Block, Blocks, none_promoted, same_states }
 import ./layer/ledger { Ledger, Mark, mark_of }
 import ./layer/mapping { Entry, Location, Mapping }
 import ./layer/pages { Pages, keeps_faults }
-import ./layer/reserve { Reserve }
+import ./layer/reserve { Reserve, fewer_pages_hold_no_more }
 
 pub data Policy {
   // A block is downgraded once a newly programmed page needs this much of the error correction.
@@ -113,6 +113,9 @@ pub unique type Layer {
   claim every pub method except [write, trim, release] { keeps_sectors(old self, self) }
   claim every pub method { none_promoted(old @blocks.all, @blocks.all) }
   claim every method { keeps_faults(old @pages, @pages) }
+  claim every method {
+    @reserve == old @reserve and @blocks.usable <= old @blocks.usable
+  }
 
   // Only a failure sets this, and nothing clears it.
   claim every method {
@@ -189,6 +192,11 @@ pub fn Layer.write(edit self, sector: Int, bytes: [u8]) -> Request? fails Proble
     @state(sector) == :in_use and @content(sector) == :holds(bytes)
   }
 
+  // No write succeeds that would leave more in use than was safe when it began.
+  claim if (old self).usable_for_sectors() returns usable {
+    fails or @used <= @reserve.safe_limit(usable)
+  }
+
   claim if succeeds { result == @request() }
   claim if fails { keeps_sectors(old self, self) }
   claim every other: Int { other == sector or is_kept(old self, self, other) }
@@ -202,6 +210,7 @@ pub fn Layer.write(edit self, sector: Int, bytes: [u8]) -> Request? fails Proble
     invariant keeps_promises(old self, self)
 
     is_safe = used_after <= @reserve.safe_limit(@usable_for_sectors())
+    proof fewer_pages_hold_no_more(@reserve, @usable_for_sectors(), (old self).usable_for_sectors())
     if not (is_safe and @make_room(@reserve.working_pages + 1)) { fail Problem.no_room }
     if @append(sector, bytes) { return @request() }
   }

@@ -55,6 +55,7 @@ pub type Blocks {
   claim @erased.items().all_distinct(block => block)
   claim every pub method { none_promoted(old @all, @all) }
   claim every pub method { @geometry == old @geometry }
+  claim every pub method { @usable <= old @usable }
   claim every pub method except [add_live, remove_live] { same_live(old @all, @all) }
 
   // Only `recycle` makes a page fit to be programmed again. `reopen` is for pages that never were.

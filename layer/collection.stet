@@ -8,6 +8,7 @@ fn Layer.append(edit self, address: Int, bytes: [u8], is_lost: Bool = false) -> 
   proved require not @needs_mount
   proved require @state(address) != :released
   claim @capacity == old @capacity and none_promoted(old @blocks.all, @blocks.all)
+  claim @used == old @used + Int(succeeds and result and (old self).state(address) == :free)
   claim every other: Int { other == address or is_kept(old self, self, other) }
   claim if succeeds and result {
     @state(address) is none
@@ -80,6 +81,8 @@ fn Layer.place(edit self, address: Int, entry: Entry) {
     == old @capacity
       + Int((old self).state(address) == :released)
       - Int(@state(address) == :released)
+  claim @used
+    == old @used - Int((old self).state(address) == :in_use) + Int(@state(address) == :in_use)
   claim same_states(old @blocks.all, @blocks.all)
   claim every at: Location { @blocks.is_written(at) == (old @blocks).is_written(at) }
 

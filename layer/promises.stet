@@ -56,6 +56,7 @@ pub spec fn keeps_sectors(before: Layer, after: Layer) -> Bool {
 // What the helpers that move data have in common.
 spec fn keeps_promises(before: Layer, after: Layer) -> Bool {
   after.capacity == before.capacity
+    and after.used == before.used
     and none_promoted(before.blocks.all, after.blocks.all)
     and keeps_sectors(before, after)
 }
