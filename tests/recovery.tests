@@ -84,6 +84,17 @@ test "blocks that all come close to failing together get their second life" {
   }
 }
 
+test "they do even if one other block can't be programmed at all" {
+  with Flash = worn_chip(small, 0) {
+    var host = new_host()
+    host.work()
+    for block in 0..small.blocks { Flash.wear(block, 900) }
+    Flash.break_block(each(0..small.blocks), :cannot_program)
+    host.work()
+    expect host.layer.capacity > host.layer.sectors / 3
+  }
+}
+
 test "a fading page doesn't cost the last blank pages, which a trim needs" {
   with Flash = Chip.new(small) {
     var layer = Layer.format()
