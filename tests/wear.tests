@@ -106,3 +106,25 @@ test "data that the host keeps rewriting isn't moved to level wear" {
   // Only the ledger's page is cold.
   expect Flash.program.calls.count(call => call.args.tag.address < layer.sectors) == 5000
 }
+
+test "sound data isn't poured into blocks that are close to failing" {
+  var layer = Layer.format(), rng = random.new(1)
+  fill(edit layer)
+  for block in 0..small.blocks { Flash.wear(block, 920) }  // That's about 34 bits.
+  loop {
+    sector = rng.below(layer.sectors)
+    put(edit layer, sector, 1000 + sector) catch :no_room { break }
+  }
+
+  // Each block may take the one page that shows how worn it is. Only those fade this soon.
+  Flash.wait(365)
+  var lost = 0
+  for sector in 0..layer.sectors {
+    _ = get(edit layer, sector) catch :unreadable(_) {
+      lost += 1
+      0
+    }
+  }
+
+  expect lost <= small.blocks
+}
