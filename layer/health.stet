@@ -46,14 +46,14 @@ fn Layer.reaches(self, errors: Int, percent: Int) -> Bool {
 }
 
 // Takes what programming a page reported. A tired block is still sound enough to fill, which keeps
-// the blank pages from vanishing when many blocks tire together. One that's close to failing is
-// only filled if collection can't do without it.
+// the blank pages from vanishing when many blocks tire together. One that's close to failing isn't
+// safe room, so it's closed even if it has the last of them.
 fn Layer.note_program(edit self, block: Int, errors: Int?) {
   if errors is some(count) and not @reaches(count, @policy.fading_percent) {
     if @reaches(count, @policy.tired_percent) { @blocks.mark_tired(block) }
   } else {
     @blocks.mark_tired(block)
-    if @blocks.erased_pages() >= @reserve.last_pages() { @blocks.close(block) }
+    @blocks.close(block)
   }
 
   @schedule_if_tired(block)

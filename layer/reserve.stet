@@ -17,8 +17,8 @@ pub fn Reserve.new(geometry: Geometry, spare_percent: SparePercent) -> Reserve {
   Reserve { block_pages, working_pages: 3 * block_pages + geometry.pages() / 256, spare_percent }
 }
 
-// The blank pages that aren't given up to spare a worn block. They're enough to empty any block,
-// even if one other fails meanwhile.
+// The blank pages that trims and releases try to leave. They're enough to empty any block, even if
+// one other fails meanwhile.
 pub fn Reserve.last_pages(self) -> Int { 2 * @block_pages }
 
 // The capacity that leaves the whole reserve.

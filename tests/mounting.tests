@@ -195,7 +195,7 @@ test "a block whose first page is spoiled is still known to be the newest" {
   expect put(edit layer, 0, 2) fails PowerLost {}
   Flash.restore_power()
 
-  // The layer goes on after a failed program like this when blank pages are short.
+  // The layer leaves such a block alone, but its age has to be found from any page that has a tag.
   _ = Flash.program(1, 1, Tag { address: 0, sequence: 2, sectors: u32(layer.sectors) }, page_of(3))
   layer = Layer.mount()
   expect get(edit layer, 0) == 3

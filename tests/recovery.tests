@@ -1,5 +1,5 @@
-// Age and wear may cost a host capacity, but not the use of its device. As long as the chip fails
-// no program or erase, a host that gives what it's asked for can go on writing.
+// Age and wear may cost a host capacity, but not the use of its device. As long as no erase fails
+// and no new page is already fading, a host that gives what it's asked for can go on writing.
 
 import random
 import ../flash { Flash, Geometry }
@@ -74,24 +74,19 @@ test "it can even if its host gives up sectors one at a time" {
   }
 }
 
-test "blocks that all come close to failing together get their second life" {
+test "blocks that all come close to failing together leave the device read-only" {
   with Flash = worn_chip(small, 0) {
     var host = new_host()
     host.work()
     for block in 0..small.blocks { Flash.wear(block, 900) }  // That's about 33 of the 40 bits.
-    host.work()
-    expect host.layer.blocks_at(3) == 0 and host.layer.capacity > host.layer.sectors / 2
-  }
-}
 
-test "they do even if one other block can't be programmed at all" {
-  with Flash = worn_chip(small, 0) {
-    var host = new_host()
-    host.work()
-    for block in 0..small.blocks { Flash.wear(block, 900) }
-    Flash.break_block(each(0..small.blocks), :cannot_program)
-    host.work()
-    expect host.layer.capacity > host.layer.sectors / 3
+    // Each is closed at its first page, since it isn't safe room. NOTES.md asks about this.
+    loop {
+      put(edit host.layer, host.kept[0], 7) catch :no_room { break }
+    }
+
+    expect host.layer.trim([0]) fails :no_room
+    for sector in host.kept { expect get(edit host.layer, sector) != 0 }
   }
 }
 
@@ -124,7 +119,7 @@ test "nor does harm to any other page, however few blank ones are left" {
   }
 }
 
-// What a chip goes through. No block gets so worn that a program fails.
+// What a chip goes through.
 type History {
   wear_percent: Int,
   later_wear_percent: Int,
@@ -139,10 +134,12 @@ type History {
     0 <= harmed_percent <= 100,
     0 <= days <= 3000
 
-fn History.draw(edit rng: random.Rng) -> History {
+// A new page's errors are at most 1.1 times the square of the wear, which is kept below fading.
+fn History.draw(edit rng: random.Rng, policy: Policy) -> History {
+  wear_limit = (90 * policy.fading_percent).isqrt()
   History {
-    wear_percent: rng.below(94),
-    later_wear_percent: rng.below(94),
+    wear_percent: rng.below(wear_limit),
+    later_wear_percent: rng.below(wear_limit),
     worn_percent: min(rng.below(200), 100),
     harmed_percent: rng.below(2) * min(rng.below(200), 100),
     days: rng.below(2) * rng.below(3000),
@@ -168,7 +165,7 @@ fn History.age(self, edit chip: Chip, geometry: Geometry, edit rng: random.Rng) 
 }
 
 // All of it is drawn from the seed, since generated values lean toward small chips in good health.
-test "whatever a chip has been through, a host that agrees can go on writing" (seed: Int) {
+test "however a chip has aged, a host that agrees can write while new pages are sound" (seed: Int) {
   set_time_limit(120s)
   var rng = random.new(seed)
   for _ in 0..4 {
@@ -182,7 +179,7 @@ test "whatever a chip has been through, a host that agrees can go on writing" (s
     fading_percent = rng.between(1, 100)
     tired_percent = rng.between(1, fading_percent)
     policy = Policy { tired_percent, fading_percent, spare_percent: rng.below(30) }
-    history = History.draw(edit rng)
+    history = History.draw(edit rng, policy)
     quality = Quality { endurance: 100 * erases_per_percent, spread_percent: 0, seed }
 
     var chip = Chip.new(geometry, quality)

@@ -108,9 +108,10 @@ test "data that the host keeps rewriting isn't moved to level wear" {
 }
 
 test "sound data isn't poured into blocks that are close to failing" {
-  var layer = Layer.format(), rng = random.new(1)
+  var layer = Layer.format(), rng = random.new(each(0..4))
   fill(edit layer)
-  for block in 0..small.blocks { Flash.wear(block, 920) }  // That's about 34 bits.
+  erases = each(920, 950, 1000)  // That's about 34 to 40 bits.
+  for block in 0..small.blocks { Flash.wear(block, erases) }
   loop {
     sector = rng.below(layer.sectors)
     put(edit layer, sector, 1000 + sector) catch :no_room { break }
