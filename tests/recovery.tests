@@ -55,7 +55,7 @@ fn worn_chip(geometry: Geometry, erases: Size) -> Chip {
 }
 
 test "a tablet whose data has faded away in a drawer can be used again" {
-  with Flash = worn_chip(Geometry { ..small, blocks: 128, rows: 8, page_size: 64 }, 600) {
+  with Flash = worn_chip(Geometry { ..small, blocks: 256, rows: 8, page_size: 64 }, 600) {
     var host = new_host()
     host.work()
     Flash.wait(2000)
@@ -71,6 +71,16 @@ test "it can even if its host gives up sectors one at a time" {
     Flash.wait(2000)
     host.work()
     expect host.layer.capacity > host.layer.sectors / 3
+  }
+}
+
+test "a one-bit chip that wears fast can be used until nothing is left" {
+  set_time_limit(120s)
+  seed = each(0..40)
+  geometry = Geometry { blocks: 256, rows: 8, page_size: 64, density: 1 }
+  with Flash = Chip.new(geometry, Quality { endurance: 5, seed }) {
+    var host = new_host(seed: seed)
+    while host.layer.capacity > 0 { host.work() }
   }
 }
 
