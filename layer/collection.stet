@@ -114,22 +114,22 @@ fn Layer.make_room(edit self, pages: Int) -> Bool {
 
 // Moves a closed block's live pages and then erases it. If failures use up the room first, the
 // block keeps the rest of its pages.
-fn Layer.collect(edit self, block: Int) {
+fn Layer.collect(edit self, block: Int, may_downgrade: Bool = true) {
   proved require not @needs_mount
   claim keeps_promises(old self, self)
 
-  moved = @blocks.all[block].live
+  Block { live: moved, is_tired: was_tired, .. } = @blocks.all[block]
   var at = Location { block, page: 0 }, buffer = List.filled(@sector_size(), u8(0))
   while @blocks.all[block].live > 0 {
     if @blocks.free == 0 { return }
     if @blocks.is_live(at) { @move(at, edit buffer) } else { at.page += 1 }
   }
 
-  // A downgrade waits if it gains nothing while the working pages are short. That can't be decided
-  // any sooner, since the move itself may find that the block is tired.
+  // The caller couldn't allow for a downgrade that only the move has shown to be needed. That waits
+  // if it gains nothing while the working pages are short.
   regained = @blocks.next_size(block)
-  may_downgrade = regained > moved or @blocks.free + regained >= @reserve.working_pages
-  @recycle(block, may_downgrade)
+  is_affordable = was_tired or regained > moved or @blocks.free + regained >= @reserve.working_pages
+  @recycle(block, may_downgrade and is_affordable)
 }
 
 fn Layer.recycle(edit self, block: Int, may_downgrade: Bool) {

@@ -101,7 +101,7 @@ fn Layer.tend(edit self) -> Bool {
 
   // Without that room the downgrade has to wait, but fading data can't.
   Block { is_fading, live, .. } = @blocks.all[block]
-  if has_room or (is_fading and live <= @blocks.free) { @collect(block) }
+  if has_room or (is_fading and live <= @blocks.free) { @collect(block, may_downgrade: has_room) }
   _ = @due.swap_remove(block)
   true
 }

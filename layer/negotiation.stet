@@ -200,5 +200,5 @@ fn Layer.replace_ledger_room(edit self) {
   claim keeps_promises(old self, self)
 
   if @make_room(@reserve.last_pages()) { return }
-  if @blocks.most_dead() is some(block) { @collect(block) }
+  if @blocks.most_dead() is some(block) { @collect(block, may_downgrade: false) }
 }
