@@ -6,10 +6,22 @@
   system can mark the released ones as bad and needn't move anything.
 - **Does the layer have to survive a restart?** The spec doesn't say, but a tablet's battery runs
   out, so here every rule holds across a power cut at any moment.
-- **What if several blocks give out during one write?** On a chip that starts at one bit per cell, a
-  tired block is lost whole, and one write can use up what's left of the reserve. That write is then
-  refused before the host has been asked, which falls short of rule 6. Nothing is lost, `request()`
-  says what to give, and writes resume. Asking sooner would cost such a chip capacity.
+- **May a write be refused before the host has been asked?** Here it may, if one call finds enough
+  tired blocks to use up what's left of the reserve. That happens in ordinary wear at one bit per
+  cell or with no spare share, and on any chip after much of its data has faded. `request()` then
+  says what to give, and writes resume. Asking sooner would cost capacity, and letting the write
+  through would go past the safe limit.
+- **Should a block that's close to failing be filled, to keep the device writable?** Here it isn't
+  safe room, and is closed at once. If about three in a row are like that, or fail outright, the
+  last blank pages go, and the device is read-only for good, perhaps unasked and with its blocks
+  still at full density. Patrols can't refresh its data either. Ordinary wear does this if the
+  policy's two thresholds are close, such as 70 and 75, or if a chip lasts only about five erases.
+  Filling those blocks usually avoids it. But on a chip that suddenly wore out everywhere, a host
+  that ignored the request then lost half its sectors, against under 1% now. The layer could also
+  refuse a policy with close thresholds.
+- **Should a page that's lost to age cost its block a bit per cell?** Here it does, since the layer
+  can't tell age from wear. So a tablet left in a drawer for years loses up to a third of its chip,
+  or all of it at one bit per cell. The block could keep its density until a new page has errors.
 
 ## Rules that must always hold
 1. I read back what I last wrote. If the flash has lost it, I'm told, and never get other data.
@@ -17,7 +29,8 @@
 3. A block's live data is moved before the block is erased or its density changes.
 4. A downgraded block is never promoted again.
 5. When no safe room remains, my write is refused and changes nothing, and I can still read.
-6. I'm asked for sectors before the reserve is gone, and if I give them, I can fill what remains.
+6. I'm asked for sectors when the reserve runs thin, and if I give them, I can fill what remains.
+   The open questions say when the request comes too late.
 7. A power cut loses nothing that the layer had acknowledged.
 
 ## Other rules that a user would notice
@@ -29,7 +42,9 @@
   program fails, or a page is lost. It's retired after one bit per cell, or if an erase fails.
 - Data that needs 75% of the error correction is moved by a later write or patrol, and its block
   keeps its density. A host that only reads has to patrol.
-- If there's no room for a downgrade, it waits, and fading data is still moved.
+- If there's no room for a downgrade, it waits, and fading data is still moved if it has anywhere to
+  go. A patrol doesn't report data that it couldn't move.
+- A restart may forget that a block is tired or fading, until a program or a read shows it again.
 - A lost sector stays `:unreadable` until it's written or trimmed.
 - The reserve is 12% of the chip, on top of seven blocks, a 256th of the pages and the ledger. The
   host is asked once a third of the 12% and one block are gone, and is asked for enough to restore
@@ -37,8 +52,11 @@
 - Writes are refused when the sectors in use would take two thirds of the 12% and two blocks. That
   goes by the data stored, so a host that stores little can go on writing without releasing
   anything.
-- Trims and releases still work when writes are refused, and writes resume once there's room. If
-  failing blocks use up every blank page, those are refused too, and the device is read-only.
+- Trims and releases still work when writes are refused, and writes resume once there's room. Each
+  may then have to move a block, so it's best to list many sectors in one call. If blocks that fail
+  or are close to it use up every blank page, those are refused too, and the device is read-only.
 - After a power cut during a change, the old Layer can read, and refuses changes with
   `:needs_mount`. A write that was cut off leaves its sector with either the old data or the new.
+- Once one Layer has changed the chip, any other Layer for it is out of date and mustn't be used.
+  Nothing checks this.
 - `format` refuses a chip that has already been formatted. The policy isn't stored on the chip.

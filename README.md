@@ -39,11 +39,11 @@ fn main() {
 
 | Call | What it does |
 |-|-|
-| `Layer.format(policy)` | Sets up a chip that holds nothing yet. The `Policy` is optional, and sets the error thresholds and the reserve. |
+| `Layer.format(policy)` | Sets up a chip that holds nothing yet. The `Policy` is optional, and sets the error thresholds and the reserve. Keep the thresholds well apart (see NOTES.md). |
 | `Layer.mount(policy)` | Picks up after a restart or a power cut. There's no unmount. |
 | `Layer.mount_lossy(policy)` | Does so even if the record of free and released sectors is damaged. Some of those may then come back. |
 | `read(sector, edit buffer)` | Reads a sector. It fails with `:unreadable` if the flash has lost the data. |
-| `write(sector, bytes)` | Stores a sector, and returns the layer's request if it has one. It fails with `:no_room` if that isn't safe. |
+| `write(sector, bytes)` | Stores a sector, and returns the layer's request if it has one. It fails with `:no_room` if that isn't safe. Call `request()` then, since the host may not have been asked yet. |
 | `request()` | Says how many sectors the layer would like, and what capacity that would leave. |
 | `trim(sectors)` | Discards those sectors' data, which makes them free. |
 | `release(sectors)` | Gives up free sectors for good, and returns the capacity that remains. |
@@ -105,23 +105,30 @@ The claims are on `Layer` and its methods, in the words of layer/promises.stet.
 - **The ledger.** The function that writes a page of it marks each sector with its state, or with
   the one that it's being given. After `mount`, a sector is released just if the ledger page that
   was read says so, unless the sector has a newer page.
-- **The arithmetic of the reserve.** A capacity that's reduced as asked is within the safe limit,
-  and one that draws no request would still be within it if a whole block were lost.
+- **The reserve.** A write never succeeds with more sectors in use than the safe limit was when it
+  began. A write or a patrol that succeeds returns what `request()` then says. A capacity that's
+  reduced as asked is within the safe limit, and one that draws no request would still be within it
+  if a whole block were lost.
 
 ## Where the proofs stop
 - They're about one `Layer`, from its mount on. They don't say that a mount finds what the last
   layer left, or that a trim or a release has reached the chip when it returns.
 - What the chip was given and what it answered is noted, for proofs alone, by layer/pages.stet. The
   claims about data rely on those notes being right, so read that file with them.
+- The safe limit comes from the layer's running count of usable pages. That count is proved never to
+  rise, but that it matches the blocks is only tested, as is the count of blank pages.
 - They don't say that a write, a trim or a release is ever accepted, or that a call ends.
 
 ## What's only tested
 - That data, trims and releases survive a restart, and that a mount picks each address's newest
-  page. Two tests cut the power before, during and after each change to the chip, one in a run with
-  downgrades and defects and one with lost and fading pages.
+  page. Three tests cut the power before, during and after each change to the chip, in runs with
+  downgrades and defects, with lost and fading pages, and with few blank pages. A cut may leave any
+  pages of an unneeded block blank.
 - What `mount_lossy` brings back, and that a damaged ledger or a foreign tag is reported.
-- That writes are refused at the safe limit and not before, that trims and releases can use the last
-  blank pages, and that a host which always agrees can keep the device full for its whole life.
+- That writes aren't refused before the safe limit, that trims and releases can use the last blank
+  pages, and that a host which always agrees can keep the device full for its whole life.
+- That such a host can go on writing however much has faded or been lost, as long as no erase fails
+  and no new page is already fading. tests/recovery.tests draws the chip, the policy and the harm.
 - The error thresholds, the policy, patrols, wear leveling and the choice of a block to collect.
 
 tests/model.tests compares the layer with a plain list of sectors, on generated geometries and
@@ -133,4 +140,4 @@ The layer panics if a block that it recycles isn't closed, if it has no blank pa
 room for one, or if its bit for a live page is wrong when the mapping changes. So it does at an
 index or a sum that's out of range, where that isn't proved. It fails with `:corrupt` if a page that
 it moves has a tag that the mapping doesn't agree with, and a read checks its page's tag. The
-simulated chip panics if a block is promoted or a page is programmed out of order.
+simulated chip panics if a block is promoted or a page is programmed twice or out of order.

@@ -19,7 +19,8 @@ import ./layer/reserve { Reserve, fewer_pages_hold_no_more }
 pub data Policy {
   // A block is downgraded once a newly programmed page needs this much of the error correction.
   tired_percent: Int = 50,
-  // A block's data is moved once a page of it needs this much.
+  // A block's data is moved once a page of it needs this much. If it's close to `tired_percent`,
+  // blocks give out with little warning, and the device may become read-only early.
   fading_percent: Int = 75,
   // The share of the chip that's held back, on top of a few blocks. More means less copying.
   spare_percent: Int = 12,
