@@ -127,8 +127,9 @@ The claims are on `Layer` and its methods, in the words of layer/promises.stet.
 - What `mount_lossy` brings back, and that a damaged ledger or a foreign tag is reported.
 - That writes aren't refused before the safe limit, that trims and releases can use the last blank
   pages, and that a host which always agrees can keep the device full for its whole life.
-- That such a host can go on writing however much has faded or been lost, as long as no erase fails
-  and no new page is already fading. tests/recovery.tests draws the chip, the policy and the harm.
+- That such a host can go on writing however much has faded or been lost, as long as no program or
+  erase fails and no new page is already fading. tests/recovery.tests draws the chip, the policy and
+  the harm.
 - The error thresholds, the policy, patrols, wear leveling and the choice of a block to collect.
 
 tests/model.tests compares the layer with a plain list of sectors, on generated geometries and

@@ -19,6 +19,7 @@ fn Layer.append(edit self, address: Int, bytes: [u8], is_lost: Bool = false) -> 
   }
 
   claim if Flash.program failed _ { @needs_mount }
+  claim before Flash.program(_, _, tag, given) { tag.address == address and given == bytes }
 
   // No page that holds data is programmed again.
   claim before Flash.program(block, page, _, _) {
@@ -163,6 +164,9 @@ fn Layer.move(edit self, from: Location, edit buffer: [u8]) {
   if tag.address < @sectors {
     is_lost = not @read_page(from, edit buffer) or tag.is_lost
     _ = @append(tag.address, buffer, is_lost)
+
+    // This step keeps the proof quick.
+    prove is_kept(old self, self, tag.address)
   } else {
     // A ledger page overrides every page that's older. A mere copy would call a sector free that
     // has been written since.
