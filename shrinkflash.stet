@@ -14,7 +14,7 @@ import ./layer/blocks { Block, Blocks, none_promoted, same_states }
 import ./layer/ledger { Ledger, Mark, mark_of }
 import ./layer/mapping { Entry, Location, Mapping }
 import ./layer/pages { Pages, keeps_faults }
-import ./layer/reserve { Reserve, fewer_pages_hold_no_more }
+import ./layer/reserve { Reserve }
 
 pub data Policy {
   // A block is downgraded once a newly programmed page needs this much of the error correction.
@@ -211,7 +211,6 @@ pub fn Layer.write(edit self, sector: Int, bytes: [u8]) -> Request? fails Proble
     invariant keeps_promises(old self, self)
 
     is_safe = used_after <= @reserve.safe_limit(@usable_for_sectors())
-    proof fewer_pages_hold_no_more(@reserve, @usable_for_sectors(), (old self).usable_for_sectors())
     if not (is_safe and @make_room(@reserve.working_pages + 1)) { fail Problem.no_room }
     if @append(sector, bytes) { return @request() }
   }

@@ -136,11 +136,9 @@ fn replay_log(policy: Policy) -> Layer {
   }
 
   order.sort_by_int(block => blocks.all[block].sequence)
-  spec surveyed = blocks.all
   var layer = empty_layer(geometry, policy, blocks, sectors), first_blank: Location? = none
   prove order.all_distinct(block => block)
   for done, block in order {
-    invariant same_states(surveyed, layer.blocks.all)
     invariant every i in done..order.size {
       every entry in layer.mapping.entries { not entry.is_in(order[i]) }
     }

@@ -60,8 +60,3 @@ fn Reserve.sectors_leaving(self, thirds: Int, usable: Size) -> Size {
   pages = usable - @working_pages - (1 + thirds) * @block_pages
   if pages <= 0 { 0 } else { pages - pages * thirds * @spare_percent / 300 }
 }
-
-pub proof fn fewer_pages_hold_no_more(reserve: Reserve, fewer: Size, more: Size) {
-  require fewer <= more
-  claim reserve.safe_limit(fewer) <= reserve.safe_limit(more)
-}
