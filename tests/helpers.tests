@@ -47,3 +47,12 @@ pub fn is_as_filled(edit layer: Layer) -> Bool {
 }
 
 pub fn numbers(first: Int, end: Int) -> List<Int> { List.filled_by(end - first, n => first + n) }
+
+// Trims and releases the highest sectors, until the layer asks for no more.
+pub fn give_way(edit layer: Layer) {
+  while layer.request() is some(request) {
+    given = numbers(request.capacity_after, layer.capacity)
+    layer.trim(given)
+    expect layer.release(given) == request.capacity_after
+  }
+}
