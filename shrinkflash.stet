@@ -198,6 +198,11 @@ pub fn Layer.write(edit self, sector: Int, bytes: [u8]) -> Request? fails Proble
     fails or @used <= @reserve.safe_limit(usable)
   }
 
+  // A host that hasn't been asked for sectors is only refused if no blank page is left.
+  claim if fails Problem.no_room and (old self).request() returns asked {
+    asked is not none or @blocks.free <= 0
+  }
+
   claim if succeeds { result == @request() }
   claim if fails { keeps_sectors(old self, self) }
   claim every other: Int { other == sector or is_kept(old self, self, other) }

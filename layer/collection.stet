@@ -103,6 +103,7 @@ fn Layer.place(edit self, address: Int, entry: Entry) {
 fn Layer.make_room(edit self, pages: Int) -> Bool {
   proved require not @needs_mount
   claim keeps_promises(old self, self)
+  claim not fails Problem.no_room
 
   while @blocks.free < pages {
     block = @blocks.cheapest() else return false
@@ -118,6 +119,7 @@ fn Layer.make_room(edit self, pages: Int) -> Bool {
 fn Layer.collect(edit self, block: Int, may_downgrade: Bool = true) {
   proved require not @needs_mount
   claim keeps_promises(old self, self)
+  claim not fails Problem.no_room
 
   Block { live: moved, is_tired: was_tired, .. } = @blocks.all[block]
   var at = Location { block, page: 0 }, buffer = List.filled(@sector_size(), u8(0))
@@ -155,6 +157,7 @@ fn Layer.move(edit self, from: Location, edit buffer: [u8]) {
   proved require buffer.size == @geometry.page_size
   proved require not @needs_mount
   claim keeps_promises(old self, self)
+  claim not fails Problem.no_room
 
   :tagged(tag) = @pages.read_tag(from) else fail Problem.corrupt
   if tag.address >= @mapping.size or @mapping.get(tag.address) != :stored(from) {

@@ -1,10 +1,10 @@
 // The host is asked for sectors before a write is refused.
 
 import random
-import ../flash { Flash, Geometry }
-import ../shrinkflash { Layer, Policy, Request }
-import ../simulation { Chip, Quality }
-import ./helpers { give_way, page_of }
+import ../flash { Flash, Geometry, PowerLost }
+import ../shrinkflash { Layer, Policy, Problem, Request }
+import ../simulation { Chip, Progress, Quality }
+import ./helpers { fill, give_way, page_of, put }
 
 // A tired block of this chip is lost whole, and one write can find several of them.
 fn one_bit_chip(seed: Int) -> Chip {
@@ -62,6 +62,62 @@ test "a host that ignores requests is asked, is then refused, and keeps its data
         layer.read(sector, edit buffer)
         expect buffer == wide_page_of(value)
       }
+    }
+  }
+}
+
+// The host's own erases hardly add to the wear of a chip that lasts this long.
+const erases_per_percent = 10_000
+
+// Wears a run of blocks until they're tired, but not close to failing. A new page's errors are
+// within a tenth of the square of the wear. On a chip with no gain, that holds at every density.
+fn tire_some(edit chip: Chip, geometry: Geometry, policy: Policy, edit rng: random.Rng) {
+  erases = (90 * policy.fading_percent).isqrt() * erases_per_percent
+  first = rng.below(geometry.blocks)
+  for n in 0..rng.between(1, geometry.blocks) {
+    block = (first + n) % geometry.blocks
+    chip.wear(block, max(erases - chip.erases_of(block), 0))
+  }
+}
+
+// All of it is drawn from the seed, since generated values lean toward small chips in good health.
+test "on any chip whose new pages are sound, only a host that's been asked is refused" (seed: Int) {
+  set_time_limit(120s)
+  var rng = random.new(seed)
+  geometry = Geometry {
+    blocks: rng.between(20, 80),
+    rows: rng.between(1, 6),
+    page_size: 8,
+    density: rng.between(1, 4),
+  }
+
+  tired_percent = rng.between(1, 80)
+  fading_percent = rng.between(tired_percent + 20, 100)
+  policy = Policy { tired_percent, fading_percent, spare_percent: rng.below(2) * rng.below(30) }
+  quality = Quality { endurance: 100 * erases_per_percent, gain: 1, spread_percent: 0, seed }
+  var chip = Chip.new(geometry, quality)
+  var layer = with Flash = edit chip { Layer.format(policy) }
+  with Flash = edit chip { fill(edit layer) }
+
+  // The host may put off giving way until it's refused, and its battery may keep dying.
+  (is_prompt, has_cuts) = (rng.below(2) == 0, rng.below(2) == 0)
+  for _ in 0..3000 {
+    if rng.below(200) == 0 { tire_some(edit chip, geometry, policy, edit rng) }
+    if has_cuts and rng.below(20) == 0 {
+      chip.cut_power_after(rng.below(40), Progress.all[rng.below(3)])
+    }
+
+    with Flash = edit chip {
+      if is_prompt { give_way(edit layer) }
+      (sector, was_asked) = (rng.below(layer.sectors), layer.request() is not none)
+      if layer.state_of(sector) is :released { continue }
+      put(edit layer, sector, 1) catch Problem.no_room {
+        expect was_asked
+        give_way(edit layer)
+      }
+    } catch PowerLost(_) {
+      chip.restore_power()
+      layer = with Flash = edit chip { Layer.mount(policy) }
     }
   }
 }

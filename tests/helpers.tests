@@ -51,8 +51,10 @@ pub fn numbers(first: Int, end: Int) -> List<Int> { List.filled_by(end - first, 
 // Trims and releases the highest sectors, until the layer asks for no more.
 pub fn give_way(edit layer: Layer) {
   while layer.request() is some(request) {
-    given = numbers(request.capacity_after, layer.capacity)
+    kept = numbers(0, layer.sectors).filter(sector => layer.state_of(sector) != :released)
+    given = kept.last_items(request.sectors)
     layer.trim(given)
-    expect layer.release(given) == request.capacity_after
+    _ = layer.release(given)
+    expect layer.capacity == request.capacity_after
   }
 }

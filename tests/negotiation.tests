@@ -2,7 +2,7 @@ import random
 import ../flash { Flash, Geometry }
 import ../shrinkflash { Layer, Policy }
 import ../simulation { Chip, Quality }
-import ./helpers { fill, get, numbers, page_of, put, small }
+import ./helpers { fill, get, give_way, numbers, page_of, put, small }
 
 with Flash = Chip.new(small, Quality { endurance: 20 })
 
@@ -100,26 +100,17 @@ test "a host that always agrees is never refused, though it keeps the device ful
   }
 }
 
-test "it can stay full at any density, and if blocks give out all at once it's told what to give" {
+test "it can stay full at any density, even if several blocks give out in one write" {
   set_time_limit(120s)
   (density, spare_percent) = (each(1, 2, 4), each(0, 12))
   with Flash = Chip.new(Geometry { ..small, density }, Quality { endurance: 10, gain: 2 }) {
-    var layer = Layer.format(Policy { spare_percent }), rng = random.new(1), refusals = 0
+    var layer = Layer.format(Policy { spare_percent }), rng = random.new(1)
     fill(edit layer)
     while layer.capacity > 0 {
-      put(edit layer, rng.below(layer.capacity), 1) catch :no_room {
-        refusals += 1
-        expect layer.request() is not none
-      }
-
-      request = layer.request() else continue
-      given = numbers(request.capacity_after, layer.capacity)
-      layer.trim(given)
-      expect layer.release(given) == request.capacity_after and layer.used == layer.capacity
+      put(edit layer, rng.below(layer.capacity), 1)
+      give_way(edit layer)
+      expect layer.used == layer.capacity
     }
-
-    // A tired block of this chip is lost whole, and one write can find several of them.
-    expect (refusals > 0) == (density == 1 and spare_percent == 0)
   }
 }
 

@@ -25,11 +25,12 @@ fn new_host(policy: Policy = Policy {}, gives_singly: Bool = false, seed: Int = 
 }
 
 fn Host.give_way(edit self) {
-  request = @layer.request() else return
-  given = @kept.split_off(request.capacity_after)
-  for part in given.chunks(if @gives_singly { 1 } else { given.size }) {
-    @layer.trim(part)
-    _ = @layer.release(part)
+  while @layer.request() is some(request) {
+    given = @kept.split_off(request.capacity_after)
+    for part in given.chunks(if @gives_singly { 1 } else { given.size }) {
+      @layer.trim(part)
+      _ = @layer.release(part)
+    }
   }
 }
 
@@ -39,11 +40,7 @@ fn Host.work(edit self) {
   for n in 0..3 * @kept.size {
     if @kept.is_empty() { return }
     sector = @kept[if n < @kept.size { n } else { @rng.below(@kept.size) }]
-    _ = @layer.write(sector, page) catch :no_room {
-      expect @layer.request() is not none
-      none
-    }
-
+    _ = @layer.write(sector, page)
     @give_way()
   }
 }
@@ -80,7 +77,7 @@ test "a one-bit chip that wears fast can be used until nothing is left" {
   geometry = Geometry { blocks: 256, rows: 8, page_size: 64, density: 1 }
   with Flash = Chip.new(geometry, Quality { endurance: 5, seed }) {
     var host = new_host(seed: seed)
-    while host.layer.capacity > 0 { host.work() }
+    while host.layer.capacity > 0 { expect host.work() succeeds }
   }
 }
 
