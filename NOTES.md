@@ -6,11 +6,6 @@
   system can mark the released ones as bad and needn't move anything.
 - **Does the layer have to survive a restart?** The spec doesn't say, but a tablet's battery runs
   out, so here every rule holds across a power cut at any moment.
-- **May a write be refused before the host has been asked?** Here it may, if one call finds enough
-  tired blocks to use up what's left of the reserve. That happens in ordinary wear at one bit per
-  cell or with no spare share, and on any chip after much of its data has faded. `request()` then
-  says what to give, and writes resume. Asking sooner would cost capacity, and letting the write
-  through would go past the safe limit.
 - **Should a block that's close to failing be filled, to keep the device writable?** Here it isn't
   safe room, and is closed at once. If about three in a row are like that, or fail outright, the
   last blank pages go, and the device is read-only for good, perhaps unasked and with its blocks
@@ -29,9 +24,10 @@
 3. A block's live data is moved before the block is erased or its density changes.
 4. A downgraded block is never promoted again.
 5. When no safe room remains, my write is refused and changes nothing, and I can still read.
-6. I'm asked for sectors when the reserve runs thin, and if I give them, I can fill what remains.
-   The open questions say when the request comes too late.
+6. I'm asked for sectors before a write is refused, and if I give them, I can fill what remains. The
+   only exception is when blocks that fail, or are close to failing, have used up the blank pages.
 7. A power cut loses nothing that the layer had acknowledged.
+8. No write leaves more sectors in use than was safe when it began.
 
 ## Other rules that a user would notice
 - A free sector reads as zeros. Reading or writing a released one fails, and trimming it does
@@ -49,8 +45,10 @@
 - The reserve is 12% of the chip, on top of seven blocks, a 256th of the pages and the ledger. The
   host is asked once a third of the 12% and one block are gone, and is asked for enough to restore
   it.
-- Writes are refused when the sectors in use would take two thirds of the 12% and two blocks. That
-  goes by the data stored, so a host that stores little can go on writing without releasing
+- A write that begins while `request()` gives none is stored even if it finds the reserve gone, and
+  then returns the request.
+- Other writes are refused when the sectors in use would take two thirds of the 12% and two blocks.
+  That goes by the data stored, so a host that stores little can go on writing without releasing
   anything.
 - Trims and releases still work when writes are refused, and writes resume once there's room. Each
   may then have to move a block, so it's best to list many sectors in one call. If blocks that fail

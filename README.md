@@ -43,8 +43,8 @@ fn main() {
 | `Layer.mount(policy)` | Picks up after a restart or a power cut. There's no unmount. |
 | `Layer.mount_lossy(policy)` | Does so even if the record of free and released sectors is damaged. Some of those may then come back. |
 | `read(sector, edit buffer)` | Reads a sector. It fails with `:unreadable` if the flash has lost the data. |
-| `write(sector, bytes)` | Stores a sector, and returns the layer's request if it has one. It fails with `:no_room` if that isn't safe. Call `request()` then, since the host may not have been asked yet. |
-| `request()` | Says how many sectors the layer would like, and what capacity that would leave. |
+| `write(sector, bytes)` | Stores a sector, and returns the layer's request if it has one. It fails with `:no_room` if that isn't safe, but not if it began with no request, unless failing blocks have used up the blank pages. |
+| `request()` | Says how many sectors the layer would like, and what capacity that would leave. Call it after a mount, a trim or a release, which don't return the request that they may find. |
 | `trim(sectors)` | Discards those sectors' data, which makes them free. |
 | `release(sectors)` | Gives up free sectors for good, and returns the capacity that remains. |
 | `patrol()`, `patrol_block(block)` | Reads stored data, and moves what's fading. Call it when the device is idle. |

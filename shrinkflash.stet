@@ -186,7 +186,8 @@ fn Layer.load(edit self, address: Int, at: Location, edit into: [u8]) -> Bool {
 }
 
 // Stores a sector's data, which is on the chip when this returns. While the layer would like the
-// host to release sectors, each write returns its request.
+// host to release sectors, each write returns its request. A write that begins with no request is
+// only refused if failing blocks have used up the blank pages.
 pub fn Layer.write(edit self, sector: Int, bytes: [u8]) -> Request? fails Problem | PowerLost
     uses Flash {
   claim if succeeds {
@@ -210,14 +211,26 @@ pub fn Layer.write(edit self, sector: Int, bytes: [u8]) -> Request? fails Proble
 
   @check_transfer(sector, bytes.size)
   @check_mounted()
+  was_asked = @request() is not none
   _ = @tend()
   used_after = if @mapping.get(sector) is :empty { @used + 1 } else { @used }
   loop {
     invariant keeps_promises(old self, self)
 
-    is_safe = used_after <= @reserve.safe_limit(@usable_for_sectors())
-    if not (is_safe and @make_room(@reserve.working_pages + 1)) { fail Problem.no_room }
-    if @append(sector, bytes) { return @request() }
+    // With no request, the whole capacity was safe when this write began. It may then find enough
+    // tired blocks to use up the reserve, but the host has had no chance to give way.
+    has_room = if was_asked {
+      used_after <= @reserve.safe_limit(@usable_for_sectors())
+        and @make_room(@reserve.working_pages + 1)
+    } else {
+      @find_blank_page()
+    }
+
+    if not has_room { fail Problem.no_room }
+    if @append(sector, bytes) {
+      prove @used <= @capacity
+      return @request()
+    }
   }
 }
 

@@ -103,7 +103,7 @@ fn Layer.place(edit self, address: Int, entry: Entry) {
 fn Layer.make_room(edit self, pages: Int) -> Bool {
   proved require not @needs_mount
   claim keeps_promises(old self, self)
-  claim not fails Problem.no_room
+  claim never fails Problem.no_room
 
   while @blocks.free < pages {
     block = @blocks.cheapest() else return false
@@ -114,12 +114,23 @@ fn Layer.make_room(edit self, pages: Int) -> Bool {
   true
 }
 
+// Makes room for one page, or failing that, settles for one of the working pages. Returns false if
+// no page is blank.
+fn Layer.find_blank_page(edit self) -> Bool {
+  proved require not @needs_mount
+  claim keeps_promises(old self, self)
+  claim never fails Problem.no_room
+  claim if succeeds { result == (@blocks.free > 0) }
+
+  @make_room(@reserve.working_pages + 1) or @blocks.free > 0
+}
+
 // Moves a closed block's live pages and then erases it. If failures use up the room first, the
 // block keeps the rest of its pages.
 fn Layer.collect(edit self, block: Int, may_downgrade: Bool = true) {
   proved require not @needs_mount
   claim keeps_promises(old self, self)
-  claim not fails Problem.no_room
+  claim never fails Problem.no_room
 
   Block { live: moved, is_tired: was_tired, .. } = @blocks.all[block]
   var at = Location { block, page: 0 }, buffer = List.filled(@sector_size(), u8(0))
@@ -157,7 +168,7 @@ fn Layer.move(edit self, from: Location, edit buffer: [u8]) {
   proved require buffer.size == @geometry.page_size
   proved require not @needs_mount
   claim keeps_promises(old self, self)
-  claim not fails Problem.no_room
+  claim never fails Problem.no_room
 
   :tagged(tag) = @pages.read_tag(from) else fail Problem.corrupt
   if tag.address >= @mapping.size or @mapping.get(tag.address) != :stored(from) {

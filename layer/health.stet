@@ -83,7 +83,7 @@ fn Layer.read_page(edit self, at: Location, edit into: [u8]) -> Bool {
 fn Layer.tend(edit self) -> Bool {
   proved require not @needs_mount
   claim keeps_promises(old self, self)
-  claim not fails Problem.no_room
+  claim never fails Problem.no_room
 
   block = any_of(@due) else return false
 

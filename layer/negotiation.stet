@@ -21,6 +21,8 @@ pub fn Layer.request(self) -> Request? {
     usable < @reserve.block_pages or @capacity <= @reserve.safe_limit(usable - @reserve.block_pages)
   }
 
+  claim result is not none or @capacity <= @reserve.safe_limit(usable)
+
   sectors = @reserve.wanted(@capacity, @usable_for_sectors())
   if sectors > 0 { Request { sectors, capacity_after: @capacity - sectors } } else { none }
 }
@@ -187,8 +189,7 @@ fn Layer.record(edit self, sectors: [Int], mark: Mark) {
   loop {
     invariant keeps_promises(old self, self)
 
-    has_room = @make_room(@reserve.working_pages + 1) or @blocks.free > 0
-    if not has_room { fail Problem.no_room }
+    if not @find_blank_page() { fail Problem.no_room }
     if @append_ledger(address, edit page, sectors, mark) { return }
   }
 }
