@@ -440,19 +440,26 @@ test "a lost sector stays lost whichever change the power is cut in" {
   }
 }
 
-test "it agrees whichever change the power is cut in, when blank pages are short" {
+// What has happened to nearly every block.
+type Harm = close_to_failing | tired | lost_page
+
+test "it agrees whichever change the power is cut in, when blank pages are short or data is lost" {
   set_time_limit(120s)
-  (progress, is_worn) = (each(Progress.all), each(true, false))
+
+  // At one bit per cell a downgrade gains nothing, so trims have to erase tired blocks without one.
+  (progress, harm, density) = (each(Progress.all), each(Harm.all), each(1, 3))
   var changes = 0
   loop {
-    // Either every block is about to fail, or nearly every one has lost a page.
-    var host = new_host(endurance: 1000)
+    var host = new_host(endurance: 1000, geometry: Geometry { ..tiny, density })
     for sector in 0..host.model.size { host.write(sector) }
     host.run(:churn(100))
-    if is_worn {
-      for block in 0..tiny.blocks { host.chip.wear(block, 900) }
-    } else {
-      for sector in 0..host.model.size by 2 { host.run(:lose(u8(sector))) }
+    match harm {
+      :close_to_failing => for block in 0..tiny.blocks { host.chip.wear(block, 900) }
+      :tired => {
+        for block in 0..tiny.blocks { host.chip.wear(block, 780) }
+        host.run(:churn(100))
+      }
+      :lost_page => for sector in 0..host.model.size by 2 { host.run(:lose(u8(sector))) }
     }
 
     host.chip.cut_power_after(changes, progress)

@@ -157,9 +157,9 @@ test "a sector that the ledger says is in use can't silently go missing" {
 
 test "after a cut in an erase, the old layer can't raise the density that the chip was given" {
   progress = each(Progress.all)
+  Flash.wear(0, 780)
   var layer = Layer.format()
   for sector in 0..11 { put(edit layer, sector, 1) }
-  Flash.damage(0, 1, 41)
 
   // The patrol moves the block's 12 pages, and then erases it at a lower density.
   Flash.cut_power_after(12, progress)
@@ -203,13 +203,13 @@ test "a block whose first page is spoiled is still known to be the newest" {
 
 test "a restart may forget that a block is tired, until the block shows it again" {
   var layer = Layer.format()
-  fill(edit layer)
-  Flash.damage(1, 0, 41)
-  expect get(edit layer, 11) fails :unreadable(11)
+  for _ in 0..10 { put(edit layer, 0, 1) }
+  Flash.wear(0, 780)
+  put(edit layer, 0, 1)  // This is the block's last page, so no tag can say what it showed.
 
   layer = Layer.mount()
-  put(edit layer, 0, 1)
-  expect Flash.density_of(1) == 3
-  _ = layer.patrol()
-  expect Flash.density_of(1) == 2
+  for (erases, density) in [(781, 3), (782, 2)] {
+    while Flash.erases_of(0) < erases { put(edit layer, 0, 1) }
+    expect Flash.density_of(0) == density
+  }
 }

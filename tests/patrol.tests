@@ -69,36 +69,37 @@ test "a patrol looks at every page of a block" {
   expect Flash.erases_of(1) == 1 and is_as_filled(edit layer)
 }
 
-// A full device with 27 blank pages, which is too few for a downgrade.
+// Block 33 has just been filled, with sectors 395 to 406. The 24 pages that are blank are too few
+// to downgrade it.
 fn layer_without_room() -> Layer {
   var layer = Layer.format()
-  fill(edit layer)
-  for block in 37..small.blocks { Flash.retire(block) }
+  for sector in 0..407 { put(edit layer, sector, 1000 + sector) }
+  for block in 36..small.blocks { Flash.retire(block) }
   Layer.mount()
 }
 
 test "without room for a downgrade, fading data is moved and its block keeps its density" {
+  Flash.wear(33, 780)
   var layer = layer_without_room()
-  Flash.damage(1, 0, 41)  // Block 1 loses sector 11, and so needs a downgrade.
-  Flash.damage(1, 1, 30)
-  request = layer.patrol_block(1)
+  Flash.damage(33, 1, 30)
+  request = layer.patrol_block(33)
   expect request is not none and request == layer.request()
-  expect Flash.erases_of(1) == 1 and Flash.density_of(1) == 3 and get(edit layer, 12) == 1012
+  expect Flash.erases_of(33) == 781 and Flash.density_of(33) == 3 and get(edit layer, 396) == 1396
 }
 
 test "a downgrade that had to wait is done once there's room, by a patrol or by writes" {
+  Flash.wear(33, 780)
   var layer = layer_without_room()
-  Flash.damage(1, 0, 41)  // Block 1 loses sector 11, and so needs a downgrade.
-  _ = layer.patrol_block(1)
+  _ = layer.patrol_block(33)
   expect Flash.erase never called
 
-  layer.trim([11] + numbers(200, layer.sectors))
-  expect Flash.density_of(1) == 3
+  layer.trim(numbers(0, 216))
+  expect Flash.density_of(33) == 3
   if each(true, false) {
-    _ = layer.patrol_block(1)
+    _ = layer.patrol_block(33)
   } else {
-    for _ in 0..small.pages() { put(edit layer, 200, 1) }
+    for _ in 0..small.pages() { put(edit layer, 0, 1) }
   }
 
-  expect Flash.density_of(1) == 2 and get(edit layer, 12) == 1012
+  expect Flash.density_of(33) == 2 and get(edit layer, 396) == 1396
 }

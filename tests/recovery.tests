@@ -45,6 +45,15 @@ fn Host.work(edit self) {
   }
 }
 
+// Writes at random without giving way. If most blocks are worn, it's refused before long, and by
+// then its dead pages are all in tired blocks.
+fn Host.ignore_requests(edit self) {
+  page = List.filled(@layer.sector_size(), u8(1))
+  for _ in 0..3 * @kept.size {
+    _ = @layer.write(@kept[@rng.below(@kept.size)], page) catch :no_room { break }
+  }
+}
+
 fn worn_chip(geometry: Geometry, erases: Size) -> Chip {
   var chip = Chip.new(geometry, Quality { spread_percent: 0 })
   for block in 0..geometry.blocks { chip.wear(block, erases) }
@@ -66,6 +75,22 @@ test "it can even if its host gives up sectors one at a time" {
     var host = new_host(gives_singly: true)
     host.work()
     Flash.wait(2000)
+    host.work()
+    expect host.layer.capacity > host.layer.sectors / 3
+  }
+}
+
+test "a tablet that wore until its writes were refused can be used again" {
+  (gives_singly, density) = (each(false, true), each(2, 3))
+  geometry = Geometry { ..small, blocks: 128, density }
+  with Flash = worn_chip(geometry, 0) {
+    var host = new_host(gives_singly: gives_singly)
+    host.work()
+    for block in 0..geometry.blocks { Flash.wear(block, 780) }  // That's about 24 of the 40 bits.
+    host.ignore_requests()
+    expect put(edit host.layer, 0, 1) fails :no_room
+
+    host.give_way()
     host.work()
     expect host.layer.capacity > host.layer.sectors / 3
   }
@@ -194,6 +219,13 @@ test "however a chip has aged, a host that agrees can write while new pages are 
     var host = with Flash = edit chip { new_host(policy, gives_singly: rng.below(2) == 0, seed) }
     with Flash = edit chip { host.work() }
     history.age(edit chip, geometry, edit rng)
-    with Flash = edit chip { host.work() }
+    with Flash = edit chip {
+      if rng.below(2) == 0 {
+        host.ignore_requests()
+        host.give_way()
+      }
+
+      host.work()
+    }
   }
 }
