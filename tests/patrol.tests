@@ -87,6 +87,13 @@ test "without room for a downgrade, fading data is moved and its block keeps its
   expect Flash.erases_of(33) == 781 and Flash.density_of(33) == 3 and get(edit layer, 396) == 1396
 }
 
+test "without that room, the rest of a block that lost a page is moved too" {
+  var layer = layer_without_room()
+  Flash.damage(33, 0, 41)
+  _ = layer.patrol_block(33)
+  expect Flash.erases_of(33) == 1 and Flash.density_of(33) == 3 and get(edit layer, 396) == 1396
+}
+
 test "a downgrade that had to wait is done once there's room, by a patrol or by writes" {
   Flash.wear(33, 780)
   var layer = layer_without_room()

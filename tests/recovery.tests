@@ -66,17 +66,17 @@ test "a tablet whose data has faded away in a drawer can be used again" {
     host.work()
     Flash.wait(2000)
     host.work()
-    expect host.layer.capacity > host.layer.sectors / 2
+    expect host.layer.capacity == host.layer.sectors
   }
 }
 
-test "it can even if its host gives up sectors one at a time" {
+test "so can one with two bits per cell, whose host would give up sectors one at a time" {
   with Flash = worn_chip(Geometry { ..small, blocks: 128, density: 2 }, 600) {
     var host = new_host(gives_singly: true)
     host.work()
     Flash.wait(2000)
     host.work()
-    expect host.layer.capacity > host.layer.sectors / 3
+    expect host.layer.capacity == host.layer.sectors
   }
 }
 

@@ -49,14 +49,14 @@ test "data is moved at 30 of 40 wrong bits, and its block keeps its density" {
   expect is_as_filled(edit layer)
 }
 
-test "a block that loses a page is downgraded, and its other pages are saved" {
+test "a block that loses a page keeps its density, and its other pages are saved" {
   var layer = Layer.format()
   fill(edit layer)
   (block, page) = copies_of(3)[0]
   Flash.damage(block, page, 41)
   expect get(edit layer, 3) fails :unreadable(3)
   put(edit layer, 3, 1003)
-  expect Flash.density_of(block) == 2 and is_as_filled(edit layer)
+  expect Flash.erases_of(block) == 1 and Flash.density_of(block) == 3 and is_as_filled(edit layer)
 }
 
 test "a sector that's read all the time is moved before the reads destroy it" {

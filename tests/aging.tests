@@ -1,0 +1,77 @@
+// Age and reading may cost data, but never a block's density.
+
+import ../flash { Flash, Geometry }
+import ../shrinkflash { Layer }
+import ../simulation { Chip, Quality }
+import ./helpers { copies_of, fill, get, put, small }
+
+with Flash = Chip.new(small, Quality { spread_percent: 0 })
+
+// Fills a page of 512 bytes with a number.
+fn large_page_of(value: Int) -> List<u8> {
+  List.filled_by(512, n => u8.wrap(value >> (8 * (n % 2))))
+}
+
+test "years in a drawer cost a tablet most of its data, and none of its capacity" {
+  geometry = Geometry { blocks: 64, rows: 16, page_size: 512, density: 1 }
+  with Flash = Chip.new(geometry, Quality { spread_percent: 0 }) {
+    for block in 0..64 { Flash.wear(block, 550) }  // That's about 12 of the 40 bits.
+    var layer = Layer.format(), buffer = [u8(0); 512], lost = 0
+    for sector in 0..799 { _ = layer.write(sector, large_page_of(sector)) }
+    Flash.wait(2000)
+    expect layer.sectors == 799 and layer.patrol() is none
+
+    for sector in 0..799 {
+      layer.read(sector, edit buffer) catch :unreadable(_) {
+        lost += 1
+        continue
+      }
+
+      expect buffer == large_page_of(sector)
+    }
+
+    expect lost > 799 / 2 and layer.request() is none
+    for sector in 0..799 {
+      expect layer.write(sector, large_page_of(1000 + sector)) is none
+    }
+
+    for sector in 0..799 {
+      layer.read(sector, edit buffer)
+      expect buffer == large_page_of(1000 + sector)
+    }
+
+    expect layer.blocks_at(1) == 64
+  }
+}
+
+test "a patrol moves the other data out of a block that lost a page, and keeps its density" {
+  var layer = Layer.format()
+  fill(edit layer)
+  (block, page) = copies_of(3)[0]
+  Flash.damage(block, page, 41)
+  _ = layer.patrol()
+  expect Flash.erases_of(block) == 1 and layer.blocks_at(3) == 48 and layer.used == 416
+
+  for restarts in 0..2 {
+    if restarts > 0 { layer = Layer.mount() }
+    expect get(edit layer, 3) fails :unreadable(3)
+    for sector in 0..416 {
+      if sector != 3 { expect get(edit layer, sector) == 1000 + sector }
+    }
+  }
+}
+
+test "a lost page of the ledger costs no density, whether a patrol or a mount finds it" {
+  var layer = Layer.format()
+  fill(edit layer)
+  (block, page) = copies_of(layer.sectors)[0]
+  Flash.damage(block, page, 41)
+  if each(true, false) {
+    _ = layer.patrol()
+  } else {
+    layer = Layer.mount_lossy()
+    put(edit layer, 100, 1)
+  }
+
+  expect Flash.erases_of(block) == 1 and Layer.mount().blocks_at(3) == 48
+}
