@@ -10,7 +10,7 @@ part layer/collection, layer/health, layer/mounting, layer/negotiation, layer/pr
 part proofs/layer
 
 import ./flash { Density, Flash, Geometry, PowerLost, Tag }
-import ./layer/blocks { Block, Blocks, none_promoted, same_states }
+import ./layer/blocks { Block, Blocks, none_newly_tired, none_promoted, same_states }
 import ./layer/ledger { Ledger, Mark, mark_of }
 import ./layer/mapping { Entry, Location, Mapping }
 import ./layer/pages { Pages, keeps_faults }
@@ -132,6 +132,10 @@ claim never uses Flash.retire except [Blocks.recycle]
 claim never uses Flash.program except [Pages.program]
 claim never uses Pages.program except [Layer.append]
 
+// Only a new page's errors make a block tired, as it's programmed or as a mount finds in its tags.
+claim never uses Blocks.mark_tired except [Layer.note_program, Layer.replay_block]
+claim never uses Layer.note_program except [Layer.append]
+
 pub fn Layer.sector_size(self) -> Int { @geometry.page_size }
 
 // The bytes of memory that the mapping takes.
@@ -147,6 +151,7 @@ pub fn Layer.blocks_at(self, density: Density) -> Int {
 pub fn Layer.read(edit self, sector: Int, edit into: [u8]) fails Problem | PowerLost uses Flash {
   claim not fails Problem.no_room and not fails Problem.needs_mount
   claim leaves_chip_alone()
+  claim none_newly_tired(old @blocks.all, @blocks.all) and @blocks.usable == old @blocks.usable
   claim if succeeds and @is_chip_faithful() {
     match (old self).content(sector) {
       :zeros => every byte in into { byte == 0 }

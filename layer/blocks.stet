@@ -54,6 +54,7 @@ pub type Blocks {
   claim every block in @erased.items() { @all.get(block) is some(it) and it.state is :erased }
   claim @erased.items().all_distinct(block => block)
   claim every pub method { none_promoted(old @all, @all) }
+  claim every pub method except [mark_tired] { none_newly_tired(old @all, @all) }
   claim every pub method { @geometry == old @geometry }
   claim every pub method { @usable <= old @usable }
   claim every pub method except [add_live, remove_live] { same_live(old @all, @all) }
@@ -97,6 +98,10 @@ pub spec fn same_live(before: [Block], after: [Block]) -> Bool {
 
 pub spec fn none_promoted(before: [Block], after: [Block]) -> Bool {
   after.size == before.size and every i, block in before { after[i].density <= block.density }
+}
+
+pub spec fn none_newly_tired(before: [Block], after: [Block]) -> Bool {
+  after.size == before.size and every i, block in before { block.is_tired or not after[i].is_tired }
 }
 
 // Starts from blocks that have no live pages, and none of which is open.
@@ -266,6 +271,15 @@ pub fn Blocks.recycle(edit self, block: Int, may_downgrade: Bool = true) {
   claim before Flash.retire(retired) { retired == block }
   claim every at: Location {
     if at.block != block { @is_written(at) == (old self).is_written(at) }
+  }
+
+  // A block that isn't tired keeps its density, unless it can't be erased.
+  claim before Flash.erase(_, density) {
+    old @all[block].is_tired or density == old @all[block].density
+  }
+
+  claim before Flash.retire(_) {
+    old @all[block].is_tired or Flash.erase(block, _) returned false
   }
 
   // The density that's remembered is the one that the chip was given.

@@ -49,6 +49,12 @@ fn Layer.reaches(self, errors: Int, percent: Int) -> Bool {
 // the blank pages from vanishing when many blocks tire together. One that's close to failing isn't
 // safe room, so it's closed even if it has the last of them.
 fn Layer.note_program(edit self, block: Int, errors: Int?) {
+  claim every number, other in @blocks.all {
+    if other.is_tired and not (old @blocks.all)[number].is_tired {
+      number == block and @shows_wear(errors)
+    }
+  }
+
   if errors is some(count) and not @reaches(count, @policy.fading_percent) {
     if @reaches(count, @policy.tired_percent) { @blocks.mark_tired(block) }
   } else {

@@ -61,6 +61,13 @@ spec fn keeps_promises(before: Layer, after: Layer) -> Bool {
     and keeps_sectors(before, after)
 }
 
+// A program failed, or its page needed the policy's share of the error correction for a tired
+// block.
+spec fn Layer.shows_wear(self, errors: Int?) -> Bool {
+  count = errors else return true
+  100 * count >= @policy.tired_percent * @geometry.correctable_bits
+}
+
 // Each block's density is the one that the chip gave for it.
 spec fn has_chips_densities(blocks: [Block]) -> Bool {
   every number, block in blocks {

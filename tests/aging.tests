@@ -1,8 +1,9 @@
 // Age and reading may cost data, but never a block's density.
 
-import ../flash { Flash, Geometry }
+import random
+import ../flash { Flash, Geometry, PowerLost }
 import ../shrinkflash { Layer }
-import ../simulation { Chip, Quality }
+import ../simulation { Chip, Progress, Quality }
 import ./helpers { copies_of, fill, get, put, small }
 
 with Flash = Chip.new(small, Quality { spread_percent: 0 })
@@ -74,4 +75,54 @@ test "a lost page of the ledger costs no density, whether a patrol or a mount fi
   }
 
   expect Flash.erases_of(block) == 1 and Layer.mount().blocks_at(3) == 48
+}
+
+// Harms the chip's data in some way that doesn't wear it, or has the power fail soon.
+fn age(edit chip: Chip, geometry: Geometry, edit rng: random.Rng) {
+  (block, page) = (rng.below(geometry.blocks), rng.below(geometry.block_pages()))
+  match rng.below(8) {
+    0 => chip.wait(u32(rng.below(2000)))
+    1 => chip.cut_power_after(rng.below(40), Progress.all[rng.below(3)])
+    else => chip.damage(block, page, rng.between(25, 50))
+  }
+}
+
+fn make_any_call(edit layer: Layer, edit rng: random.Rng) {
+  sector = rng.below(layer.sectors)
+  match rng.below(8) {
+    0 => layer = Layer.mount_lossy()
+    1 => _ = layer.patrol()
+    2 => layer.trim([sector])
+    3 | 4 => for _ in 0..rng.below(100) {
+      _ = get(edit layer, sector) catch :unreadable(_) { 0 }
+    }
+    else => put(edit layer, sector, 1)
+  }
+}
+
+test "whatever time and reading do to a sound chip, it keeps every block's density" (seed: Int) {
+  var rng = random.new(seed)
+  geometry = Geometry {
+    blocks: rng.between(16, 40),
+    rows: rng.between(1, 4),
+    page_size: 8,
+    density: rng.between(1, 4),
+  }
+
+  // New pages have at most 16 wrong bits of the 40, since the host's own erases hardly add to this.
+  quality = Quality { endurance: 100_000, spread_percent: 0, read_limit: 200, seed }
+  var chip = Chip.new(geometry, quality)
+  for block in 0..geometry.blocks { chip.wear(block, rng.below(60_000)) }
+  var layer = with Flash = edit chip { Layer.format() }
+  with Flash = edit chip { fill(edit layer) }
+
+  for _ in 0..200 {
+    age(edit chip, geometry, edit rng)
+    with Flash = edit chip { make_any_call(edit layer, edit rng) } catch PowerLost(_) {
+      chip.restore_power()
+      layer = with Flash = edit chip { Layer.mount_lossy() }
+    }
+
+    expect layer.request() is none and layer.blocks_at(geometry.density) == geometry.blocks
+  }
 }
