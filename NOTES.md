@@ -14,9 +14,6 @@
   Filling those blocks usually avoids it. But on a chip that suddenly wore out everywhere, a host
   that ignored the request then lost half its sectors, against under 1% now. The layer could also
   refuse a policy with close thresholds.
-- **Should a page that's lost to age cost its block a bit per cell?** Here it does, since the layer
-  can't tell age from wear. So a tablet left in a drawer for years loses up to a third of its chip,
-  or all of it at one bit per cell. The block could keep its density until a new page has errors.
 
 ## Rules that must always hold
 1. I read back what I last wrote. If the flash has lost it, I'm told, and never get other data.
@@ -28,16 +25,19 @@
    only exception is when blocks that fail, or are close to failing, have used up the blank pages.
 7. A power cut loses nothing that the layer had acknowledged.
 8. No write leaves more sectors in use than was safe when it began.
+9. A block loses density only for what programming or erasing it has shown, never for age or reading
+   alone.
 
 ## Other rules that a user would notice
 - A free sector reads as zeros. Reading or writing a released one fails, and trimming it does
   nothing.
 - A host may release more or fewer sectors than it was asked for, even unasked. It never gets one
   back, except from `mount_lossy`, which is the one exception to rules 1 and 2.
-- A block is downgraded by one bit when a newly programmed page needs 50% of the error correction, a
-  program fails, or a page is lost. It's retired after one bit per cell, or if an erase fails.
-- Data that needs 75% of the error correction is moved by a later write or patrol, and its block
-  keeps its density. A host that only reads has to patrol.
+- A block is downgraded by one bit when a newly programmed page needs 50% of the error correction, or
+  a program fails. It's retired after one bit per cell, or if an erase fails.
+- A block is fading if a page of it, of data or of the ledger, needs 75% of the error correction or
+  is lost. A later write or patrol moves its data, and it keeps its density. A host that only reads
+  has to patrol.
 - If there's no room for a downgrade, it waits, and fading data is still moved if it has anywhere to
   go. A patrol doesn't report data that it couldn't move.
 - A restart may forget that a block is tired or fading, until a program or a read shows it again.

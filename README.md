@@ -4,7 +4,7 @@ A flash layer that gives worn blocks a second life at lower density, and negotia
 capacity with its host as they fade. It comes with a simulated chip that wears out, forgets, breaks
 and loses power.
 
-When a block's error counts get high, the layer moves its data and erases it with one bit fewer per
+When a block's new pages have many errors, the layer moves its data and erases it with one bit fewer per
 cell, so that it holds fewer pages but lasts longer. When that has eaten into the reserve, each
 write returns a request for free sectors. The capacity only shrinks if the host releases some. If it
 doesn't, and no safe room remains, writes are refused and reads continue.

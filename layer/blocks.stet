@@ -17,7 +17,7 @@ pub data Block {
   density: Density,
   // A tired block gives up one bit per cell when it's next erased.
   is_tired: Bool = false,
-  // Some of its data is close to being unreadable.
+  // Some of its data is unreadable, or close to it.
   is_fading: Bool = false,
   live: Size = 0,
   erases: Int = 0,

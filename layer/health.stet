@@ -69,20 +69,17 @@ fn Layer.schedule_if_tired(edit self, block: Int) {
   if @blocks.all[block].is_tired and @blocks.all[block].state is :closed { _ = @due.add(block) }
 }
 
-// Reads a page and notes its errors. Returns false if it's beyond repair.
+// Reads a page and notes its errors. Returns false if it's beyond repair. Even that may only come
+// from age, so the block is fading and not tired.
 fn Layer.read_page(edit self, at: Location, edit into: [u8]) -> Bool {
-  errors = @pages.read(at, edit into) else {
-    @blocks.mark_tired(at.block)
-    _ = @due.add(at.block)
-    return false
-  }
-
-  if @reaches(errors, @policy.fading_percent) {
+  errors = @pages.read(at, edit into)
+  is_sound = errors is some(count) and not @reaches(count, @policy.fading_percent)
+  if not is_sound {
     @blocks.mark_fading(at.block)
     _ = @due.add(at.block)
   }
 
-  true
+  errors is not none
 }
 
 // Moves the data out of one block that's due, if there's room. Returns false if none is due.
