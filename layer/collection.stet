@@ -132,18 +132,13 @@ fn Layer.collect(edit self, block: Int, may_downgrade: Bool = true) {
   claim keeps_promises(old self, self)
   claim never fails Problem.no_room
 
-  Block { live: moved, is_tired: was_tired, .. } = @blocks.all[block]
   var at = Location { block, page: 0 }, buffer = List.filled(@sector_size(), u8(0))
   while @blocks.all[block].live > 0 {
     if @blocks.free == 0 { return }
     if @blocks.is_live(at) { @move(at, edit buffer) } else { at.page += 1 }
   }
 
-  // The caller couldn't allow for a downgrade that only the move has shown to be needed. That waits
-  // if it gains nothing while the working pages are short.
-  regained = @blocks.next_size(block)
-  is_affordable = was_tired or regained > moved or @blocks.free + regained >= @reserve.working_pages
-  @recycle(block, may_downgrade and is_affordable)
+  @recycle(block, may_downgrade)
 }
 
 fn Layer.recycle(edit self, block: Int, may_downgrade: Bool) {
