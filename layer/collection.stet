@@ -99,7 +99,7 @@ fn Layer.place(edit self, address: Int, entry: Entry) {
 }
 
 // Collects blocks until that many pages are blank, or returns false if it can't. This ends because
-// each collection either gains pages or finds a block to downgrade.
+// each collection either gains pages or finds a block that's failing.
 fn Layer.make_room(edit self, pages: Int) -> Bool {
   proved require not @needs_mount
   claim keeps_promises(old self, self)
