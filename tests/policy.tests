@@ -1,5 +1,7 @@
 // The policy isn't stored on the chip, so each way of starting a layer has to follow its own.
 
+import sim
+import tasks
 import ../flash { Flash, Geometry }
 import ../shrinkflash { Layer, Policy, Request }
 import ../simulation { Chip, Quality }
@@ -69,4 +71,24 @@ test "the request and the safe limit follow the policy of the mount" {
   expect layer.request() == Request { sectors: 225, capacity_after: 191 }
   for sector in 0..401 { put(edit layer, sector, 1) }
   expect put(edit layer, 401, 1) fails :no_room
+}
+
+// A policy that breaks its type's rule can't be made, so trying to is a panic.
+fn is_allowed(tired_percent: Int, fading_percent: Int) -> Bool {
+  sim.allow_panics(1)
+  _ = tasks.isolated(() => Policy { tired_percent, fading_percent }) catch tasks.StopReport(_) {
+    return false
+  }
+
+  true
+}
+
+test "the share for fading has to be at least 20 above the one for a tired block" {
+  for (tired, fading) in [(50, 75), (55, 75), (80, 100), (1, 21)] {
+    expect is_allowed(tired, fading)
+  }
+
+  for (tired, fading) in [(56, 75), (70, 75), (75, 75), (81, 100), (75, 50), (0, 20), (81, 101)] {
+    expect not is_allowed(tired, fading)
+  }
 }
