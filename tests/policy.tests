@@ -1,11 +1,12 @@
 // The policy isn't stored on the chip, so each way of starting a layer has to follow its own.
 
+import random
 import sim
 import tasks
 import ../flash { Flash, Geometry }
 import ../shrinkflash { Layer, Policy, Request }
 import ../simulation { Chip, Quality }
-import ./helpers { copies_of, fill, get, put, small }
+import ./helpers { copies_of, fill, get, give_way, put, small }
 
 with Flash = Chip.new(small, Quality { spread_percent: 0 })
 
@@ -90,5 +91,18 @@ test "the share for fading has to be at least 20 above the one for a tired block
 
   for (tired, fading) in [(56, 75), (70, 75), (75, 75), (81, 100), (75, 50), (0, 20), (81, 101)] {
     expect not is_allowed(tired, fading)
+  }
+}
+
+test "no policy that's allowed leaves a healthy chip read-only" (policy: Policy, seed: Int) {
+  set_time_limit(120s)
+  geometry = Geometry { blocks: 64, rows: 16, page_size: 16 }
+  with Flash = Chip.new(geometry, Quality { endurance: 20, spread_percent: 0, seed }) {
+    var layer = Layer.format(policy), rng = random.new(seed)
+    for sector in 0..layer.sectors { _ = layer.write(sector, [1; 16]) }
+    while layer.capacity > 0 {
+      expect layer.write(rng.below(layer.capacity), [2; 16]) succeeds
+      give_way(edit layer)
+    }
   }
 }
