@@ -6,14 +6,6 @@
   system can mark the released ones as bad and needn't move anything.
 - **Does the layer have to survive a restart?** The spec doesn't say, but a tablet's battery runs
   out, so here every rule holds across a power cut at any moment.
-- **Should a block that's close to failing be filled, to keep the device writable?** Here it isn't
-  safe room, and is closed at once. If about three in a row are like that, or fail outright, the
-  last blank pages go, and the device is read-only for good, perhaps unasked and with its blocks
-  still at full density. Patrols can't refresh its data either. Ordinary wear does this if the
-  policy's two thresholds are close, such as 70 and 75, or if a chip lasts only about five erases.
-  Filling those blocks usually avoids it. But on a chip that suddenly wore out everywhere, a host
-  that ignored the request then lost half its sectors, against under 1% now. The layer could also
-  refuse a policy with close thresholds.
 
 ## Rules that must always hold
 1. I read back what I last wrote. If the flash has lost it, I'm told, and never get other data.
@@ -35,6 +27,8 @@
   back, except from `mount_lossy`, which is the one exception to rules 1 and 2.
 - A block is downgraded by one bit when a newly programmed page needs 50% of the error correction, or
   a program fails. It's retired after one bit per cell, or if an erase fails.
+- Once a new page needs 75% of the error correction, its block is close to failing. It takes no more
+  pages, even if it has the last blank ones, since data matters more than staying writable.
 - A block is fading if a page of it, of data or of the ledger, needs 75% of the error correction or
   is lost. A later write or patrol moves its data, and it keeps its density. A host that only reads
   has to patrol.

@@ -9,6 +9,10 @@ cell, so that it holds fewer pages but lasts longer. When that has eaten into th
 write returns a request for free sectors. The capacity only shrinks if the host releases some. If it
 doesn't, and no safe room remains, writes are refused and reads continue.
 
+A block that's close to failing takes no more data, even if it has the last blank pages. So a chip
+that lasts only a few erases, or wears out everywhere at once, can still end read-only, perhaps
+before the host has been asked.
+
 ## Using it
 Add the package with `stet add PATH_TO_THIS_FOLDER local/shrinkflash`.
 
@@ -39,7 +43,7 @@ fn main() {
 
 | Call | What it does |
 |-|-|
-| `Layer.format(policy)` | Sets up a chip that holds nothing yet. The `Policy` is optional, and sets the error thresholds and the reserve. Keep the thresholds well apart (see NOTES.md). |
+| `Layer.format(policy)` | Sets up a chip that holds nothing yet. The `Policy` is optional, and sets the error thresholds and the reserve. Its `fading_percent` has to be at least 20 above its `tired_percent`, or making it panics. |
 | `Layer.mount(policy)` | Picks up after a restart or a power cut. There's no unmount. |
 | `Layer.mount_lossy(policy)` | Does so even if the record of free and released sectors is damaged. Some of those may then come back. |
 | `read(sector, edit buffer)` | Reads a sector. It fails with `:unreadable` if the flash has lost the data. |

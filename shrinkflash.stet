@@ -19,12 +19,16 @@ import ./layer/reserve { Reserve }
 pub data Policy {
   // A block is downgraded once a newly programmed page needs this much of the error correction.
   tired_percent: Int = 50,
-  // A block's data is moved once a page of it needs this much. If it's close to `tired_percent`,
-  // blocks give out with little warning, and the device may become read-only early.
+  // A block's data is moved once a page of it needs this much, and if a new page does, the block
+  // takes no more. It has to be at least 20 above `tired_percent`. Otherwise blocks would give out
+  // before they were downgraded, and leave a healthy chip read-only.
   fading_percent: Int = 75,
   // The share of the chip that's held back, on top of a few blocks. More means less copying.
   spare_percent: Int = 12,
-} where 0 < tired_percent <= fading_percent <= 100, 0 <= spare_percent < 100
+}
+  where 0 < tired_percent <= fading_percent <= 100,
+    fading_percent - tired_percent >= 20,
+    0 <= spare_percent < 100
 
 // A sector is free, released or in use.
 pub type SectorState = Mark

@@ -25,8 +25,8 @@ type Setup {
     1 <= rows <= 3,
     1 <= page_size <= 9,
     1 <= density <= 4,
-    1 <= tired_percent <= 100,
-    1 <= fading_percent <= 100,
+    1 <= tired_percent <= 80,
+    21 <= fading_percent <= 100,
     0 <= spare_percent <= 99
 
 fn Setup.geometry(self) -> Geometry {
@@ -35,8 +35,8 @@ fn Setup.geometry(self) -> Geometry {
 
 fn Setup.policy(self) -> Policy {
   Policy {
-    tired_percent: min(@tired_percent, @fading_percent),
-    fading_percent: max(@tired_percent, @fading_percent),
+    tired_percent: min(@tired_percent, @fading_percent - 20),
+    fading_percent: max(@tired_percent + 20, @fading_percent),
     spare_percent: @spare_percent,
   }
 }
@@ -49,7 +49,7 @@ const corners: List<(Geometry, Policy)> = [
   (Geometry { blocks: 18, rows: 2, page_size: 5, density: 4 }, Policy { spare_percent: 40 }),
   (
     Geometry { blocks: 16, rows: 1, page_size: 2, density: 4, correctable_bits: 8 },
-    Policy { tired_percent: 100, fading_percent: 100, spare_percent: 99 },
+    Policy { tired_percent: 80, fading_percent: 100, spare_percent: 99 },
   ),
 ]
 

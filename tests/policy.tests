@@ -29,7 +29,7 @@ test "a block is downgraded at the policy's share of the error correction" {
 
 test "data is moved at the policy's share of the error correction" {
   (errors, erases) = each((23, 0), (24, 1))
-  var layer = start(each(Start.all), Policy { fading_percent: 60 })
+  var layer = start(each(Start.all), Policy { tired_percent: 40, fading_percent: 60 })
   fill(edit layer)
   (block, page) = copies_of(3)[0]
   Flash.damage(block, page, errors)
@@ -51,7 +51,7 @@ test "the shares are of the chip's own error correction" {
 test "a block takes no more pages once a new one needs the policy's share for fading" {
   (fading_percent, programs) = each((50, 1), (75, 12))
   Flash.wear(2, 780)  // That's about 24 of the 40 bits.
-  var layer = start(each(Start.all), Policy { fading_percent })
+  var layer = start(each(Start.all), Policy { tired_percent: 30, fading_percent })
   fill(edit layer)
   expect Flash.program.calls.count(call => call.args.block == 2) == programs
 }

@@ -112,7 +112,7 @@ test "blocks that all come close to failing together leave the device read-only"
     host.work()
     for block in 0..small.blocks { Flash.wear(block, 900) }  // That's about 33 of the 40 bits.
 
-    // Each is closed at its first page, since it isn't safe room. NOTES.md asks about this.
+    // Each is closed at its first page, since it isn't safe room.
     loop {
       put(edit host.layer, host.kept[0], 7) catch :no_room { break }
     }
@@ -208,8 +208,8 @@ test "however a chip has aged, a host that agrees can write while new pages are 
       density: rng.between(1, 4),
     }
 
-    fading_percent = rng.between(1, 100)
-    tired_percent = rng.between(1, fading_percent)
+    fading_percent = rng.between(21, 100)
+    tired_percent = rng.between(1, fading_percent - 20)
     policy = Policy { tired_percent, fading_percent, spare_percent: rng.below(30) }
     history = History.draw(edit rng, policy)
     quality = Quality { endurance: 100 * erases_per_percent, spread_percent: 0, seed }
