@@ -5,7 +5,7 @@ import random
 import ../flash { Flash, Geometry }
 import ../shrinkflash { Layer, Policy }
 import ../simulation { Chip, Quality }
-import ./helpers { copies_of, get, numbers, put, small }
+import ./helpers { copies_of, fill, get, numbers, put, small }
 
 // A host that keeps its device full, and gives up sectors that are scattered all over it.
 type Host {
@@ -119,6 +119,23 @@ test "blocks that all come close to failing together leave the device read-only"
 
     expect host.layer.trim([0]) fails :no_room
     for sector in host.kept { expect get(edit host.layer, sector) != 0 }
+  }
+}
+
+test "trims leave enough blank pages to outlast any one block that fails" {
+  geometry = Geometry { ..small, density: 1 }
+  with Flash = worn_chip(geometry, 0) {
+    var layer = Layer.format(), sector = 0
+    fill(edit layer)
+    for block in 0..geometry.blocks { Flash.wear(block, 780) }
+    loop {
+      put(edit layer, sector, 1) catch :no_room { break }
+      sector = (sector + 1) % 140
+    }
+
+    Flash.break_block(each(0..geometry.blocks), :cannot_program)
+    for n in 0..140 { expect layer.trim([13 * n % 140]) succeeds }
+    expect layer.sectors == 140 and layer.used == 0
   }
 }
 
