@@ -1,11 +1,7 @@
 # Notes
 
 ## Open questions about the spec
-- **Which sectors may the host give up?** The spec doesn't say whether the address range has to
-  shrink from its end. Here any free sector will do, and the others keep their numbers, so a file
-  system can mark the released ones as bad and needn't move anything.
-- **Does the layer have to survive a restart?** The spec doesn't say, but a tablet's battery runs
-  out, so here every rule holds across a power cut at any moment.
+None.
 
 ## Rules that must always hold
 1. I read back what I last wrote. If the flash has lost it, I'm told, and never get other data.
@@ -15,7 +11,7 @@
 5. When no safe room remains, my write is refused and changes nothing, and I can still read.
 6. I'm asked for sectors before a write is refused, and if I give them, I can fill what remains. The
    only exception is when blocks that fail, or are close to failing, have used up the blank pages.
-7. A power cut loses nothing that the layer had acknowledged.
+7. A power cut loses nothing that the layer had acknowledged, and every other rule holds across one.
 8. No write leaves more sectors in use than was safe when it began.
 9. A block loses density only for what programming or erasing it has shown, never for age or reading
    alone.
@@ -23,10 +19,11 @@
 ## Other rules that a user would notice
 - A free sector reads as zeros. Reading or writing a released one fails, and trimming it does
   nothing.
-- A host may release more or fewer sectors than it was asked for, even unasked. It never gets one
-  back, except from `mount_lossy`, which is the one exception to rules 1 and 2.
-- A block is downgraded by one bit when a newly programmed page needs 50% of the error correction, or
-  a program fails. It's retired after one bit per cell, or if an erase fails.
+- A host may release any free sector, and the others keep their numbers. It may release more or
+  fewer than it was asked for, even unasked. It never gets one back, except from `mount_lossy`,
+  which is the one exception to rules 1 and 2.
+- A block is downgraded by one bit when a newly programmed page needs 50% of the error correction,
+  or a program fails. It's retired after one bit per cell, or if an erase fails.
 - Once a new page needs 75% of the error correction, its block is close to failing. It takes no more
   pages, even if it has the last blank ones, since data matters more than staying writable.
 - A block is fading if a page of it, of data or of the ledger, needs 75% of the error correction or
@@ -49,6 +46,6 @@
   or are close to it use up every blank page, those are refused too, and the device is read-only.
 - After a power cut during a change, the old Layer can read, and refuses changes with
   `:needs_mount`. A write that was cut off leaves its sector with either the old data or the new.
-- Once one Layer has changed the chip, any other Layer for it is out of date and mustn't be used.
-  Nothing checks this.
+- Chips that earlier versions wrote still mount. If one of those versions tagged a block as tired
+  for a lost page, the block is still downgraded once, since the tag doesn't say why.
 - `format` refuses a chip that has already been formatted. The policy isn't stored on the chip.

@@ -4,10 +4,11 @@ A flash layer that gives worn blocks a second life at lower density, and negotia
 capacity with its host as they fade. It comes with a simulated chip that wears out, forgets, breaks
 and loses power.
 
-When a block's new pages have many errors, the layer moves its data and erases it with one bit fewer per
-cell, so that it holds fewer pages but lasts longer. When that has eaten into the reserve, each
+When a block's new pages have many errors, the layer moves its data and erases it with one bit fewer
+per cell, so that it holds fewer pages but lasts longer. When that has eaten into the reserve, each
 write returns a request for free sectors. The capacity only shrinks if the host releases some. If it
-doesn't, and no safe room remains, writes are refused and reads continue.
+doesn't, and no safe room remains, writes are refused and reads continue. Data that has only faded
+with age or reading is moved, and its block keeps its density, even if a page was lost.
 
 A block that's close to failing takes no more data, even if it has the last blank pages. So a chip
 that lasts only a few erases, or wears out everywhere at once, can still end read-only, perhaps
@@ -54,6 +55,9 @@ fn main() {
 | `patrol()`, `patrol_block(block)` | Reads stored data, and moves what's fading. Call it when the device is idle. |
 | `capacity`, `used`, `state_of(sector)`, `blocks_at(density)` | Report on the sectors and blocks. |
 
+**Use only the newest `Layer` for a chip.** Once one has changed the chip, any other is out of date.
+Nothing detects that, and using it can return old data or destroy new data.
+
 demo/main.stet follows a tablet until it refuses writes. Build and run it with `stet run
 demo/main.stet`. These are some of its rows:
 
@@ -97,6 +101,11 @@ The claims are on `Layer` and its methods, in the words of layer/promises.stet.
 - **No promotion.** Both mounts record the densities that the chip reports, and `format` records
   none higher. No call raises one, and no block is erased at a higher density than its record. Once
   a program, an erase or a retirement has been cut off, that layer never changes the chip again.
+- **No downgrade for age or reading.** A block is only erased at a lower density if it's marked as
+  tired, and only retired if it's tired or its erase failed. No read, by the host or the layer,
+  marks one. A program only marks its own block, and only if it failed or its errors reached the
+  policy's share. The one other source of a mark is a mount, which takes them from the tags. That
+  the tags have the right marks, and that a program's result is passed on unchanged, is only tested.
 - **Other sectors are left alone.** A write changes only its own sector, and one that's refused
   changes none. A trim or a release changes only the listed sectors, and all that it should if it
   succeeds. A read or a patrol changes none. This covers each sector's state, and its data as below.
@@ -113,6 +122,8 @@ The claims are on `Layer` and its methods, in the words of layer/promises.stet.
   began. A write or a patrol that succeeds returns what `request()` then says. A capacity that's
   reduced as asked is within the safe limit, and one that draws no request would still be within it
   if a whole block were lost.
+- **Asking first.** A write that begins while `request()` gives none is never refused for lack of
+  room unless the layer counts no blank page. That only failing blocks bring it to that is tested.
 
 ## Where the proofs stop
 - They're about one `Layer`, from its mount on. They don't say that a mount finds what the last
@@ -121,7 +132,8 @@ The claims are on `Layer` and its methods, in the words of layer/promises.stet.
   claims about data rely on those notes being right, so read that file with them.
 - The safe limit comes from the layer's running count of usable pages. That count is proved never to
   rise, but that it matches the blocks is only tested, as is the count of blank pages.
-- They don't say that a write, a trim or a release is ever accepted, or that a call ends.
+- They don't say that a trim, a release or a write that begins with a request is ever accepted, or
+  that a call ends.
 
 ## What's only tested
 - That data, trims and releases survive a restart, and that a mount picks each address's newest
@@ -130,10 +142,15 @@ The claims are on `Layer` and its methods, in the words of layer/promises.stet.
   pages of an unneeded block blank.
 - What `mount_lossy` brings back, and that a damaged ledger or a foreign tag is reported.
 - That writes aren't refused before the safe limit, that trims and releases can use the last blank
-  pages, and that a host which always agrees can keep the device full for its whole life.
-- That such a host can go on writing however much has faded or been lost, as long as no program or
+  pages and leave enough to outlast one failing block, and that a host which always agrees can keep
+  the device full for its whole life.
+- That such a host is never refused, however much has faded or been lost, as long as no program or
   erase fails and no new page is already fading. tests/recovery.tests draws the chip, the policy and
-  the harm.
+  the harm, and tests/asking.tests adds power cuts.
+- That a policy with close thresholds is refused, and that no other leaves a chip which lasts 20
+  erases read-only.
+- That a sound chip keeps every block's density through any mix of age, lost pages, reads and
+  restarts. tests/aging.tests draws those.
 - The error thresholds, the policy, patrols, wear leveling and the choice of a block to collect.
 
 tests/model.tests compares the layer with a plain list of sectors, on generated geometries and
@@ -141,8 +158,9 @@ policies at one to four bits per cell. Its chip wears, breaks and loses power, a
 ledger pages fade and are lost. The list says exactly which sectors may be unreadable.
 
 ## What's checked at run time
-The layer panics if a block that it recycles isn't closed, if it has no blank page where it made
-room for one, or if its bit for a live page is wrong when the mapping changes. So it does at an
-index or a sum that's out of range, where that isn't proved. It fails with `:corrupt` if a page that
-it moves has a tag that the mapping doesn't agree with, and a read checks its page's tag. The
-simulated chip panics if a block is promoted or a page is programmed twice or out of order.
+A `Policy` is checked as it's made. The layer panics if a block that it recycles isn't closed, if it
+has no blank page where it made room for one, or if its bit for a live page is wrong when the
+mapping changes. So it does at an index or a sum that's out of range, where that isn't proved. It
+fails with `:corrupt` if a page that it moves has a tag that the mapping doesn't agree with, and a
+read checks its page's tag. The simulated chip panics if a block is promoted or a page is programmed
+twice or out of order.
