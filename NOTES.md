@@ -15,6 +15,10 @@ None.
 8. No write leaves more sectors in use than was safe when it began.
 9. A block loses density only for what programming or erasing it has shown, never for age or reading
    alone.
+10. I see all of a batch or none of it, whatever is refused, cut off, moved or restarted. What the
+    first mount after a cut shows is final, and a lossy mount never shows only some of its writes.
+11. Every rule for writes and trims holds for batches, except that one which writes nothing, or
+    lowers the sectors in use, may pass the safe limit. Trims go on working after it.
 
 ## Other rules that a user would notice
 - A free sector reads as zeros. Reading or writing a released one fails, and trimming it does
@@ -44,6 +48,10 @@ None.
 - Trims and releases still work when writes are refused, and writes resume once there's room. Each
   may then have to move a block, so it's best to list many sectors in one call. If blocks that fail
   or are close to it use up every blank page, those are refused too, and the device is read-only.
+- A batch goes by the sectors that will be in use once it's done. Free and released sectors that it
+  trims count toward its size, and can't be named twice either.
+- A batch with bad input is refused before the chip is changed. One with nothing to do programs no
+  page, and one of n writes and no trims programs at most n + 1, apart from failed pages and moves.
 - After a power cut during a change, the old Layer can read, and refuses changes with
   `:needs_mount`. A write that was cut off leaves its sector with either the old data or the new.
 - Chips that earlier versions wrote still mount. If one of those versions tagged a block as tired
