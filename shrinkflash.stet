@@ -78,6 +78,10 @@ pub unique type Layer {
   pages: Pages = Pages.new(),
   // The blocks whose data should be moved soon, even if that gains no room.
   due: Set<Int> = Set(),
+  // How many batches have been finished on this chip.
+  batches: Int = 0,
+  // The blocks that have pages of a batch which hasn't been finished.
+  unfinished: Set<Int> = Set(),
   // This is set while the chip is being changed, so it stays set if the power fails then. There's
   // no telling how far the change got, but every mapped page is intact, so reads can go on.
   needs_mount: Bool = false,

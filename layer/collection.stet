@@ -28,7 +28,15 @@ fn Layer.append(edit self, address: Int, bytes: [u8], is_lost: Bool = false) -> 
 
   at = @blocks.take_page() else panic("the caller made room")
   Block { sequence, is_tired, .. } = @blocks.all[at.block]
-  tag = Tag { address: u32(address), is_lost, sequence, is_tired, sectors: u32(@sectors) }
+  tag = Tag {
+    address: u32(address),
+    is_lost,
+    sequence,
+    is_tired,
+    sectors: u32(@sectors),
+    batches: @batches,
+  }
+
   @needs_mount = true
   errors = @pages.program(at, tag, bytes)
   @needs_mount = false
@@ -155,6 +163,7 @@ fn Layer.recycle(edit self, block: Int, may_downgrade: Bool) {
   @blocks.recycle(block, may_downgrade)
   @needs_mount = false
   _ = @due.swap_remove(block)
+  _ = @unfinished.swap_remove(block)
 }
 
 // Makes one attempt to move a live page. One that can't be read is replaced by a page that says so,

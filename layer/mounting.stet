@@ -3,8 +3,8 @@
 
 part of shrinkflash
 
-// No chip lasts for this many erases, and counting on from a larger number could overflow.
-const max_sequence = 1 << 62
+// No chip lasts for this many erases or batches, and counting on from more could overflow.
+const max_count = 1 << 62
 
 // Sets up a chip that holds nothing yet, with as many sectors as it has comfortable room for.
 pub fn Layer.format(policy: Policy = Policy {}) -> Layer fails Problem | PowerLost uses Flash {
@@ -90,7 +90,7 @@ fn survey(geometry: Geometry) -> (Blocks, u32?) {
     } else if is_blank(number, pages) {
       block.state = :erased
     } else if first_tag(number, pages) is some(tag) {
-      if not 1 <= tag.sequence <= max_sequence { fail Problem.corrupt }
+      if not 1 <= tag.sequence <= max_count { fail Problem.corrupt }
       block.sequence = tag.sequence
       sectors = tag.sectors
     }
@@ -118,6 +118,22 @@ fn first_tag(block: Int, pages: Int) -> Tag? {
   none
 }
 
+// The count of batches only rises along the log, so a block's last tag has its highest. A tag with
+// the highest of all is never erased, since a page only dies when a later one replaces it.
+fn count_batches(blocks: Blocks, written: [Int]) -> Int {
+  var batches = 0
+  for block in written {
+    for page in reverse 0..blocks.size_of(block) {
+      :tagged(tag) = Flash.read_tag(block, page) else continue
+      if tag.batches > max_count { fail Problem.corrupt }
+      batches = max(batches, tag.batches)
+      break
+    }
+  }
+
+  batches
+}
+
 // Maps each address to its newest page, by going through the blocks in the order they were written.
 fn replay_log(policy: Policy) -> Layer {
   claim if succeeds { has_chips_densities(result.blocks.all) }
@@ -137,6 +153,7 @@ fn replay_log(policy: Policy) -> Layer {
 
   order.sort_by_int(block => blocks.all[block].sequence)
   var layer = empty_layer(geometry, policy, blocks, sectors), first_blank: Location? = none
+  layer.batches = count_batches(layer.blocks, order)
   prove order.all_distinct(block => block)
   for done, block in order {
     invariant every i in done..order.size {
@@ -151,7 +168,8 @@ fn replay_log(policy: Policy) -> Layer {
   }
 
   // Writing goes on in the newest block. Otherwise a run of restarts would use up the erased ones.
-  if first_blank is some(at) { layer.blocks.reopen(at) }
+  // But if it only has pages of an unfinished batch, an erase of it may have been cut off.
+  if first_blank is some(at) and layer.blocks.all[at.block].live > 0 { layer.blocks.reopen(at) }
   for block in order { layer.schedule_if_tired(block) }
   layer
 }
@@ -174,8 +192,13 @@ fn Layer.replay_block(edit self, block: Int) -> Location? {
       :spoiled => {}
       :tagged(tag) => {
         if tag.sectors != @sectors or tag.address >= @mapping.size { fail Problem.corrupt }
+        if not 0 <= tag.batches <= @batches { fail Problem.corrupt }
         if tag.is_tired { @blocks.mark_tired(block) }
-        @place(tag.address, :stored(Location { block, page }))
+        if tag.is_pending and tag.batches == @batches {
+          _ = @unfinished.add(block)
+        } else {
+          @place(tag.address, :stored(Location { block, page }))
+        }
       }
     }
 

@@ -97,6 +97,8 @@ test "tags that this layer didn't write are refused" {
     Tag { address: 0, sequence: 2, sectors: 0 },
     Tag { address: 0, sequence: Int.max_value(), sectors },
     Tag { address: 0, sequence: -1, sectors },
+    Tag { address: 0, sequence: 2, sectors, batches: -1 },
+    Tag { address: 0, sequence: 2, sectors, batches: Int.max_value() },
   )
 
   _ = Flash.program(5, 0, tag, page_of(0))
@@ -212,4 +214,40 @@ test "a restart may forget that a block is tired, until the block shows it again
     while Flash.erases_of(0) < erases { put(edit layer, 0, 1) }
     expect Flash.density_of(0) == density
   }
+}
+
+test "a pending page only counts once a tag says that its batch was finished" {
+  var layer = Layer.format()
+  put(edit layer, 0, 1)
+  (tag, is_finished) = (Tag { address: 0, sequence: 1, sectors: 416 }, each(false, true))
+  _ = Flash.program(0, 2, Tag { ..tag, is_pending: true }, page_of(2))
+  if is_finished {
+    _ = Flash.program(0, 3, Tag { ..tag, address: 1, batches: 1 }, page_of(2))
+  }
+
+  // Later pages don't change the verdict, even once the one that finished the batch is gone.
+  for _ in 0..30 {
+    layer = Layer.mount()
+    expect get(edit layer, 0) == if is_finished { 2 } else { 1 }
+    for _ in 0..50 { put(edit layer, 1, 3) }
+  }
+}
+
+test "writing doesn't go on in a block of unfinished pages, whose erase may have been cut off" {
+  _ = Layer.format()
+  tag = Tag { address: 0, sequence: 2, sectors: 416, is_pending: true }
+  for page in 0..3 { _ = Flash.program(1, page, tag, page_of(1)) }
+  Flash.erase_page(1, 1)
+
+  var layer = Layer.mount()
+  put(edit layer, 5, 2)
+  expect copies_of(5) == [(2, 0)] and layer.used == 1
+}
+
+test "a count of batches that falls within a block is refused" {
+  _ = Layer.format()
+  tag = Tag { address: 0, sequence: 1, sectors: 416 }
+  _ = Flash.program(0, 1, Tag { ..tag, batches: 1 }, page_of(1))
+  _ = Flash.program(0, 2, tag, page_of(2))
+  expect Layer.mount() fails :corrupt
 }
