@@ -6,8 +6,8 @@
 
 pub module
 
-part layer/collection, layer/health, layer/mounting, layer/negotiation, layer/promises
-part proofs/layer
+part layer/batches, layer/collection, layer/health, layer/mounting, layer/negotiation
+part layer/promises, proofs/layer
 
 import ./flash { Density, Flash, Geometry, PowerLost, Tag }
 import ./layer/blocks { Block, Blocks, none_newly_tired, none_promoted, same_states }
@@ -47,6 +47,8 @@ pub type Problem =
   | needs_mount
   | ledger_damaged
   | corrupt
+  | batch_too_large
+  | named_twice(Int)
 
 Problem is Shown {
   fn text(self) -> Text {
@@ -64,6 +66,8 @@ Problem is Shown {
       :needs_mount => "the flash lost power during a change, and has to be mounted again"
       :ledger_damaged => "the record of which sectors are free or released is damaged"
       :corrupt => "the flash has a tag or a density that this layer didn't give it"
+      :batch_too_large => "the batch names more sectors than a new block has pages"
+      :named_twice(sector) => "the batch names sector {sector} twice"
     }
   }
 }
@@ -119,7 +123,7 @@ pub unique type Layer {
 
   // These cover a call that's added later too, unless it's listed and says what it changes.
   claim every pub method except [release] { @capacity == old @capacity }
-  claim every pub method except [write, trim, release] { keeps_sectors(old self, self) }
+  claim every pub method except [write, trim, release, batch] { keeps_sectors(old self, self) }
   claim every pub method { none_promoted(old @blocks.all, @blocks.all) }
   claim every method { keeps_faults(old @pages, @pages) }
   claim every method {
@@ -136,13 +140,13 @@ claim never uses Blocks.recycle except [Layer.recycle]
 claim never uses Flash.erase except [Blocks.recycle]
 claim never uses Flash.retire except [Blocks.recycle]
 
-// Only `append` programs a page. It and `recycle` need a layer that hasn't had a change cut off.
+// Only `program` programs a page. It and `recycle` need a layer that hasn't had a change cut off.
 claim never uses Flash.program except [Pages.program]
-claim never uses Pages.program except [Layer.append]
+claim never uses Pages.program except [Layer.program]
 
 // Only a new page's errors make a block tired, as it's programmed or as a mount finds in its tags.
 claim never uses Blocks.mark_tired except [Layer.note_program, Layer.replay_block]
-claim never uses Layer.note_program except [Layer.append]
+claim never uses Layer.note_program except [Layer.program]
 
 pub fn Layer.sector_size(self) -> Int { @geometry.page_size }
 

@@ -133,6 +133,11 @@ pub fn Blocks.erased_pages(self) -> Int {
   if @head is some(head) { @free - (@size_of(head.block) - head.page) } else { @free }
 }
 
+// Whether a block's live pages would fit in the blank pages of the others.
+pub fn Blocks.can_empty(self, block: Int) -> Bool {
+  @all[block].live <= if @all[block].state is :open { @erased_pages() } else { @free }
+}
+
 // Uses up the next blank page, which the caller has to program. Returns none if there isn't one.
 pub fn Blocks.take_page(edit self) -> Location? {
   claim if result is some(at) { not (old self).is_written(at) and @is_written(at) }

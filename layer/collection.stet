@@ -26,26 +26,38 @@ fn Layer.append(edit self, address: Int, bytes: [u8], is_lost: Bool = false) -> 
     not (old @mapping.entries).has(:stored(Location { block, page }))
   }
 
+  at = @program(address, bytes, if is_lost { :stand_in } else { :single }) else return false
+  @place(address, :stored(at))
+  true
+}
+
+// A page stands alone, or in for one that's lost, or is part of a batch, which its last finishes.
+type Role = single | stand_in | pending | finishing
+
+// Programs the next blank page, without mapping it. Returns none if the page failed.
+fn Layer.program(edit self, address: Int, bytes: [u8], role: Role) -> Location? {
+  proved require not @needs_mount
+
   at = @blocks.take_page() else panic("the caller made room")
   Block { sequence, is_tired, .. } = @blocks.all[at.block]
   tag = Tag {
     address: u32(address),
-    is_lost,
+    is_lost: role is :stand_in,
     sequence,
     is_tired,
     sectors: u32(@sectors),
-    batches: @batches,
+    batches: @batches + Int(role is :finishing),
+    is_pending: role is :pending,
   }
 
   @needs_mount = true
   errors = @pages.program(at, tag, bytes)
   @needs_mount = false
   @note_program(at.block, errors)
-  if errors is none { return false }
+  if errors is none { return none }
 
-  @place(address, :stored(at))
   if at.page == 0 { @level_wear(at.block) }
-  true
+  at
 }
 
 // Appends a page of the ledger that has each sector's state, or a new mark if it's changing.
@@ -68,6 +80,19 @@ fn Layer.append_ledger(
     }
   }
 
+  @describe_ledger(address, edit page, changing, mark)
+  @append(address, page)
+}
+
+fn Layer.describe_ledger(self, address: Int, edit page: [u8], changing: [Int], mark: Mark) {
+  proved require address >= @sectors and page.size == @geometry.page_size
+  proved require every sector in changing { @ledger.covers(address, sector) }
+  claim every sector: Int {
+    if @ledger.covers(address, sector) {
+      @ledger.says(page, sector) == if changing.has(sector) { mark } else { @state(sector) }
+    }
+  }
+
   @ledger.describe(@mapping, address, edit page)
   for done, sector in changing {
     invariant every other: Int {
@@ -78,8 +103,6 @@ fn Layer.append_ledger(
 
     @ledger.set_mark(edit page, sector, mark)
   }
-
-  @append(address, page)
 }
 
 // Changes an entry of the mapping, and keeps the live pages and the counts of sectors in step.

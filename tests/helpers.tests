@@ -1,7 +1,7 @@
 // What the tests share. They see only what a user of the package would.
 
 import ../flash { Flash, Geometry }
-import ../shrinkflash { Layer }
+import ../shrinkflash { Layer, Write }
 
 // 48 blocks of 12 pages.
 pub const small = Geometry { blocks: 48, rows: 4, page_size: 8 }
@@ -10,6 +10,11 @@ pub const small = Geometry { blocks: 48, rows: 4, page_size: 8 }
 pub fn page_of(value: Int) -> [u8; 8] { u64(value).le_bytes() }
 
 pub fn put(edit layer: Layer, sector: Int, value: Int) { _ = layer.write(sector, page_of(value)) }
+
+// Writes for a batch, which give each sector its number plus `base`.
+pub fn writes_of(sectors: [Int], base: Int) -> List<Write> {
+  sectors.map(sector => Write { sector, bytes: copy page_of(base + sector)[..] })
+}
 
 pub fn get(edit layer: Layer, sector: Int) -> Int {
   var bytes = [u8(0xff); 8]

@@ -1,0 +1,100 @@
+// Changes several sectors as one.
+//
+// A batch programs the pages of the ledger that its trims need, and then its data. All but the last
+// are tagged as pending, and the last raises the count of batches that every tag carries. A mount
+// ignores the pending pages that the count hasn't passed, and so does the mapping until then.
+
+part of shrinkflash
+
+// A sector and its new data.
+pub data Write { sector: Int, bytes: List<u8> }
+
+// The most sectors that a batch may name, counting writes and trims together. It never changes.
+pub fn Layer.max_batch_size(self) -> Int { @geometry.block_pages() }
+
+// Writes some sectors and trims others. A batch that fails changes none of them, except that after
+// a power cut, the next mount may find that all of it was stored. It returns the layer's request.
+pub fn Layer.batch(edit self, writes: [Write], trims: [Int]) -> Request? fails Problem | PowerLost
+    uses Flash {
+  @check_batch(writes, trims)
+  @check_mounted()
+  freed = @those_marked(trims, :in_use)
+  if writes.is_empty() and freed.is_empty() { return @request() }
+
+  was_asked = @request() is not none
+  for _ in writes { _ = @tend() }
+  used_after = @used + writes.count(write => @mapping.get(write.sector) is :empty) - freed.size
+  if was_asked and used_after > @reserve.safe_limit(@usable_for_sectors()) { fail Problem.no_room }
+
+  // A page of the ledger overrides older ones, so it has to come before the data.
+  pages = @ledger_pages_freeing(freed) + writes
+  if not @erase_unfinished() { fail Problem.no_room }
+  _ = @make_room(@reserve.working_pages + pages.size)
+  if @blocks.free < pages.size { fail Problem.no_room }
+
+  locations = @program_batch(pages)
+  for n, page in pages { @place(page.sector, :stored(locations[n])) }
+  @place_all(freed, :empty)
+  @request()
+}
+
+fn Layer.check_batch(self, writes: [Write], trims: [Int]) {
+  if writes.size + trims.size > @max_batch_size() { fail Problem.batch_too_large }
+
+  var named = Set<Int>()
+  for write in writes {
+    @check_transfer(write.sector, write.bytes.size)
+    if not named.add(write.sector) { fail Problem.named_twice(write.sector) }
+  }
+
+  for sector in trims {
+    @check_sector(sector)
+    if not named.add(sector) { fail Problem.named_twice(sector) }
+  }
+}
+
+// The pages of the ledger that would mark some sectors as free, each with its address in place of
+// a sector. The sectors have to be in order.
+fn Layer.ledger_pages_freeing(self, sectors: [Int]) -> List<Write> {
+  var pages = List<Write>()
+  for group in sectors.chunks_by(sector => @ledger.address_for(sector)) {
+    address = @ledger.address_for(group[0])
+    var bytes = List.filled(@sector_size(), u8(0))
+    @describe_ledger(address, edit bytes, group, :free)
+    pages.push(Write { sector: address, bytes })
+  }
+
+  pages
+}
+
+// Erases what's left of a batch that didn't happen, since finishing another would make it count.
+// Returns false if there's no room to move the live pages that share its blocks.
+fn Layer.erase_unfinished(edit self) -> Bool {
+  while not @unfinished.is_empty() {
+    has_room = @make_room(@reserve.working_pages)
+    block = any_of(@unfinished) else break
+    if not @blocks.can_empty(block) { return false }
+    @blocks.close(block)
+    @collect(block, may_downgrade: has_room)
+  }
+
+  true
+}
+
+// Programs a batch's pages, and returns where they are. None of them is mapped yet.
+fn Layer.program_batch(edit self, pages: [Write]) -> List<Location> {
+  var locations = List<Location>()
+  while locations.size < pages.size {
+    (page, left) = (pages[locations.size], pages.size - locations.size)
+    if @blocks.free < left { fail Problem.no_room }
+
+    role: Role = if left > 1 { :pending } else { :finishing }
+    at = @program(page.sector, page.bytes, role) else continue
+    _ = @unfinished.add(at.block)
+    locations.push(at)
+  }
+
+  @batches += 1
+  @unfinished.clear()
+  locations
+}
