@@ -24,7 +24,11 @@ pub fn Layer.batch(edit self, writes: [Write], trims: [Int]) -> Request? fails P
   was_asked = @request() is not none
   for _ in writes { _ = @tend() }
   used_after = @used + writes.count(write => @mapping.get(write.sector) is :empty) - freed.size
-  if was_asked and used_after > @reserve.safe_limit(@usable_for_sectors()) { fail Problem.no_room }
+
+  // Lowering the sectors in use is how a host gets back within the safe limit.
+  if was_asked and used_after >= @used and used_after > @reserve.safe_limit(@usable_for_sectors()) {
+    fail Problem.no_room
+  }
 
   // A page of the ledger overrides older ones, so it has to come before the data.
   pages = @ledger_pages_freeing(freed) + writes

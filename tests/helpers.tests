@@ -53,6 +53,15 @@ pub fn is_as_filled(edit layer: Layer) -> Bool {
 
 pub fn numbers(first: Int, end: Int) -> List<Int> { List.filled_by(end - first, n => first + n) }
 
+// Writes what `fill` does over and over, ignoring requests.
+pub fn write_until_refused(edit layer: Layer) {
+  var sector = 0
+  loop {
+    put(edit layer, sector, 1000 + sector) catch :no_room { return }
+    sector = (sector + 1) % layer.sectors
+  }
+}
+
 // Trims and releases the highest sectors, until the layer asks for no more.
 pub fn give_way(edit layer: Layer) {
   while layer.request() is some(request) {
