@@ -33,9 +33,11 @@ pub fn Layer.batch(edit self, writes: [Write], trims: [Int]) -> Request? fails P
   // A page of the ledger overrides older ones, so it has to come before the data.
   pages = @ledger_pages_freeing(freed) + writes
   if not @erase_unfinished() { fail Problem.no_room }
-  _ = @make_room(@reserve.working_pages + pages.size)
-  if @blocks.free < pages.size { fail Problem.no_room }
+  is_short = not @make_room(@reserve.working_pages + pages.size)
+  if is_short { @win_back_last_pages() }
+  if was_asked and not @leaves_room_for_trims(pages, freed) { fail Problem.no_room }
 
+  @owes_last_pages = is_short
   locations = @program_batch(pages)
   for n, page in pages { @place(page.sector, :stored(locations[n])) }
   @place_all(freed, :empty)
@@ -83,6 +85,41 @@ fn Layer.erase_unfinished(edit self) -> Bool {
   }
 
   true
+}
+
+// Whether some block could still be emptied after a batch. One page is no more than a trim takes.
+fn Layer.leaves_room_for_trims(self, pages: [Write], freed: [Int]) -> Bool {
+  left = @blocks.free - pages.size
+  if pages.size == 1 or left >= @geometry.block_pages() { return true }
+
+  losing = @blocks_holding(pages.map(page => page.sector) + freed)
+  losing.any(block => {
+    Block { state, live, .. } = @blocks.all[block]
+    state is :closed and live - losing.count(other => other == block) <= left
+  })
+}
+
+// The block of each address that's stored.
+fn Layer.blocks_holding(self, addresses: [Int]) -> List<Int> {
+  addresses.filter_map(address => if @mapping.get(address) is :stored(at) {
+    at.block
+  } else {
+    none
+  })
+}
+
+// Makes room for a batch on top of the last pages, as far as the dead pages allow. A downgrade
+// would use those up for good, so any that's due has to wait.
+fn Layer.win_back_last_pages(edit self) {
+  wanted = @reserve.last_pages() + @max_batch_size()
+
+  // Each round gains a page unless a block fails, which one that isn't downgraded may do forever.
+  for _ in 0..wanted {
+    if @blocks.free >= wanted { return }
+    block = @blocks.most_dead() else @blocks.open_with_dead_pages() else return
+    @blocks.close(block)
+    @collect(block, may_downgrade: false)
+  }
 }
 
 // Programs a batch's pages, and returns where they are. None of them is mapped yet.

@@ -253,6 +253,12 @@ pub fn Blocks.most_dead(self) -> Int? {
   best
 }
 
+// Returns the open block, if it has a dead page and its live ones have room to move.
+pub fn Blocks.open_with_dead_pages(self) -> Int? {
+  head = try @head
+  if @all[head.block].live < head.page and @can_empty(head.block) { head.block } else { none }
+}
+
 fn Blocks.rerank(edit self, block: Int) {
   it = @all[block]
   density = it.next_density()

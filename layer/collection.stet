@@ -136,6 +136,7 @@ fn Layer.make_room(edit self, pages: Int) -> Bool {
   claim keeps_promises(old self, self)
   claim never fails Problem.no_room
 
+  if replace(edit @owes_last_pages, false) { @win_back_last_pages() }
   while @blocks.free < pages {
     block = @blocks.cheapest() else return false
     if @blocks.all[block].live > @blocks.free { return false }

@@ -171,6 +171,9 @@ fn replay_log(policy: Policy) -> Layer {
   // But if it only has pages of an unfinished batch, an erase of it may have been cut off.
   if first_blank is some(at) and layer.blocks.all[at.block].live > 0 { layer.blocks.reopen(at) }
   for block in order { layer.schedule_if_tired(block) }
+
+  has_had_batch = layer.batches > 0 or not layer.unfinished.is_empty()
+  layer.owes_last_pages = has_had_batch and layer.blocks.free < layer.reserve.last_pages()
   layer
 }
 

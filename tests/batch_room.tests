@@ -1,9 +1,9 @@
 // When there's room for a batch.
 
 import random
-import ../flash { Flash, Geometry }
+import ../flash { Flash, Geometry, PowerLost }
 import ../shrinkflash { Layer, Policy, Write }
-import ../simulation { Chip, Quality }
+import ../simulation { Chip, Progress, Quality }
 import ./helpers { fill, get, give_way, numbers, put, small, write_until_refused, writes_of }
 
 with Flash = Chip.new(small, Quality { spread_percent: 0 })
@@ -73,4 +73,148 @@ test "a host that gives way is never refused a batch of the largest size" {
       if layer.batch(writes, []) is not none { give_way(edit layer) }
     }
   }
+}
+
+// A host whose tired chip refuses writes, and which frees its sectors a few at a time.
+type Host {
+  layer: Layer,
+  // The sectors that are in use. The last ones go first.
+  kept: List<Int>,
+  // The position in `kept` of the next one to rewrite.
+  next: Int = 0,
+  // It keeps rewriting the first sectors, so that its dead pages are the newest.
+  is_narrow: Bool = false,
+}
+
+// Trims some sectors, and rewrites as many others as will fit in the batch.
+fn Host.shed(edit self, most: Int) {
+  count = min(most, @kept.size)
+  left = @kept.size - count
+  rewritten =
+    List.filled_by(min(@layer.max_batch_size() - count, left), n => { @kept[(@next + n) % left] })
+
+  if not @is_narrow { @next += rewritten.size }
+  _ = @layer.batch(writes_of(rewritten, 0), @kept[left..])
+}
+
+// The host's own erases hardly add to the wear of a chip that lasts this long. With no gain, a
+// block is tired again at each density, so downgrades keep taking what the host frees.
+const erases_per_percent = 10_000
+
+// All of it is drawn from the seed, since generated values lean toward small chips in good health.
+test "on a tired chip, batches that lower the sectors in use never run out of room" (seed: Int) {
+  set_time_limit(120s)
+  var rng = random.new(seed)
+  geometry = Geometry {
+    blocks: rng.between(20, 60),
+    rows: rng.between(1, 5),
+    page_size: 8,
+    density: rng.between(1, 4),
+  }
+
+  gain = rng.between(1, 2)
+  var chip = Chip.new(geometry, Quality {
+    endurance: 100 * erases_per_percent,
+    gain,
+    spread_percent: 0,
+    seed,
+  })
+
+  var layer = with Flash = edit chip { Layer.format() }
+  with Flash = edit chip { fill(edit layer) }
+  for block in 0..geometry.blocks { chip.wear(block, 78 * erases_per_percent) }
+  with Flash = edit chip { write_until_refused(edit layer) }
+
+  kept = numbers(0, layer.sectors)
+  var host = Host { layer, kept, is_narrow: rng.below(2) == 0 }
+  if rng.below(2) == 0 { rng.shuffle(edit host.kept) }
+  (most_trims, has_singles) = (rng.between(1, geometry.block_pages()), rng.below(2) == 0)
+  has_cuts = rng.below(2) == 0
+  while host.kept.last() is some(last) {
+    if has_cuts and rng.below(4) > 0 {
+      chip.cut_power_after(rng.below(4 * geometry.block_pages()), Progress.all[rng.below(3)])
+    }
+
+    with Flash = edit chip {
+      if has_singles and rng.below(2) == 0 {
+        host.layer.trim([last])
+      } else {
+        host.shed(rng.between(1, most_trims))
+      }
+    } catch PowerLost(_) {
+      chip.restore_power()
+      host.layer = with Flash = edit chip { Layer.mount() }
+    }
+
+    chip.restore_power()
+    expect host.layer.used <= host.kept.size
+    host.kept.truncate(host.layer.used)
+  }
+}
+
+test "batches leave enough blank pages to outlast any one block that fails" {
+  set_time_limit(120s)
+  (density, broken, singles) = (each(1, 3), each(0..small.blocks), each(0, 30, 60))
+  with Flash = Chip.new(Geometry { ..small, density }, Quality { spread_percent: 0 }) {
+    var layer = Layer.format()
+    fill(edit layer)
+    for block in 0..small.blocks { Flash.wear(block, 780) }
+    write_until_refused(edit layer)
+
+    // Single trims leave fewer blank pages than batches do.
+    kept = numbers(0, layer.sectors - singles)
+    for sector in kept.size..layer.sectors { layer.trim([sector]) }
+    Flash.break_block(broken, :cannot_program)
+    var host = Host { layer, kept }
+    while not host.kept.is_empty() {
+      expect host.shed(1) succeeds
+      _ = host.kept.pop()
+    }
+
+    expect host.layer.used == 0
+  }
+}
+
+test "a batch may use the last blank pages, unless no block could be emptied after it" {
+  var layer = Layer.format()
+  for sector in 0..23 { put(edit layer, sector, 1000 + sector) }
+  for block in 3..small.blocks { Flash.retire(block) }
+  layer = Layer.mount()
+
+  // This would take all 12, and leave live pages in both of the other blocks.
+  expect layer.batch(writes_of(numbers(5, 16), 0), [0]) fails :no_room
+  expect layer.used == 23 and get(edit layer, 5) == 1005
+  expect layer.batch(writes_of([0], 0), [1, 2]) succeeds
+  for sector in 0..23 { expect layer.trim([sector]) succeeds }
+}
+
+test "two blocks of blank pages are enough for batches that lower the sectors in use" {
+  (blocks, wear, seed) = (each(4..7), each(0, 780), each(0..200))
+  geometry = Geometry { ..small, rows: 6, density: 1 }
+  with Flash = Chip.new(geometry, Quality { spread_percent: 0 }) {
+    var layer = Layer.format(), rng = random.new(seed)
+    kept = numbers(0, 6 * (blocks - 2) - 1)
+    for sector in kept { put(edit layer, sector, 1) }
+    for block in 0..blocks { Flash.wear(block, wear) }
+    for block in blocks..small.blocks { Flash.retire(block) }
+    layer = Layer.mount()
+
+    for last in reverse kept {
+      size = min(min(rng.below(8), 5), last)
+      expect layer.batch(writes_of(numbers(0, size), 0), [last]) succeeds
+    }
+  }
+}
+
+test "the dead pages in the open block count as room" {
+  var layer = Layer.format()
+  for sector in 0..24 { put(edit layer, sector, 1) }
+  for value in 0..10 { put(edit layer, 24, value) }
+  for block in 3..5 { _ = Flash.erase(block, 2) }
+  for block in 5..small.blocks { Flash.retire(block) }
+  layer = Layer.mount()
+
+  // Only 17 pages are blank, and the 5 that this would leave couldn't empty block 0 or 1.
+  expect layer.batch(writes_of(numbers(6, 17), 0), [23]) succeeds
+  expect get(edit layer, 24) == 9
 }
