@@ -127,7 +127,13 @@ fn Layer.program_batch(edit self, pages: [Write]) -> List<Location> {
   var locations = List<Location>()
   while locations.size < pages.size {
     (page, left) = (pages[locations.size], pages.size - locations.size)
-    if @blocks.free < left { fail Problem.no_room }
+
+    // Failing blocks have used up the room. Nothing can be moved now, since an old copy would then
+    // override the batch's, but a block may have nothing to move.
+    while @blocks.free < left {
+      block = @blocks.all_dead_except(@unfinished) else fail Problem.no_room
+      @recycle(block, may_downgrade: true)
+    }
 
     role: Role = if left > 1 { :pending } else { :finishing }
     at = @program(page.sector, page.bytes, role) else continue

@@ -253,6 +253,16 @@ pub fn Blocks.most_dead(self) -> Int? {
   best
 }
 
+// Returns a closed block that has no live page, and will still hold pages once it's erased.
+pub fn Blocks.all_dead_except(self, kept: Set<Int>) -> Int? {
+  for number, block in @all {
+    is_dead = block.state is :closed and block.live == 0
+    if is_dead and @next_size(number) > 0 and not kept.has(number) { return number }
+  }
+
+  none
+}
+
 // Returns the open block, if it has a dead page and its live ones have room to move.
 pub fn Blocks.open_with_dead_pages(self) -> Int? {
   head = try @head

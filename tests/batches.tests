@@ -4,13 +4,9 @@ import random
 import ../flash { Flash, PowerLost }
 import ../shrinkflash { Layer, Write }
 import ../simulation { Chip, Progress, Quality }
-import ./helpers { copies_of, fill, get, numbers, put, small, writes_of }
+import ./helpers { contents, copies_of, fill, get, numbers, put, small, writes_of }
 
 with Flash = Chip.new(small, Quality { spread_percent: 0 })
-
-fn contents(edit layer: Layer) -> List<Int> {
-  numbers(0, layer.sectors).map(sector => get(edit layer, sector))
-}
 
 test "a batch writes some sectors and trims others" {
   var layer = Layer.format()

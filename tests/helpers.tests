@@ -22,6 +22,10 @@ pub fn get(edit layer: Layer, sector: Int) -> Int {
   Int(bytes.load_le64(0))
 }
 
+pub fn contents(edit layer: Layer) -> List<Int> {
+  numbers(0, layer.sectors).map(sector => get(edit layer, sector))
+}
+
 // Writes every sector, with 1000 more than its number.
 pub fn fill(edit layer: Layer) {
   for sector in 0..layer.sectors { put(edit layer, sector, 1000 + sector) }
