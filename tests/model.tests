@@ -4,8 +4,8 @@
 // harm is done, so the layer can't pass by calling a sector unreadable that it could have saved.
 
 import random
-import ../flash { Flash, Geometry, PowerLost }
-import ../shrinkflash { Layer, Policy, Problem }
+import ../flash { Flash, Geometry, PowerLost, Tag }
+import ../shrinkflash { Layer, Policy, Problem, Write }
 import ../simulation { Chip, Defect, Progress, Quality }
 
 const tiny = Geometry { blocks: 24, rows: 2, page_size: 8 }
@@ -60,6 +60,7 @@ fn Sector.is_in_use(self) -> Bool { self is :holds(_) | :lost }
 type Step =
   | write(u8)
   | churn(u8)
+  | batch(u8, u8)
   | trim(u8, u8)
   | release(u8, u8)
   | give_way
@@ -81,6 +82,8 @@ type Host {
   model: List<Sector>,
   densities: List<Int>,
   rng: random.Rng,
+  // Half of the writes in a churn are replaced by batches.
+  has_batches: Bool = false,
   writes: Int = 0,
   cuts: Int = 0,
   lossy_restarts: Int = 0,
@@ -92,12 +95,13 @@ fn new_host(
   seed: Int = 0,
   geometry: Geometry = tiny,
   policy: Policy = Policy {},
+  has_batches: Bool = false,
 ) -> Host {
   var chip = Chip.new(geometry, Quality { endurance, seed, read_limit: Int.max_value() })
   layer = with Flash = edit chip { Layer.format(policy) }
   model = List.filled(layer.sectors, Sector.free)
   densities = List.filled(geometry.blocks, Int(geometry.density))
-  Host { geometry, policy, chip, layer, model, densities, rng: random.new(seed) }
+  Host { geometry, policy, chip, layer, model, densities, rng: random.new(seed), has_batches }
 }
 
 fn observe(edit layer: Layer, sector: Int) -> Sector {
@@ -114,6 +118,10 @@ fn observe(edit layer: Layer, sector: Int) -> Sector {
       :free
     }
   }
+}
+
+fn observe_all(edit layer: Layer) -> List<Sector> {
+  List.filled_by(layer.sectors, sector => observe(edit layer, sector))
 }
 
 // Makes a call that should give each of the sectors a new state. If it's cut off or runs out of
@@ -145,18 +153,73 @@ fn Host.change(edit self, sectors: [Int], to: Sector) {
   }
 }
 
-// The block and page of each address's newest copy, going by the tags alone.
+// Writes and trims sectors at random in one batch. If it's refused, none of them may change, and if
+// it's cut off, all or none.
+fn Host.batch(edit self, size: Int, trim_count: Int) {
+  var sectors = List.filled_by(@model.size, n => n), after = copy @model
+  @rng.shuffle(edit sectors)
+  sectors.truncate(size)
+
+  var writes = List<Write>(), trims = List<Int>()
+  for n, sector in sectors {
+    if n < trim_count or after[sector] is :released {
+      trims.push(sector)
+      if after[sector] is not :released { after[sector] = :free }
+    } else {
+      bytes = @next_bytes()
+      writes.push(Write { sector, bytes })
+      after[sector] = :holds(bytes)
+    }
+  }
+
+  with Flash = edit @chip { _ = @layer.batch(writes, trims) } catch e {
+    match e {
+      PowerLost(_) => @recover_batch(after)
+      Problem(:no_room) => {}
+      else => panic("unexpected: {e}")
+    }
+
+    return
+  }
+
+  @model = after
+}
+
+// If the mount doesn't show all of the batch, the list stays as it was.
+fn Host.recover_batch(edit self, after: [Sector]) {
+  @cuts += 1
+  @chip.restore_power()
+  with Flash = edit @chip {
+    found = observe_all(edit @layer)
+    expect found == @model or found == after
+    expect @layer.batch([], []) fails :needs_mount
+  }
+
+  @erase_in_part()
+  before = replace(edit @model, copy after)
+  var (layer, after_loss) = @mount()
+  shown = with Flash = edit @chip { observe_all(edit layer) }
+  if shown != (after_loss else @model) { @model = before }
+  @restart()
+}
+
+// The block and page of each address's newest copy, going by the tags alone. A page of a batch that
+// wasn't finished isn't a copy.
 fn Host.newest_copies(edit self) -> Map<Int, (Int, Int)> {
-  var copies = List<(Int, Int, Int, Int)>()
+  var tagged = List<(Tag, Int, Int)>()
   with Flash = edit @chip {
     for block in 0..@geometry.blocks {
       for page in 0..@geometry.rows * Flash.density(block) {
         :tagged(tag) = Flash.read_tag(block, page) else continue
-        copies.push((tag.sequence, page, block, Int(tag.address)))
+        tagged.push((tag, block, page))
       }
     }
   }
 
+  finished = tagged.map(((tag, _, _)) => tag.batches).max() else 0
+  copies = tagged
+    .filter(((tag, _, _)) => not tag.is_pending or tag.batches < finished)
+    .map(((tag, block, page)) => (tag.sequence, page, block, Int(tag.address)))
   Map.of(copies.sorted(), ((_, page, block, address)) => (address, (block, page)))
 }
 
@@ -251,9 +314,27 @@ fn Host.erase_in_part(edit self) {
   }
 }
 
-fn Host.write(edit self, sector: Int) {
+fn Host.next_bytes(edit self) -> List<u8> {
   @writes += 1
-  bytes = List.filled_by(@geometry.page_size, n => u8.wrap((@writes >> (8 * (n % 2))) + n))
+  List.filled_by(@geometry.page_size, n => u8.wrap((@writes >> (8 * (n % 2))) + n))
+}
+
+fn Host.churn(edit self, count: Int) {
+  var done = 0
+  while done < count {
+    if @has_batches and @rng.below(2) == 0 {
+      size = @rng.between(1, @geometry.block_pages())
+      @batch(size, @rng.below(2) * @rng.below(3))
+      done += size
+    } else {
+      @write(@rng.below(@model.size))
+      done += 1
+    }
+  }
+}
+
+fn Host.write(edit self, sector: Int) {
+  bytes = @next_bytes()
   if @model[sector] is :released {
     with Flash = edit @chip { expect @layer.write(sector, bytes) fails :released(_) }
   } else {
@@ -269,7 +350,8 @@ fn Host.pick(self, first: u8, count: u8) -> List<Int> {
 fn Host.run(edit self, step: Step) {
   match step {
     :write(pick) => @write(Int(pick) % @model.size)
-    :churn(count) => for _ in 0..count { @write(@rng.below(@model.size)) }
+    :churn(count) => @churn(count)
+    :batch(size, trims) => @batch(Int(size) % (@geometry.block_pages() + 1), trims % 8)
     :trim(first, count) => @change(@pick(first, count), :free)
     :release(first, count) => {
       sectors = @pick(first, count)
@@ -343,8 +425,8 @@ test "it agrees on any small chip, with any policy" (setup: Setup, steps: List<S
 
 test "it agrees through a chip's whole life, until nothing is left to give" {
   set_time_limit(120s)
-  (seed, (geometry, policy)) = (each(0..6), each(corners))
-  var host = new_host(endurance: 8, seed, geometry, policy), rng = random.new(seed)
+  (seed, (geometry, policy), has_batches) = (each(0..6), each(corners), each(false, true))
+  var host = new_host(endurance: 8, seed, geometry, policy, has_batches), rng = random.new(seed)
   while host.layer.capacity > 0 {
     (a, b) = (u8(rng.below(256)), u8(rng.below(256)))
     host.run(match rng.below(8) {
@@ -366,11 +448,11 @@ test "it agrees through a chip's whole life, until nothing is left to give" {
 
 test "it agrees whichever change the power is cut in" {
   set_time_limit(120s)
-  progress = each(Progress.all)
+  (progress, has_batches) = (each(Progress.all), each(false, true))
   var changes = 0
   loop {
     // Blocks 1 and 2 are downgraded, 3 can't be erased, and 4 fails at every density.
-    var host = new_host(endurance: 100)
+    var host = new_host(endurance: 100, has_batches: has_batches)
     host.chip.wear(1, 90)
     host.chip.wear(2, 300)
     host.chip.break_block(3, :cannot_erase)
@@ -391,8 +473,8 @@ test "it agrees whichever change the power is cut in" {
 
 test "it agrees through a life in which pages fade and are lost" {
   set_time_limit(120s)
-  (seed, (geometry, policy)) = (each(0..4), each(corners))
-  var host = new_host(endurance: 30, seed, geometry, policy), rng = random.new(seed)
+  (seed, (geometry, policy), has_batches) = (each(0..4), each(corners), each(false, true))
+  var host = new_host(endurance: 30, seed, geometry, policy, has_batches), rng = random.new(seed)
   var most_lost = 0
   for _ in 0..600 {
     (a, b) = (u8(rng.below(256)), u8(rng.below(256)))
@@ -416,7 +498,7 @@ test "it agrees through a life in which pages fade and are lost" {
 
 test "a lost sector stays lost whichever change the power is cut in" {
   set_time_limit(120s)
-  (progress, first) = (each(Progress.all), each(Step.patrol, :churn(40), :trim(0, 4)))
+  (progress, first) = (each(Progress.all), each(Step.patrol, :churn(40), :trim(0, 4), :batch(6, 2)))
   var changes = 0
   loop {
     var host = new_host(endurance: 100)
@@ -432,7 +514,7 @@ test "a lost sector stays lost whichever change the power is cut in" {
 
     if host.cuts == 0 {
       expect changes > 6 and host.lossy_restarts == 0 and host.model[3] is :released
-      expect first is :churn(_) or host.model[1] is :lost
+      expect first is :churn(_) | :batch(_, _) or host.model[1] is :lost
       return
     }
 
@@ -448,9 +530,11 @@ test "it agrees whichever change the power is cut in, when blank pages are short
 
   // At one bit per cell a downgrade gains nothing, so trims have to erase tired blocks without one.
   (progress, harm, density) = (each(Progress.all), each(Harm.all), each(1, 3))
+  has_batches = each(false, true)
   var changes = 0
   loop {
-    var host = new_host(endurance: 1000, geometry: Geometry { ..tiny, density })
+    var host =
+      new_host(endurance: 1000, geometry: Geometry { ..tiny, density }, has_batches: has_batches)
     for sector in 0..host.model.size { host.write(sector) }
     host.run(:churn(100))
     match harm {
@@ -464,7 +548,11 @@ test "it agrees whichever change the power is cut in, when blank pages are short
 
     host.chip.cut_power_after(changes, progress)
     host.run(:churn(10))
-    for sector in 0..20 { host.change([sector], :free) }
+    for sector in 0..20 {
+      if has_batches and sector % 2 == 0 { host.batch(2 * density, 2) }
+      host.change([sector], :free)
+    }
+
     host.compare()
     if host.cuts == 0 { return }
     changes += 1
