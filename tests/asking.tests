@@ -4,7 +4,7 @@ import random
 import ../flash { Flash, Geometry, PowerLost }
 import ../shrinkflash { Layer, Policy, Problem, Request }
 import ../simulation { Chip, Progress, Quality }
-import ./helpers { fill, give_way, page_of, put }
+import ./helpers { fill, give_way, page_of, put, writes_of }
 
 // A tired block of this chip is lost whole, and one write can find several of them.
 fn one_bit_chip(seed: Int) -> Chip {
@@ -80,6 +80,17 @@ fn tire_some(edit chip: Chip, geometry: Geometry, policy: Policy, edit rng: rand
   }
 }
 
+// Writes a sector, or now and then makes a batch that writes and trims evenly spaced ones.
+fn change(edit layer: Layer, first: Int, has_batches: Bool, edit rng: random.Rng) {
+  if not has_batches or rng.below(4) > 0 { return put(edit layer, first, 1) }
+
+  (size, step) = (rng.between(1, layer.max_batch_size()), rng.between(1, 40))
+  sectors = Set.of(List.filled_by(size, n => (first + n * step) % layer.sectors)).keys()
+  var written = sectors.filter(sector => layer.state_of(sector) != :released)
+  trims = written.split_off(written.size - rng.below(2) * rng.below(written.size))
+  _ = layer.batch(writes_of(written, 0), trims)
+}
+
 // All of it is drawn from the seed, since generated values lean toward small chips in good health.
 test "on any chip whose new pages are sound, only a host that's been asked is refused" (seed: Int) {
   set_time_limit(120s)
@@ -101,6 +112,7 @@ test "on any chip whose new pages are sound, only a host that's been asked is re
 
   // The host may put off giving way until it's refused, and its battery may keep dying.
   (is_prompt, has_cuts) = (rng.below(2) == 0, rng.below(2) == 0)
+  has_batches = each(false, true)
   for _ in 0..3000 {
     if rng.below(200) == 0 { tire_some(edit chip, geometry, policy, edit rng) }
     if has_cuts and rng.below(20) == 0 {
@@ -111,7 +123,7 @@ test "on any chip whose new pages are sound, only a host that's been asked is re
       if is_prompt { give_way(edit layer) }
       (sector, was_asked) = (rng.below(layer.sectors), layer.request() is not none)
       if layer.state_of(sector) is :released { continue }
-      put(edit layer, sector, 1) catch Problem.no_room {
+      change(edit layer, sector, has_batches, edit rng) catch Problem.no_room {
         expect was_asked
         give_way(edit layer)
       }

@@ -218,3 +218,25 @@ test "the dead pages in the open block count as room" {
   expect layer.batch(writes_of(numbers(6, 17), 0), [23]) succeeds
   expect get(edit layer, 24) == 9
 }
+
+// The first trim in a part of the ledger adds a page to it, so these store more than they free.
+test "a batch that lowers the sectors in use is refused before it leaves trims without room" {
+  geometry = Geometry { ..small, rows: 12, page_size: 1, density: 1 }
+  with Flash = Chip.new(geometry, Quality { spread_percent: 0 }) {
+    var layer = Layer.format(), accepted = 0
+    for sector in 0..220 { _ = layer.write(sector, [1]) }
+    for block in 0..geometry.blocks { Flash.wear(block, 780) }
+    for n in 0..1000 {
+      _ = layer.write(n % 220, [1]) catch :no_room { break }
+    }
+
+    for n in 0..9 {
+      writes = List.filled_by(5, k => Write { sector: 220 + 5 * n + k, bytes: [2] })
+      _ = layer.batch(writes, List.filled_by(6, k => 24 * n + 4 * k)) catch :no_room { continue }
+      accepted += 1
+    }
+
+    expect 0 < accepted < 9 and layer.used == 220 - accepted
+    for sector in 0..layer.sectors { expect layer.trim([sector]) succeeds }
+  }
+}
