@@ -4,7 +4,7 @@
 
 import random
 import ../flash { Flash, Geometry }
-import ../shrinkflash { Layer }
+import ../shrinkflash { Layer, Write }
 import ../simulation { Chip }
 
 fn main() {
@@ -46,6 +46,11 @@ fn run() {
     }
   })
 
+  batches = layer.sectors / 4 / layer.max_batch_size()
+  timed("sectors in the largest batches", batches * layer.max_batch_size(), () => {
+    for _ in 0..batches { batch_any(edit layer, edit expected, edit rng) }
+  })
+
   timed("sectors patrolled", layer.used, () => { _ = layer.patrol() })
   timed("sectors mounted", layer.sectors, () => { layer = Layer.mount() })
   if layer.capacity != request.capacity_after { panic("the capacity has changed") }
@@ -70,6 +75,25 @@ fn write_any(
   expected[sector] = u32.wrap(rng.next())
   page.store_le32(0, expected[sector])
   _ = layer.write(sector, page)
+}
+
+// Names as many sectors as a batch may, at random, and trims one in sixteen of them.
+fn batch_any(edit layer: Layer, edit expected: [u32], edit rng: random.Rng) {
+  var sectors = Set<Int>(), writes = List<Write>(), trims = List<Int>()
+  while sectors.size < layer.max_batch_size() { _ = sectors.add(rng.below(layer.capacity)) }
+  for sector in sectors {
+    if rng.below(16) == 0 {
+      expected[sector] = 0
+      trims.push(sector)
+    } else {
+      expected[sector] = u32.wrap(rng.next())
+      var bytes = List.filled(layer.sector_size(), u8(0))
+      bytes.store_le32(0, expected[sector])
+      writes.push(Write { sector, bytes })
+    }
+  }
+
+  _ = layer.batch(writes, trims)
 }
 
 fn timed<E>(label: Str, count: Int, work: fn() fails E) fails E {
