@@ -16,13 +16,36 @@ pub fn Layer.max_batch_size(self) -> Int { @geometry.block_pages() }
 // a power cut, the next mount may find that all of it was stored. It returns the layer's request.
 pub fn Layer.batch(edit self, writes: [Write], trims: [Int]) -> Request? fails Problem | PowerLost
     uses Flash {
+  claim if succeeds {
+    every write in writes { @has_stored(write) }
+  }
+
+  claim if succeeds {
+    every sector in trims { @state(sector) is some(:free | :released) }
+  }
+
+  claim if fails { keeps_sectors(old self, self) }
+  claim every sector: Int {
+    is_kept(old self, self, sector)
+      or is_written_by(writes, sector)
+      or (trims.has(sector) and (old self).state(sector) == :in_use and @state(sector) == :free)
+  }
+
+  claim if succeeds { result == @request() }
+  claim if not (old self).is_good_batch(writes, trims) { fails and leaves_chip_alone() }
+
   @check_batch(writes, trims)
   @check_mounted()
   freed = @those_marked(trims, :in_use)
   if writes.is_empty() and freed.is_empty() { return @request() }
 
   was_asked = @request() is not none
-  for _ in writes { _ = @tend() }
+  for _ in writes {
+    invariant keeps_promises(old self, self)
+
+    _ = @tend()
+  }
+
   used_after = @used + writes.count(write => @mapping.get(write.sector) is :empty) - freed.size
 
   // Lowering the sectors in use is how a host gets back within the safe limit.
@@ -39,21 +62,37 @@ pub fn Layer.batch(edit self, writes: [Write], trims: [Int]) -> Request? fails P
 
   @owes_last_pages = is_short
   locations = @program_batch(pages)
-  for n, page in pages { @place(page.sector, :stored(locations[n])) }
+  @place_batch(pages, locations)
   @place_all(freed, :empty)
   @request()
 }
 
 fn Layer.check_batch(self, writes: [Write], trims: [Int]) {
+  claim succeeds == @is_good_batch(writes, trims)
+  claim never fails Problem.no_room
+
   if writes.size + trims.size > @max_batch_size() { fail Problem.batch_too_large }
 
   var named = Set<Int>()
-  for write in writes {
+  for done, write in writes {
+    invariant every sector: Int { named.has(sector) == is_written_by(writes[..done], sector) }
+    invariant writes[..done].all_distinct(it => it.sector)
+    invariant every earlier in writes[..done] { @can_store(earlier) }
+
     @check_transfer(write.sector, write.bytes.size)
     if not named.add(write.sector) { fail Problem.named_twice(write.sector) }
   }
 
-  for sector in trims {
+  for done, sector in trims {
+    invariant every other: Int {
+      named.has(other) == (is_written_by(writes, other) or trims[..done].has(other))
+    }
+
+    invariant trims[..done].all_distinct(it => it)
+    invariant every earlier in trims[..done] {
+      @state(earlier) is not none and not is_written_by(writes, earlier)
+    }
+
     @check_sector(sector)
     if not named.add(sector) { fail Problem.named_twice(sector) }
   }
@@ -62,8 +101,12 @@ fn Layer.check_batch(self, writes: [Write], trims: [Int]) {
 // The pages of the ledger that would mark some sectors as free, each with its address in place of
 // a sector. The sectors have to be in order.
 fn Layer.ledger_pages_freeing(self, sectors: [Int]) -> List<Write> {
+  proved require every sector in sectors { @state(sector) is not none }
+  claim every page in result { page.sector >= @sectors }
+
   var pages = List<Write>()
-  for group in sectors.chunks_by(sector => @ledger.address_for(sector)) {
+  groups = sectors.chunks_by(sector => @ledger.address_for(sector))
+  for group in groups {
     address = @ledger.address_for(group[0])
     var bytes = List.filled(@sector_size(), u8(0))
     @describe_ledger(address, edit bytes, group, :free)
@@ -76,6 +119,10 @@ fn Layer.ledger_pages_freeing(self, sectors: [Int]) -> List<Write> {
 // Erases what's left of a batch that didn't happen, since finishing another would make it count.
 // Returns false if there's no room to move the live pages that share its blocks.
 fn Layer.erase_unfinished(edit self) -> Bool {
+  proved require not @needs_mount
+  claim keeps_promises(old self, self)
+  claim never fails Problem.no_room
+
   while not @unfinished.is_empty() {
     has_room = @make_room(@reserve.working_pages)
     block = any_of(@unfinished) else break
@@ -111,6 +158,10 @@ fn Layer.blocks_holding(self, addresses: [Int]) -> List<Int> {
 // Makes room for a batch on top of the last pages, as far as the dead pages allow. A downgrade
 // would use those up for good, so any that's due has to wait.
 fn Layer.win_back_last_pages(edit self) {
+  proved require not @needs_mount
+  claim keeps_promises(old self, self)
+  claim never fails Problem.no_room
+
   wanted = @reserve.last_pages() + @max_batch_size()
 
   // Each round gains a page unless a block fails, which one that isn't downgraded may do forever.
@@ -124,13 +175,23 @@ fn Layer.win_back_last_pages(edit self) {
 
 // Programs a batch's pages, and returns where they are. None of them is mapped yet.
 fn Layer.program_batch(edit self, pages: [Write]) -> List<Location> {
+  proved require not @needs_mount
+  claim keeps_promises(old self, self)
+  claim if succeeds { result.size == pages.size and @has_staged(pages, result) }
+
   var locations = List<Location>()
   while locations.size < pages.size {
+    invariant keeps_promises(old self, self) and @has_staged(pages, locations)
+    invariant every at in locations { @unfinished.has(at.block) }
+
     (page, left) = (pages[locations.size], pages.size - locations.size)
 
     // Failing blocks have used up the room. Nothing can be moved now, since an old copy would then
     // override the batch's, but a block may have nothing to move.
     while @blocks.free < left {
+      invariant keeps_promises(old self, self) and @has_staged(pages, locations)
+      invariant every at in locations { @unfinished.has(at.block) }
+
       block = @blocks.all_dead_except(@unfinished) else fail Problem.no_room
       @recycle(block, may_downgrade: true)
     }
@@ -144,4 +205,40 @@ fn Layer.program_batch(edit self, pages: [Write]) -> List<Location> {
   @batches += 1
   @unfinished.clear()
   locations
+}
+
+// Maps all of a batch's pages, with no call to the chip that could fail in between.
+fn Layer.place_batch(edit self, pages: [Write], locations: [Location]) {
+  proved require locations.size == pages.size and @has_staged(pages, locations)
+  proved require every page in pages { @state(page.sector) != :released }
+  proved require every i in 0..pages.size {
+    every j in 0..i {
+      pages[j].sector != pages[i].sector or pages[i].sector >= @sectors
+    }
+  }
+
+  claim @capacity == old @capacity and same_states(old @blocks.all, @blocks.all)
+  claim every sector: Int {
+    is_written_by(pages, sector) or is_kept(old self, self, sector)
+  }
+
+  claim every page in pages { @state(page.sector) is none or @has_stored(page) }
+  claim @used <= old @used + (old self).count_free(pages)
+
+  for n, page in pages {
+    invariant @has_staged(pages, locations)
+    invariant @capacity == old @capacity
+    invariant every sector: Int {
+      is_written_by(pages[..n], sector) or is_kept(old self, self, sector)
+    }
+
+    invariant every i in 0..n {
+      @state(pages[i].sector) is none or @mapping.entries[pages[i].sector] == :stored(locations[i])
+    }
+
+    invariant every later in pages[n..] { @state(later.sector) == (old self).state(later.sector) }
+    invariant @used <= old @used + (old self).count_free(pages[..n])
+
+    @place(page.sector, :stored(locations[n]))
+  }
 }

@@ -255,6 +255,10 @@ pub fn Blocks.most_dead(self) -> Int? {
 
 // Returns a closed block that has no live page, and will still hold pages once it's erased.
 pub fn Blocks.all_dead_except(self, kept: Set<Int>) -> Int? {
+  claim if result is some(found) {
+    @all.get(found) is some(block) and block.live == 0 and not kept.has(found)
+  }
+
   for number, block in @all {
     is_dead = block.state is :closed and block.live == 0
     if is_dead and @next_size(number) > 0 and not kept.has(number) { return number }

@@ -37,6 +37,20 @@ type Role = single | stand_in | pending | finishing
 // Programs the next blank page, without mapping it. Returns none if the page failed.
 fn Layer.program(edit self, address: Int, bytes: [u8], role: Role) -> Location? {
   proved require not @needs_mount
+  claim keeps_promises(old self, self) and @mapping.entries == old @mapping.entries
+  claim identical(@unfinished, old @unfinished) and @batches == old @batches
+  claim every at: Location { keeps_page(old self, self, at) }
+  claim if succeeds and result is some(at) {
+    @blocks.is_written(at) and @has_page(at, address, bytes, role is :stand_in)
+  }
+
+  claim if Flash.program failed _ { @needs_mount }
+  claim before Flash.program(_, _, tag, given) { tag.address == address and given == bytes }
+
+  // No page that holds data is programmed again.
+  claim before Flash.program(block, page, _, _) {
+    not (old @mapping.entries).has(:stored(Location { block, page }))
+  }
 
   at = @blocks.take_page() else panic("the caller made room")
   Block { sequence, is_tired, .. } = @blocks.all[at.block]
@@ -181,6 +195,7 @@ fn Layer.recycle(edit self, block: Int, may_downgrade: Bool) {
   claim before Flash.retire(retired) { retired == block }
   claim if fails { @needs_mount }  // The chip may now have a lower density than the one on record.
   claim keeps_promises(old self, self)
+  claim every at: Location { at.block == block or keeps_page(old self, self, at) }
 
   @needs_mount = true
   @pages.forget(block)

@@ -137,7 +137,7 @@ fn Layer.place_all(edit self, sectors: [Int], entry: Entry) {
     if sectors.has(sector) {
       @state(sector) == mark_of(entry)
     } else {
-      is_kept(old self, self, sector)
+      is_kept(old self, self, sector) and @content(sector) == (old self).content(sector)
     }
   }
 
@@ -146,7 +146,7 @@ fn Layer.place_all(edit self, sectors: [Int], entry: Entry) {
       if sectors[..done].has(other) {
         @state(other) == mark_of(entry)
       } else {
-        is_kept(old self, self, other)
+        is_kept(old self, self, other) and @content(other) == (old self).content(other)
       }
     }
 

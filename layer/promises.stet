@@ -61,6 +61,56 @@ spec fn keeps_promises(before: Layer, after: Layer) -> Bool {
     and keeps_sectors(before, after)
 }
 
+pub spec fn Layer.has_stored(self, write: Write) -> Bool {
+  @state(write.sector) == :in_use and @content(write.sector) == :holds(write.bytes)
+}
+
+pub spec fn is_written_by(writes: [Write], sector: Int) -> Bool {
+  any write in writes { write.sector == sector }
+}
+
+// A batch isn't too large, names no sector twice, and has nothing that a write or a trim refuses.
+pub spec fn Layer.is_good_batch(self, writes: [Write], trims: [Int]) -> Bool {
+  writes.size + trims.size <= @geometry.rows * @geometry.density
+    and writes.all_distinct(write => write.sector)
+    and trims.all_distinct(sector => sector)
+    and (every sector in trims {
+      @state(sector) is not none and not is_written_by(writes, sector)
+    })
+    and every write in writes { @can_store(write) }
+}
+
+spec fn Layer.can_store(self, write: Write) -> Bool {
+  @state(write.sector) is some(:free | :in_use) and write.bytes.size == @geometry.page_size
+}
+
+spec fn Layer.count_free(self, writes: [Write]) -> Int {
+  writes.count(write => @state(write.sector) == :free)
+}
+
+// A batch's first pages are on the chip, at those locations.
+spec fn Layer.has_staged(self, pages: [Write], locations: [Location]) -> Bool {
+  locations.size <= pages.size and every n, at in locations {
+    @blocks.is_written(at) and @has_page(at, pages[n].sector, pages[n].bytes, false)
+  }
+}
+
+spec fn Layer.has_page(self, at: Location, address: Int, bytes: [u8], is_lost: Bool) -> Bool {
+  @pages.get(at) is some(page)
+    and page.tag.address == address
+    and page.tag.is_lost == is_lost
+    and page.bytes == bytes
+}
+
+// A page that had been programmed is as it was.
+spec fn keeps_page(before: Layer, after: Layer, at: Location) -> Bool {
+  if before.blocks.is_written(at) {
+    after.blocks.is_written(at) and after.pages.get(at) == before.pages.get(at)
+  } else {
+    true
+  }
+}
+
 // A program failed, or its page needed the policy's share of the error correction for a tired
 // block.
 spec fn Layer.shows_wear(self, errors: Int?) -> Bool {
