@@ -2,10 +2,10 @@
 // the whole library are checked against all of them.
 
 import ./flash { Flash }
-import ./shrinkflash { Layer, Problem }
+import ./shrinkflash { Layer, Problem, Write, is_written_by }
 import ./simulation { Chip }
 
-pub type Call = write(Int, List<u8>) | trim(List<Int>) | patrol
+pub type Call = write(Int, List<u8>) | trim(List<Int>) | batch(List<Write>, List<Int>) | patrol
 
 // However worn the chip is, and whichever calls fail, a host that releases nothing loses no
 // capacity.
@@ -17,6 +17,7 @@ pub fn run_without_releasing(edit layer: Layer, edit chip: Chip, calls: [Call]) 
       match call {
         :write(sector, bytes) => _ = layer.write(sector, bytes)
         :trim(sectors) => layer.trim(sectors)
+        :batch(writes, trims) => _ = layer.batch(writes, trims)
         :patrol => _ = layer.patrol()
       }
     } catch _ {
@@ -29,6 +30,7 @@ pub type OtherCall =
   | write(Int, List<u8>)
   | read(Int)
   | trim(List<Int>)
+  | batch(List<Write>, List<Int>)
   | release(List<Int>)
   | patrol
   | patrol_block(Int)
@@ -36,6 +38,7 @@ pub type OtherCall =
 spec fn discards(call: OtherCall, sector: Int) -> Bool {
   (call is :write(written, _) and written == sector)
     or (call is :trim(sectors) and sectors.has(sector))
+    or (call is :batch(writes, trims) and (is_written_by(writes, sector) or trims.has(sector)))
 }
 
 // Whatever a host does between a write and a read, and whichever of those calls fail, it reads what
@@ -67,6 +70,7 @@ pub fn write_and_read_back(
       :write(other, data) => _ = layer.write(other, data)
       :read(other) => layer.read(other, edit into)
       :trim(sectors) => layer.trim(sectors)
+      :batch(writes, trims) => _ = layer.batch(writes, trims)
       :release(sectors) => _ = layer.release(sectors)
       :patrol => _ = layer.patrol()
       :patrol_block(block) => _ = layer.patrol_block(block)

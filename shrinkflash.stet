@@ -132,6 +132,11 @@ pub unique type Layer {
     @reserve == old @reserve and @blocks.usable <= old @blocks.usable
   }
 
+  // Only a batch leaves pages unfinished, and a mount finds them.
+  claim every method except [batch, store_batch, program_batch, replay_block] {
+    if (old @unfinished).is_empty() { @unfinished.is_empty() }
+  }
+
   // Only a failure sets this, and nothing clears it.
   claim every method {
     if succeeds or old @needs_mount { @needs_mount == old @needs_mount }

@@ -33,6 +33,19 @@ pub fn Layer.batch(edit self, writes: [Write], trims: [Int]) -> Request? fails P
 
   claim if succeeds { result == @request() }
   claim if not (old self).is_good_batch(writes, trims) { fails and leaves_chip_alone() }
+  claim if writes.is_empty() and (every sector in trims { (old self).state(sector) != :in_use }) {
+    leaves_chip_alone()
+  }
+
+  // No batch raises or keeps the sectors in use past what was safe when it began.
+  claim if (old self).usable_for_sectors() returns usable {
+    fails or writes.is_empty() or @used < old @used or @used <= @reserve.safe_limit(usable)
+  }
+
+  // A host that hasn't been asked for sectors is only refused if too few blank pages are left.
+  claim if fails Problem.no_room and (old self).request() returns asked {
+    asked is not none or not (old @unfinished).is_empty() or @blocks.free < writes.size + trims.size
+  }
 
   @check_batch(writes, trims)
   @check_mounted()
@@ -46,24 +59,15 @@ pub fn Layer.batch(edit self, writes: [Write], trims: [Int]) -> Request? fails P
     _ = @tend()
   }
 
-  used_after = @used + writes.count(write => @mapping.get(write.sector) is :empty) - freed.size
+  used_after = @used + @count_new(writes) - freed.size
 
   // Lowering the sectors in use is how a host gets back within the safe limit.
   if was_asked and used_after >= @used and used_after > @reserve.safe_limit(@usable_for_sectors()) {
     fail Problem.no_room
   }
 
-  // A page of the ledger overrides older ones, so it has to come before the data.
-  pages = @ledger_pages_freeing(freed) + writes
-  if not @erase_unfinished() { fail Problem.no_room }
-  is_short = not @make_room(@reserve.working_pages + pages.size)
-  if is_short { @win_back_last_pages() }
-  if was_asked and not @leaves_room_for_trims(pages, freed) { fail Problem.no_room }
-
-  @owes_last_pages = is_short
-  locations = @program_batch(pages)
-  @place_batch(pages, locations)
-  @place_all(freed, :empty)
+  @store_batch(writes, freed, was_asked)
+  prove @used <= @capacity
   @request()
 }
 
@@ -98,11 +102,60 @@ fn Layer.check_batch(self, writes: [Write], trims: [Int]) {
   }
 }
 
+// How many of the writes are to free sectors.
+fn Layer.count_new(self, writes: [Write]) -> Int {
+  proved require every write in writes { @state(write.sector) is not none }
+  claim result == @count_free(writes)
+
+  writes.count(write => @mapping.get(write.sector) is :empty)
+}
+
+fn Layer.store_batch(edit self, writes: [Write], freed: [Int], was_asked: Bool) {
+  proved require not @needs_mount
+  proved require writes.all_distinct(write => write.sector) and freed.all_distinct(sector => sector)
+  proved require every write in writes { @can_store(write) }
+  proved require every sector in freed {
+    @state(sector) == :in_use and not is_written_by(writes, sector)
+  }
+
+  claim @capacity == old @capacity and none_promoted(old @blocks.all, @blocks.all)
+  claim if succeeds {
+    every write in writes { @has_stored(write) }
+  }
+
+  claim if succeeds {
+    every sector in freed { @state(sector) == :free }
+  }
+
+  claim if succeeds {
+    @used <= old @used + (old self).count_free(writes) - freed.size
+  }
+
+  claim if fails { keeps_sectors(old self, self) }
+  claim every sector: Int {
+    is_kept(old self, self, sector) or is_written_by(writes, sector) or freed.has(sector)
+  }
+
+  claim if fails Problem.no_room {
+    was_asked or not (old @unfinished).is_empty() or @blocks.free < writes.size + freed.size
+  }
+
+  // A page of the ledger overrides older ones, so it has to come before the data.
+  pages = @ledger_pages_freeing(freed) + writes
+  prove @count_free(pages) == @count_free(writes)
+  @make_batch_room(pages, freed, was_asked)
+  locations = @program_batch(pages)
+  proof same_count_free(old self, self, pages)
+  @place_batch(pages, locations)
+  prove every sector in freed { @state(sector) == :in_use }
+  @place_all(freed, :empty)
+}
+
 // The pages of the ledger that would mark some sectors as free, each with its address in place of
 // a sector. The sectors have to be in order.
 fn Layer.ledger_pages_freeing(self, sectors: [Int]) -> List<Write> {
   proved require every sector in sectors { @state(sector) is not none }
-  claim every page in result { page.sector >= @sectors }
+  claim result.size <= sectors.size and every page in result { page.sector >= @sectors }
 
   var pages = List<Write>()
   groups = sectors.chunks_by(sector => @ledger.address_for(sector))
@@ -116,12 +169,28 @@ fn Layer.ledger_pages_freeing(self, sectors: [Int]) -> List<Write> {
   pages
 }
 
+// A batch may use the working pages, but a host that has been asked for sectors has to be able to
+// go on freeing them.
+fn Layer.make_batch_room(edit self, pages: [Write], freed: [Int], was_asked: Bool) {
+  proved require not @needs_mount
+  claim keeps_promises(old self, self)
+  claim if succeeds { @unfinished.is_empty() }
+  claim if fails Problem.no_room { was_asked or not (old @unfinished).is_empty() }
+
+  if not @erase_unfinished() { fail Problem.no_room }
+  is_short = not @make_room(@reserve.working_pages + pages.size)
+  if is_short { @win_back_last_pages() }
+  if was_asked and not @leaves_room_for_trims(pages, freed) { fail Problem.no_room }
+  @owes_last_pages = is_short
+}
+
 // Erases what's left of a batch that didn't happen, since finishing another would make it count.
 // Returns false if there's no room to move the live pages that share its blocks.
 fn Layer.erase_unfinished(edit self) -> Bool {
   proved require not @needs_mount
   claim keeps_promises(old self, self)
   claim never fails Problem.no_room
+  claim if succeeds { result == @unfinished.is_empty() }
 
   while not @unfinished.is_empty() {
     has_room = @make_room(@reserve.working_pages)
@@ -176,13 +245,20 @@ fn Layer.win_back_last_pages(edit self) {
 // Programs a batch's pages, and returns where they are. None of them is mapped yet.
 fn Layer.program_batch(edit self, pages: [Write]) -> List<Location> {
   proved require not @needs_mount
+  proved require @unfinished.is_empty()  // Or what's left of another batch would come to count.
   claim keeps_promises(old self, self)
   claim if succeeds { result.size == pages.size and @has_staged(pages, result) }
+  claim if fails Problem.no_room { @blocks.free < pages.size }
+
+  // If it's refused, none of the pages that it has left on the chip counts.
+  claim if fails Problem.no_room { stored_only_pending(old @batches) }
 
   var locations = List<Location>()
   while locations.size < pages.size {
     invariant keeps_promises(old self, self) and @has_staged(pages, locations)
     invariant every at in locations { @unfinished.has(at.block) }
+    invariant @batches == old @batches
+    invariant locations.size == pages.size or stored_only_pending(@batches)
 
     (page, left) = (pages[locations.size], pages.size - locations.size)
 
@@ -191,6 +267,7 @@ fn Layer.program_batch(edit self, pages: [Write]) -> List<Location> {
     while @blocks.free < left {
       invariant keeps_promises(old self, self) and @has_staged(pages, locations)
       invariant every at in locations { @unfinished.has(at.block) }
+      invariant @batches == old @batches and stored_only_pending(@batches)
 
       block = @blocks.all_dead_except(@unfinished) else fail Problem.no_room
       @recycle(block, may_downgrade: true)

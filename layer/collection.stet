@@ -44,6 +44,7 @@ fn Layer.program(edit self, address: Int, bytes: [u8], role: Role) -> Location? 
     @blocks.is_written(at) and @has_page(at, address, bytes, role is :stand_in)
   }
 
+  claim if succeeds and (result is none or role is :pending) { stored_only_pending(@batches) }
   claim if Flash.program failed _ { @needs_mount }
   claim before Flash.program(_, _, tag, given) { tag.address == address and given == bytes }
 

@@ -132,6 +132,10 @@ fn Layer.place_all(edit self, sectors: [Int], entry: Entry) {
   }
 
   claim same_states(old @blocks.all, @blocks.all)
+  claim if sectors.all_distinct(sector => sector) {
+    @used == old @used - sectors.count(sector => (old self).state(sector) == :in_use)
+  }
+
   claim 0 <= old @capacity - @capacity <= if entry is :released { sectors.size } else { 0 }
   claim every sector: Int {
     if sectors.has(sector) {
@@ -150,6 +154,10 @@ fn Layer.place_all(edit self, sectors: [Int], entry: Entry) {
       }
     }
 
+    invariant if sectors.all_distinct(other => other) {
+      @used == old @used - sectors[..done].count(other => (old self).state(other) == :in_use)
+    }
+
     @place(sector, entry)
   }
 }
@@ -157,7 +165,7 @@ fn Layer.place_all(edit self, sectors: [Int], entry: Entry) {
 // Returns those of the sectors that have a mark, in order and once each.
 fn Layer.those_marked(self, sectors: [Int], mark: Mark) -> List<Int> {
   proved require every sector in sectors { @state(sector) is not none }
-  claim result.size <= sectors.size
+  claim result.size <= sectors.size and result.all_distinct(sector => sector)
   claim every sector: Int {
     result.has(sector) == (sectors.has(sector) and @state(sector) == mark)
   }

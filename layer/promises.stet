@@ -95,6 +95,13 @@ spec fn Layer.has_staged(self, pages: [Write], locations: [Location]) -> Bool {
   }
 }
 
+// No page that was programmed counts until more than that many batches have been finished.
+spec fn stored_only_pending(batches: Int) -> Bool {
+  every Flash.program(_, _, tag, _) returned errors {
+    errors is none or (tag.is_pending and tag.batches == batches)
+  }
+}
+
 spec fn Layer.has_page(self, at: Location, address: Int, bytes: [u8], is_lost: Bool) -> Bool {
   @pages.get(at) is some(page)
     and page.tag.address == address

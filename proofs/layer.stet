@@ -18,6 +18,13 @@ proof fn count_released(before: Layer, after: Layer, listed: [Int], end: Int) {
   if end > 0 { count_released(before, after, listed, end - 1) }
 }
 
+proof fn same_count_free(before: Layer, after: Layer, writes: [Write]) {
+  require every sector: Int { after.state(sector) == before.state(sector) }
+  claim after.count_free(writes) == before.count_free(writes)
+
+  if writes.size > 0 { same_count_free(before, after, writes[..writes.size - 1]) }
+}
+
 // No address maps to this page, or to a later one in its block.
 spec fn Layer.maps_nothing_from(self, from: Location) -> Bool {
   every entry in @mapping.entries {
