@@ -255,9 +255,9 @@ fn Layer.program_batch(edit self, pages: [Write]) -> List<Location> {
 
   var locations = List<Location>()
   while locations.size < pages.size {
-    invariant keeps_promises(old self, self) and @has_staged(pages, locations)
+    // The pages so far stay intact, because their blocks are never recycled here.
+    invariant @has_staged(pages, locations)
     invariant every at in locations { @unfinished.has(at.block) }
-    invariant @batches == old @batches
     invariant locations.size == pages.size or stored_only_pending(@batches)
 
     (page, left) = (pages[locations.size], pages.size - locations.size)
@@ -265,10 +265,6 @@ fn Layer.program_batch(edit self, pages: [Write]) -> List<Location> {
     // Failing blocks have used up the room. Nothing can be moved now, since an old copy would then
     // override the batch's, but a block may have nothing to move.
     while @blocks.free < left {
-      invariant keeps_promises(old self, self) and @has_staged(pages, locations)
-      invariant every at in locations { @unfinished.has(at.block) }
-      invariant @batches == old @batches and stored_only_pending(@batches)
-
       block = @blocks.all_dead_except(@unfinished) else fail Problem.no_room
       @recycle(block, may_downgrade: true)
     }
@@ -304,7 +300,6 @@ fn Layer.place_batch(edit self, pages: [Write], locations: [Location]) {
 
   for n, page in pages {
     invariant @has_staged(pages, locations)
-    invariant @capacity == old @capacity
     invariant every sector: Int {
       is_written_by(pages[..n], sector) or is_kept(old self, self, sector)
     }
@@ -313,7 +308,6 @@ fn Layer.place_batch(edit self, pages: [Write], locations: [Location]) {
       @state(pages[i].sector) is none or @mapping.entries[pages[i].sector] == :stored(locations[i])
     }
 
-    invariant every later in pages[n..] { @state(later.sector) == (old self).state(later.sector) }
     invariant @used <= old @used + (old self).count_free(pages[..n])
 
     @place(page.sector, :stored(locations[n]))

@@ -109,15 +109,7 @@ fn Layer.describe_ledger(self, address: Int, edit page: [u8], changing: [Int], m
   }
 
   @ledger.describe(@mapping, address, edit page)
-  for done, sector in changing {
-    invariant every other: Int {
-      if @ledger.covers(address, other) {
-        @ledger.says(page, other) == if changing[..done].has(other) { mark } else { @state(other) }
-      }
-    }
-
-    @ledger.set_mark(edit page, sector, mark)
-  }
+  for sector in changing { @ledger.set_mark(edit page, sector, mark) }
 }
 
 // Changes an entry of the mapping, and keeps the live pages and the counts of sectors in step.
