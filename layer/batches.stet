@@ -256,18 +256,12 @@ fn Layer.program_batch(edit self, pages: [Write]) -> List<Location> {
   var locations = List<Location>()
   while locations.size < pages.size {
     // The pages so far stay intact, because their blocks are never recycled here.
-    invariant @has_staged(pages, locations)
+    invariant keeps_promises(old self, self) and @has_staged(pages, locations)
     invariant every at in locations { @unfinished.has(at.block) }
     invariant locations.size == pages.size or stored_only_pending(@batches)
 
     (page, left) = (pages[locations.size], pages.size - locations.size)
-
-    // Failing blocks have used up the room. Nothing can be moved now, since an old copy would then
-    // override the batch's, but a block may have nothing to move.
-    while @blocks.free < left {
-      block = @blocks.all_dead_except(@unfinished) else fail Problem.no_room
-      @recycle(block, may_downgrade: true)
-    }
+    if not @make_room_without_moves(left) { fail Problem.no_room }
 
     role: Role = if left > 1 { :pending } else { :finishing }
     at = @program(page.sector, page.bytes, role) else continue
@@ -278,6 +272,34 @@ fn Layer.program_batch(edit self, pages: [Write]) -> List<Location> {
   @batches += 1
   @unfinished.clear()
   locations
+}
+
+// Replaces the blank pages that failing blocks use up during a batch, or returns false if it can't.
+// An old copy that was moved now would override the batch's.
+fn Layer.make_room_without_moves(edit self, pages: Int) -> Bool {
+  proved require not @needs_mount
+  claim keeps_promises(old self, self) and @batches == old @batches
+  claim Flash.program never called
+  claim if succeeds { result == (@blocks.free >= pages) }
+  claim every at: Location {
+    if (old @unfinished).has(at.block) {
+      @unfinished.has(at.block) and keeps_page(old self, self, at)
+    }
+  }
+
+  while @blocks.free < pages {
+    // This step keeps the proof quick.
+    invariant every at: Location {
+      if (old @unfinished).has(at.block) {
+        @unfinished.has(at.block) and keeps_page(old self, self, at)
+      }
+    }
+
+    block = @blocks.all_dead_except(@unfinished) else return false
+    @recycle(block, may_downgrade: true)
+  }
+
+  true
 }
 
 // Maps all of a batch's pages, with no call to the chip that could fail in between.
