@@ -1,7 +1,11 @@
 # Notes
 
 ## Open questions about the spec
-None.
+- Should a batch that lowers the sectors in use be accepted even if trims couldn't go on after it?
+  The ticket asks for both, and they can clash. The first trim in each part of the ledger adds a
+  page, so a batch that also writes free sectors can store more than it frees, and on a chip whose
+  blocks are nearly all tired, a run of those uses up the blank pages. For now such a batch is
+  refused with `:no_room`, and single trims still work.
 
 ## Rules that must always hold
 1. I read back what I last wrote. If the flash has lost it, I'm told, and never get other data.
@@ -52,6 +56,11 @@ None.
   trims count toward its size, and can't be named twice either.
 - A batch with bad input is refused before the chip is changed. One with nothing to do programs no
   page, and one of n writes and no trims programs at most n + 1, apart from failed pages and moves.
+- After a power cut during a batch, the old Layer reads none of it, though the mount may show all.
+- The pages of a batch that didn't happen stay on the chip until their blocks are collected. The
+  next batch first moves the data out of those blocks and erases them, and is refused if it can't.
+- A batch that begins with a request is refused if no block could be emptied after it. When blank
+  pages are short, downgrades wait until the ones that a batch took have been won back.
 - After a power cut during a change, the old Layer can read, and refuses changes with
   `:needs_mount`. A write that was cut off leaves its sector with either the old data or the new.
 - Chips that earlier versions wrote still mount. If one of those versions tagged a block as tired

@@ -49,6 +49,8 @@ fn main() {
 | `Layer.mount_lossy(policy)` | Does so even if the record of free and released sectors is damaged. Some of those may then come back. |
 | `read(sector, edit buffer)` | Reads a sector. It fails with `:unreadable` if the flash has lost the data. |
 | `write(sector, bytes)` | Stores a sector, and returns the layer's request if it has one. It fails with `:no_room` if that isn't safe, but not if it began with no request, unless failing blocks have used up the blank pages. |
+| `batch(writes, trims)` | Writes and trims several sectors as one, and returns the layer's request if it has one. See below. |
+| `max_batch_size()` | Says how many sectors a batch may name, which is the pages in a new block. |
 | `request()` | Says how many sectors the layer would like, and what capacity that would leave. Call it after a mount, a trim or a release, which don't return the request that they may find. |
 | `trim(sectors)` | Discards those sectors' data, which makes them free. |
 | `release(sectors)` | Gives up free sectors for good, and returns the capacity that remains. |
@@ -70,7 +72,40 @@ demo/main.stet`. These are some of its rows:
 
 To drive another chip, provide the `Flash` port in flash.stet. The layer relies on what its comments
 promise. Above all, a page's tag is stored last and doesn't fade, and the chip remembers each
-block's density.
+block's density. A driver has to store every field of a `Tag`, and give the defaults for `batches`
+and `is_pending` in a tag that was stored before those were added.
+
+## Changing several sectors as one
+You see all of a batch or none of it, even if the power is cut. This one deletes a file, by
+rewriting its directory in sector 0 and trimming its sectors:
+
+```stet
+import local/shrinkflash { Layer, Write }
+import local/shrinkflash/flash { Flash, Geometry }
+import local/shrinkflash/simulation { Chip }
+
+fn main() {
+  with Flash = Chip.new(Geometry { blocks: 48, rows: 4, page_size: 8 }) {
+    var layer = Layer.format()
+    file = [1, 2, 3].map(sector => Write { sector, bytes: copy "contents".bytes })
+    _ = layer.batch(file + [Write { sector: 0, bytes: copy "one file".bytes }], [])
+
+    _ = layer.batch([Write { sector: 0, bytes: copy "no files".bytes }], [1, 2, 3])
+    layer = Layer.mount()
+    Console.print("{layer.used} sector is in use")
+  }
+}
+```
+
+- A batch that's refused changes no sector. After a power cut, the next mount shows all of it or
+  none, and that's final.
+- It fails with `:batch_too_large` or `:named_twice(sector)`, or for bad input as a write does,
+  before the chip is changed.
+- It goes by the sectors that will be in use once it's done. One that writes nothing, or lowers
+  their number, may pass the safe limit. It's still refused with `:no_room` if failing blocks have
+  left too few blank pages for it, or if trims couldn't go on after it.
+- It programs a page for each write, and one for each page of the ledger that its trims change.
+  Nothing is written twice, since the last page's tag says that the batch is finished.
 
 ## Size and speed
 Pages are appended to a log, and the mapping has one bit-packed entry for each sector. For a 32 GB
@@ -82,10 +117,11 @@ being downgraded. One run gave:
 
 | | 8.4 million pages of 16 bytes | 1 million pages of 4 KB |
 |-|-:|-:|
-| A write in order | 0.16 µs | 2.1 µs |
-| A write at random, with its share of collection | 0.65 µs | 3.2 µs |
-| A read | 0.11 µs | 0.5 µs |
-| Mounting | 0.7 s | 0.04 s |
+| A write in order | 0.06 µs | 1.0 µs |
+| A write at random, with its share of collection | 0.37 µs | 1.8 µs |
+| A sector in a batch of 192, likewise | 0.54 µs | 3.5 µs |
+| A read | 0.07 µs | 0.4 µs |
+| Mounting | 0.5 s | 0.03 s |
 
 ## What's proved
 These hold for every geometry and policy, and for calls that fail as well as those that succeed.
@@ -109,6 +145,12 @@ The claims are on `Layer` and its methods, in the words of layer/promises.stet.
 - **Other sectors are left alone.** A write changes only its own sector, and one that's refused
   changes none. A trim or a release changes only the listed sectors, and all that it should if it
   succeeds. A read or a patrol changes none. This covers each sector's state, and its data as below.
+- **A batch is all or nothing,** in the layer that makes it. One that succeeds has stored every
+  write, has freed every trimmed sector that was in use, and has changed no other sector. One that's
+  refused or cut off has changed none. One with bad input fails, and neither it nor one with nothing
+  to do programs, erases or retires anything. If a batch runs out of room partway, each of its own
+  pages is tagged as pending, and no batch begins its pages while the layer knows of such leftovers.
+  What a mount makes of the tags is only tested.
 - **A read gives the last write,** whatever other calls came between, and zeros for a free sector.
   A sector only becomes unreadable if the chip has failed to read one of its pages. This supposes
   that the chip never returns other data or another tag than a page was programmed with. It covers
@@ -116,30 +158,40 @@ The claims are on `Layer` and its methods, in the words of layer/promises.stet.
 - **Reads continue.** A read is never refused for lack of room or because a change was cut off.
   Neither a read nor a mount programs, erases or retires anything.
 - **The ledger.** The function that writes a page of it marks each sector with its state, or with
-  the one that it's being given. After `mount`, a sector is released just if the ledger page that
+  the one that it's being given. A batch's pages of it are filled in the same way, but that it has
+  the right ones is only tested. After `mount`, a sector is released just if the ledger page that
   was read says so, unless the sector has a newer page.
 - **The reserve.** A write never succeeds with more sectors in use than the safe limit was when it
-  began. A write or a patrol that succeeds returns what `request()` then says. A capacity that's
-  reduced as asked is within the safe limit, and one that draws no request would still be within it
-  if a whole block were lost.
+  began. Nor does a batch, unless it writes nothing or lowers their number. A write, a batch or a
+  patrol that succeeds returns what `request()` then says. A capacity that's reduced as asked is
+  within the safe limit, and one that draws no request would still be within it if a whole block
+  were lost.
 - **Asking first.** A write that begins while `request()` gives none is never refused for lack of
-  room unless the layer counts no blank page. That only failing blocks bring it to that is tested.
+  room unless the layer counts no blank page. Nor is such a batch, unless the layer counts fewer
+  blank pages than it names sectors, or it first had to erase the leftovers of another. That only
+  failing blocks bring either to that is tested.
 
 ## Where the proofs stop
 - They're about one `Layer`, from its mount on. They don't say that a mount finds what the last
-  layer left, or that a trim or a release has reached the chip when it returns.
+  layer left, or that a trim, a release or a batch's trims have reached the chip when it returns.
 - What the chip was given and what it answered is noted, for proofs alone, by layer/pages.stet. The
   claims about data rely on those notes being right, so read that file with them.
 - The safe limit comes from the layer's running count of usable pages. That count is proved never to
   rise, but that it matches the blocks is only tested, as is the count of blank pages.
-- They don't say that a trim, a release or a write that begins with a request is ever accepted, or
-  that a call ends.
+- They don't say that a trim, a release, or a write or a batch that begins with a request is ever
+  accepted, or that a call ends. Nor do they say which problem a batch with bad input gets, or that
+  a good one never gets such a problem.
 
 ## What's only tested
 - That data, trims and releases survive a restart, and that a mount picks each address's newest
   page. Three tests cut the power before, during and after each change to the chip, in runs with
   downgrades and defects, with lost and fading pages, and with few blank pages. A cut may leave any
   pages of an unneeded block blank.
+- That a mount shows all of a batch or none, and that nothing later changes which. The power is cut
+  in each change that a batch makes, also while it meets failing blocks or erases another's
+  leftovers. That a lost page costs a batch only that sector, and how many pages it programs.
+- That a batch is accepted within the safe limit, and past it if it lowers the sectors in use, and
+  that trims go on working after it. tests/batch_room.tests draws tired chips, and adds power cuts.
 - What `mount_lossy` brings back, and that a damaged ledger or a foreign tag is reported.
 - That writes aren't refused before the safe limit, that trims and releases can use the last blank
   pages and leave enough to outlast one failing block, and that a host which always agrees can keep
@@ -155,7 +207,8 @@ The claims are on `Layer` and its methods, in the words of layer/promises.stet.
 
 tests/model.tests compares the layer with a plain list of sectors, on generated geometries and
 policies at one to four bits per cell. Its chip wears, breaks and loses power, and its data and
-ledger pages fade and are lost. The list says exactly which sectors may be unreadable.
+ledger pages fade and are lost. Its host makes batches among its other calls. The list says exactly
+which sectors may be unreadable.
 
 ## What's checked at run time
 A `Policy` is checked as it's made. The layer panics if a block that it recycles isn't closed, if it
