@@ -1,11 +1,7 @@
 # Notes
 
 ## Open questions about the spec
-- Should a batch that lowers the sectors in use be accepted even if trims couldn't go on after it?
-  The ticket asks for both, and they can clash. The first trim in each part of the ledger adds a
-  page, so a batch that also writes free sectors can store more than it frees, and on a chip whose
-  blocks are nearly all tired, a run of those uses up the blank pages. For now such a batch is
-  refused with `:no_room`, and single trims still work.
+None.
 
 ## Rules that must always hold
 1. I read back what I last wrote. If the flash has lost it, I'm told, and never get other data.
@@ -22,7 +18,11 @@
 10. I see all of a batch or none of it, whatever is refused, cut off, moved or restarted. What the
     first mount after a cut shows is final, and a lossy mount never shows only some of its writes.
 11. Every rule for writes and trims holds for batches, except that one which writes nothing, or
-    lowers the sectors in use, may pass the safe limit. Trims go on working after it.
+    lowers the sectors in use, may pass the safe limit.
+12. Keeping trims working comes first. A batch is refused if they couldn't go on after it, even one
+    that lowers the sectors in use.
+13. Once a wipe has returned, nothing that I wrote before it can be read again, through the layer or
+    from any block that isn't retired.
 
 ## Other rules that a user would notice
 - A free sector reads as zeros. Reading or writing a released one fails, and trimming it does
@@ -61,6 +61,14 @@
   next batch first moves the data out of those blocks and erases them, and is refused if it can't.
 - A batch that begins with a request is refused if no block could be emptied after it. When blank
   pages are short, downgrades wait until the ones that a batch took have been won back.
+- A wipe keeps the capacity, so released sectors stay released.
+- A wipe that's refused or cut off leaves each sector as it was or free, and has to be called again.
+- A wipe works while writes are refused. It's only refused for lack of room when blocks that fail,
+  or are close to it, have used up the blank pages.
+- A wipe programs and erases nothing if none of the host's data is on the chip. A page of a sector
+  counts even if it's lost. A page with no tag counts if the chip can read it.
+- Any other wipe erases every block that isn't blank, and so writes the ledger afresh. It downgrades
+  the tired ones if there's room, and tries to erase a block before it retires it.
 - After a power cut during a change, the old Layer can read, and refuses changes with
   `:needs_mount`. A write that was cut off leaves its sector with either the old data or the new.
 - Chips that earlier versions wrote still mount. If one of those versions tagged a block as tired
