@@ -7,7 +7,7 @@
 pub module
 
 part layer/batches, layer/collection, layer/health, layer/mounting, layer/negotiation
-part layer/promises, proofs/layer
+part layer/promises, layer/wiping, proofs/layer
 
 import ./flash { Density, Flash, Geometry, PowerLost, Tag }
 import ./layer/blocks { Block, Blocks, none_newly_tired, none_promoted, same_states }
@@ -125,7 +125,9 @@ pub unique type Layer {
 
   // These cover a call that's added later too, unless it's listed and says what it changes.
   claim every pub method except [release] { @capacity == old @capacity }
-  claim every pub method except [write, trim, release, batch] { keeps_sectors(old self, self) }
+  claim every pub method except [write, trim, release, batch, wipe] {
+    keeps_sectors(old self, self)
+  }
   claim every pub method { none_promoted(old @blocks.all, @blocks.all) }
   claim every method { keeps_faults(old @pages, @pages) }
   claim every method {

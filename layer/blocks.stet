@@ -267,6 +267,16 @@ pub fn Blocks.all_dead_except(self, kept: Set<Int>) -> Int? {
   none
 }
 
+// The blocks that are neither erased nor retired.
+pub fn Blocks.written(self) -> List<Int> {
+  var found = List<Int>()
+  for number, block in @all {
+    if block.state is :open | :closed { found.push(number) }
+  }
+
+  found
+}
+
 // Returns the open block, if it has a dead page and its live ones have room to move.
 pub fn Blocks.open_with_dead_pages(self) -> Int? {
   head = try @head

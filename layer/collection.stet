@@ -171,13 +171,22 @@ fn Layer.collect(edit self, block: Int, may_downgrade: Bool = true) {
   claim keeps_promises(old self, self)
   claim never fails Problem.no_room
 
+  if @move_live_pages(block) { @recycle(block, may_downgrade) }
+}
+
+// Returns false if the blank pages run out first.
+fn Layer.move_live_pages(edit self, block: Int) -> Bool {
+  proved require not @needs_mount
+  claim keeps_promises(old self, self)
+  claim never fails Problem.no_room
+
   var at = Location { block, page: 0 }, buffer = List.filled(@sector_size(), u8(0))
   while @blocks.all[block].live > 0 {
-    if @blocks.free == 0 { return }
+    if @blocks.free == 0 { return false }
     if @blocks.is_live(at) { @move(at, edit buffer) } else { at.page += 1 }
   }
 
-  @recycle(block, may_downgrade)
+  true
 }
 
 fn Layer.recycle(edit self, block: Int, may_downgrade: Bool) {

@@ -46,6 +46,24 @@ pub fn copies_of(address: Int) -> List<(Int, Int)> {
   found
 }
 
+// Whether any block that isn't retired has a copy of a sector, or a page that can be read and isn't
+// the ledger's.
+pub fn has_data(sectors: Int) -> Bool {
+  geometry = Flash.geometry()
+  var bytes = List.filled(geometry.page_size, u8(0))
+  for block in 0..geometry.blocks {
+    for page in 0..geometry.rows * Flash.density(block) {
+      if Flash.read_tag(block, page) is :tagged(tag) {
+        if tag.address < sectors { return true }
+      } else if Flash.read(block, page, edit bytes) is not none {
+        return true
+      }
+    }
+  }
+
+  false
+}
+
 // Whether every sector still has what `fill` wrote.
 pub fn is_as_filled(edit layer: Layer) -> Bool {
   for sector in 0..layer.sectors {

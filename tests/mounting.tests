@@ -44,6 +44,7 @@ test "after a power cut, the old layer can read but has to be replaced to change
   expect layer.release([1]) fails :needs_mount
   expect layer.patrol() fails :needs_mount
   expect layer.patrol_block(0) fails :needs_mount
+  expect layer.wipe() fails :needs_mount
 }
 
 test "a block that was found tired is downgraded despite a restart" {
