@@ -16,16 +16,26 @@ pub fn Layer.wipe(edit self) -> Request? fails Problem | PowerLost uses Flash {
   @request()
 }
 
-// Whether any page is a copy of a sector, however old, lost or unfinished.
+// Whether any page may hold data of the host's.
 fn Layer.finds_data(edit self) -> Bool {
+  var buffer = List.filled(@sector_size(), u8(0))
   for block in @blocks.written() {
     for page in 0..@blocks.size_of(block) {
-      spare = @pages.read_tag(Location { block, page })
-      if spare is :tagged(tag) and tag.address < @sectors { return true }
+      if @may_hold_data(Location { block, page }, edit buffer) { return true }
     }
   }
 
   false
+}
+
+// A copy of a sector counts even if it's lost, since a lossy mount would show it. A page's tag is
+// stored last, so a power cut can also leave data that has none.
+fn Layer.may_hold_data(edit self, at: Location, edit buffer: [u8]) -> Bool {
+  match @pages.read_tag(at) {
+    :blank => false
+    :spoiled => @pages.read(at, edit buffer) is not none
+    :tagged(tag) => tag.address < @sectors
+  }
 }
 
 // This goes by pages of the ledger, since a list of every sector would be larger than the mapping.

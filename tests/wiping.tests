@@ -162,3 +162,36 @@ test "the next user doesn't inherit a damaged ledger" {
   _ = layer.wipe()
   expect Layer.mount().capacity == 405
 }
+
+test "a trimmed sector counts as data even if its only page is lost" {
+  var layer = Layer.format()
+  put(edit layer, 0, 1000)
+  layer.trim([0])
+  Flash.damage(0, 1, 41)
+  _ = layer.wipe()
+  expect_wiped(edit layer)
+}
+
+test "a page with no tag counts as data just if the chip can read it" {
+  var layer = Layer.format()
+  Flash.cut_power_after(0)
+  expect put(edit layer, 0, 1000) fails PowerLost(_)
+  Flash.restore_power()
+  layer = Layer.mount()
+  expect Flash.read_tag(0, 1) is :spoiled
+  expect_nothing_to_wipe(edit layer)
+
+  // The simulated chip never reads such a page, but a real one may.
+  Flash.read.answer_next(some(0))
+  _ = layer.wipe()
+  expect Flash.read_tag(0, 1) is :blank
+}
+
+test "a page that fails during a wipe gives the next one nothing to do" {
+  var layer = Layer.format()
+  fill(edit layer)
+  Flash.break_block(each(0..small.blocks), :cannot_program)
+  _ = layer.wipe()
+  expect_wiped(edit layer)
+  expect_nothing_to_wipe(edit layer)
+}
