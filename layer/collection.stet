@@ -189,7 +189,7 @@ fn Layer.move_live_pages(edit self, block: Int) -> Bool {
   true
 }
 
-fn Layer.recycle(edit self, block: Int, may_downgrade: Bool) {
+fn Layer.recycle(edit self, block: Int, may_downgrade: Bool, must_erase: Bool = false) {
   proved require not @needs_mount
   proved require 0 <= block < @blocks.all.size
   proved require every entry in @mapping.entries { not entry.is_in(block) }
@@ -201,7 +201,7 @@ fn Layer.recycle(edit self, block: Int, may_downgrade: Bool) {
 
   @needs_mount = true
   @pages.forget(block)
-  @blocks.recycle(block, may_downgrade)
+  @blocks.recycle(block, may_downgrade, must_erase)
   @needs_mount = false
   _ = @due.swap_remove(block)
   _ = @unfinished.swap_remove(block)

@@ -1,7 +1,7 @@
 // A wipe leaves none of the host's data on the chip.
 
 import random
-import ../flash { Flash, PowerLost }
+import ../flash { Flash, Geometry, PowerLost }
 import ../shrinkflash { Layer }
 import ../simulation { Chip, Quality }
 import ./helpers { contents, copies_of, fill, get, has_data, is_as_filled, numbers, put, small }
@@ -194,4 +194,15 @@ test "a page that fails during a wipe gives the next one nothing to do" {
   _ = layer.wipe()
   expect_wiped(edit layer)
   expect_nothing_to_wipe(edit layer)
+}
+
+test "a tired block is downgraded, and is erased even if that retires it" {
+  density = each(1, 3)
+  with Flash = Chip.new(Geometry { ..small, density }, Quality { spread_percent: 0 }) {
+    Flash.wear(0, 780)
+    var layer = Layer.format()
+    put(edit layer, 0, 1000)
+    _ = layer.wipe()
+    expect Flash.density(0) == density - 1 and Flash.erases_of(0) == 781
+  }
 }
