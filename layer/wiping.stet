@@ -11,8 +11,12 @@ pub fn Layer.wipe(edit self) -> Request? fails Problem | PowerLost uses Flash {
   @check_mounted()
   if @used == 0 and not @finds_data() { return @request() }
 
+  // A power cut may have come between taking the last blank pages and winning them back.
+  @win_back_last_pages()
   @trim_all()
-  @erase_all()
+
+  // The blocks that there's no room to empty may hold nothing but the ledger.
+  if not @erase_all() and @finds_data() { fail Problem.no_room }
   @request()
 }
 
@@ -46,8 +50,9 @@ fn Layer.trim_all(edit self) {
   }
 }
 
-// Erases every block that isn't blank. No sector is in use, so only the ledger has to move.
-fn Layer.erase_all(edit self) {
+// Erases every block that isn't blank. No sector is in use, so only the ledger has to move. Returns
+// false if some of it has nowhere to go.
+fn Layer.erase_all(edit self) -> Bool {
   proved require not @needs_mount
 
   var left = @blocks.written()
@@ -58,9 +63,11 @@ fn Layer.erase_all(edit self) {
       if not @erase_block(block) { waiting.push(block) }
     }
 
-    if waiting.size == left.size { fail Problem.no_room }
+    if waiting.size == left.size { return false }
     left = waiting
   }
+
+  true
 }
 
 // Returns false if there's no room for the block's live pages.

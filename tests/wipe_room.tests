@@ -1,0 +1,113 @@
+// When there's room for a wipe.
+
+import random
+import ../flash { Flash, Geometry, PowerLost }
+import ../shrinkflash { Layer }
+import ../simulation { Chip, Progress, Quality }
+import ./helpers { get, has_data, numbers, put, small }
+
+with Flash = Chip.new(small, Quality { spread_percent: 0 })
+
+// Leaves a chip with its first blocks alone.
+fn mount_with_blocks(blocks: Int) -> Layer {
+  for block in blocks..small.blocks { Flash.retire(block) }
+  Layer.mount()
+}
+
+// Fills a new chip, tires every block, and writes on, which most such chips soon refuse. The host's
+// own erases hardly add to the wear, so no block comes close to failing.
+fn tire_out(edit rng: random.Rng) -> (Chip, Layer) {
+  geometry = Geometry {
+    blocks: rng.between(20, 60),
+    rows: rng.between(1, 6),
+    page_size: rng.between(1, 8),
+    density: rng.between(1, 4),
+  }
+
+  quality = Quality { endurance: 1_000_000, gain: rng.between(1, 2), spread_percent: 0 }
+  var chip = Chip.new(geometry, quality)
+  var layer = with Flash = edit chip { Layer.format() }
+  page = List.filled(geometry.page_size, u8(7))
+  with Flash = edit chip {
+    for sector in 0..layer.sectors { _ = layer.write(sector, page) }
+  }
+
+  for block in 0..geometry.blocks { chip.wear(block, 780_000) }
+  with Flash = edit chip {
+    for _ in 0..geometry.pages() {
+      _ = layer.write(rng.below(layer.sectors), page) catch :no_room { break }
+    }
+  }
+
+  (chip, layer)
+}
+
+// All of it is drawn from the seed, since generated values lean toward small chips in good health.
+test "a tired chip can be wiped, though the power is cut" (seed: Int) {
+  set_time_limit(120s)
+  var rng = random.new(seed)
+  var (chip, layer) = tire_out(edit rng)
+  for _ in 0..rng.below(4) {
+    chip.cut_power_after(rng.below(60), Progress.all[rng.below(3)])
+    with Flash = edit chip { _ = layer.wipe() } catch PowerLost(_) {}
+    chip.restore_power()
+    layer = with Flash = edit chip { Layer.mount() }
+  }
+
+  with Flash = edit chip {
+    expect layer.wipe() == layer.request()
+    expect not has_data(layer.sectors) and Layer.mount().used == 0
+  }
+}
+
+test "a wipe finds room in a worn-out block that a power cut has left empty" {
+  with Flash = Chip.new(Geometry { ..small, density: 1 }, Quality { spread_percent: 0 }) {
+    Flash.wear(0, 780)
+    var layer = Layer.format()
+    for sector in 0..3 { put(edit layer, sector, 1000 + sector) }
+
+    // The patrol fills block 1 with the pages of block 0, and is about to retire it.
+    Flash.cut_power_after(4, :not_started)
+    expect layer.patrol_block(0) fails PowerLost(_)
+    Flash.restore_power()
+    layer = mount_with_blocks(2)
+    expect layer.wipe() succeeds
+    expect not has_data(layer.sectors) and layer.blocks_at(1) == 2
+  }
+}
+
+test "a wipe can use the last blank pages, and is refused if failing blocks have used them up" {
+  var layer = Layer.format()
+  for sector in 0..31 { put(edit layer, sector, 1000 + sector) }
+  layer = mount_with_blocks(3)
+  if each(false, true) {
+    _ = layer.wipe()
+    expect not has_data(layer.sectors) and layer.blocks_at(3) == 3
+  } else {
+    Flash.break_block(2, :cannot_program)
+    expect layer.wipe() fails :no_room
+    for sector in 0..31 { expect get(edit layer, sector) == 1000 + sector }
+  }
+}
+
+test "a wipe is refused if the last of the data shares a block with a ledger that can't move" {
+  var layer = Layer.format()
+  for sector in 0..14 { put(edit layer, sector, 1000 + sector) }
+  layer = mount_with_blocks(2)
+  Flash.break_block(0, :cannot_erase)
+  for _ in 0..2 {
+    expect layer.wipe() fails :no_room
+    expect has_data(layer.sectors) and layer.used == 0
+    layer = Layer.mount()
+  }
+}
+
+test "it succeeds if the only block that it has no room to empty holds no data" {
+  var layer = Layer.format()
+  for sector in 0..11 { put(edit layer, sector, 1000 + sector) }
+  layer.trim(numbers(0, 11))
+  layer = mount_with_blocks(2)
+  Flash.break_block(0, :cannot_erase)
+  expect layer.wipe() succeeds
+  expect not has_data(layer.sectors) and Layer.mount().used == 0
+}
