@@ -7,6 +7,7 @@ import random
 import ../flash { Flash, Geometry, PowerLost, Tag }
 import ../shrinkflash { Layer, Policy, Problem, Write }
 import ../simulation { Chip, Defect, Progress, Quality }
+import ./helpers { has_data, numbers }
 
 const tiny = Geometry { blocks: 24, rows: 2, page_size: 8 }
 
@@ -63,6 +64,7 @@ type Step =
   | batch(u8, u8)
   | trim(u8, u8)
   | release(u8, u8)
+  | wipe
   | give_way
   | patrol
   | restart
@@ -86,6 +88,7 @@ type Host {
   has_batches: Bool = false,
   writes: Int = 0,
   cuts: Int = 0,
+  wipes: Int = 0,
   lossy_restarts: Int = 0,
 }
 
@@ -151,6 +154,28 @@ fn Host.change(edit self, sectors: [Int], to: Sector) {
   for sector in sectors {
     if @model[sector] != :released { @model[sector] = to }
   }
+}
+
+// If a wipe is cut off or runs out of room, each sector has to be as it was or free.
+fn Host.wipe(edit self) {
+  in_use = numbers(0, @model.size).filter(sector => @model[sector].is_in_use())
+  with Flash = edit @chip { _ = @layer.wipe() } catch e {
+    match e {
+      PowerLost(_) => @recover(in_use, :free)
+      Problem(:no_room) => with Flash = edit @chip { expect has_data(@model.size) }
+      else => panic("unexpected: {e}")
+    }
+
+    for sector in in_use {
+      if @observe(sector) is :free { @model[sector] = :free }
+    }
+
+    return
+  }
+
+  for sector in in_use { @model[sector] = :free }
+  with Flash = edit @chip { expect not has_data(@model.size) }
+  @wipes += 1
 }
 
 // Writes and trims sectors at random in one batch. If it's refused, none of them may change, and if
@@ -361,6 +386,7 @@ fn Host.run(edit self, step: Step) {
         @change(sectors, :released)
       }
     }
+    :wipe => @wipe()
     :give_way => if @layer.request() is some(request) {
       var sectors = List.filled_by(@model.size, n => n).filter(n => @model[n] != :released)
       @rng.shuffle(edit sectors)
@@ -557,4 +583,53 @@ test "it agrees whichever change the power is cut in, when blank pages are short
     if host.cuts == 0 { return }
     changes += 1
   }
+}
+
+test "it agrees whichever change of a wipe the power is cut in, and the next wipe finishes the job" {
+  set_time_limit(120s)
+  (progress, erases, density) = (each(Progress.all), each(0, 780), each(1, 3))
+  var changes = 0
+  loop {
+    var host = new_host(endurance: 1000, geometry: Geometry { ..tiny, density }, has_batches: true)
+    for step in [Step.churn(200), :trim(3, 4), :release(3, 4), :lose(1)] { host.run(step) }
+    for block in 0..tiny.blocks { host.chip.wear(block, erases) }
+    for step in [
+      Step.churn(100),
+      :break_block(5, :cannot_erase),
+      :break_block(9, :cannot_program),
+    ] {
+      host.run(step)
+    }
+
+    host.chip.cut_power_after(changes, progress)
+    host.run(:wipe)
+    was_cut = host.cuts > 0
+    host.chip.restore_power()
+    if was_cut { host.run(:wipe) }
+    expect host.wipes == 1
+    host.run(:churn(20))
+    if not was_cut { return }
+    changes += 1
+  }
+}
+
+test "it agrees through a life in which the device is handed on again and again" {
+  set_time_limit(120s)
+  (seed, (geometry, policy)) = (each(0..4), each(corners))
+  var host = new_host(endurance: 30, seed, geometry, policy, has_batches: true)
+  var rng = random.new(seed)
+  for _ in 0..400 {
+    (a, b) = (u8(rng.below(256)), u8(rng.below(256)))
+    host.run(match rng.below(12) {
+      0 | 1 => :wipe
+      2 | 3 => :cut_power(a % 24, Progress.all[b % 3])
+      4 => :trim(a, b)
+      5 => :give_way
+      6 => :lose(a)
+      7 => :lose_ledger(a)
+      else => :churn(a % 64)
+    })
+  }
+
+  expect host.cuts > 0 and host.wipes > 0
 }
