@@ -62,6 +62,11 @@ fn run() {
     }
   })
 
+  timed("sectors wiped", layer.used, () => { _ = layer.wipe() })
+  layer = Layer.mount()
+  if layer.used != 0 or layer.capacity != request.capacity_after { panic("the wipe wasn't kept") }
+  if has_copy_below(layer.sectors) { panic("the wipe has left data on the chip") }
+
   Console.print("the mapping takes {layer.mapping_size().with_commas()} bytes")
 }
 
@@ -94,6 +99,17 @@ fn batch_any(edit layer: Layer, edit expected: [u32], edit rng: random.Rng) {
   }
 
   _ = layer.batch(writes, trims)
+}
+
+fn has_copy_below(address: Int) -> Bool {
+  geometry = Flash.geometry()
+  for block in 0..geometry.blocks {
+    for page in 0..geometry.rows * Flash.density(block) {
+      if Flash.read_tag(block, page) is :tagged(tag) and tag.address < address { return true }
+    }
+  }
+
+  false
 }
 
 fn timed<E>(label: Str, count: Int, work: fn() fails E) fails E {
