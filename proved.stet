@@ -5,7 +5,12 @@ import ./flash { Flash }
 import ./shrinkflash { Layer, Problem, Write, is_written_by }
 import ./simulation { Chip }
 
-pub type Call = write(Int, List<u8>) | trim(List<Int>) | batch(List<Write>, List<Int>) | patrol
+pub type Call =
+  | write(Int, List<u8>)
+  | trim(List<Int>)
+  | batch(List<Write>, List<Int>)
+  | wipe
+  | patrol
 
 // However worn the chip is, and whichever calls fail, a host that releases nothing loses no
 // capacity.
@@ -18,6 +23,7 @@ pub fn run_without_releasing(edit layer: Layer, edit chip: Chip, calls: [Call]) 
         :write(sector, bytes) => _ = layer.write(sector, bytes)
         :trim(sectors) => layer.trim(sectors)
         :batch(writes, trims) => _ = layer.batch(writes, trims)
+        :wipe => _ = layer.wipe()
         :patrol => _ = layer.patrol()
       }
     } catch _ {
@@ -81,4 +87,14 @@ pub fn write_and_read_back(
 
   layer.read(sector, edit into) catch Problem.unreadable(_) { return false }
   true
+}
+
+// Whatever a device held, its next user reads only zeros.
+pub fn wipe_and_read(edit layer: Layer, sector: Int, edit into: [u8]) uses Flash {
+  claim if succeeds and layer.is_chip_faithful() {
+    every byte in into { byte == 0 }
+  }
+
+  _ = layer.wipe()
+  layer.read(sector, edit into)
 }

@@ -269,6 +269,8 @@ pub fn Blocks.all_dead_except(self, kept: Set<Int>) -> Int? {
 
 // The blocks that are neither erased nor retired.
 pub fn Blocks.written(self) -> List<Int> {
+  claim every number, block in @all { result.has(number) == (block.state is :open | :closed) }
+
   var found = List<Int>()
   for number, block in @all {
     if block.state is :open | :closed { found.push(number) }
@@ -316,6 +318,11 @@ pub fn Blocks.recycle(edit self, block: Int, may_downgrade: Bool = true, must_er
 
   claim before Flash.retire(_) {
     old @all[block].is_tired or Flash.erase(block, _) returned false
+  }
+
+  claim before Flash.retire(_) { not must_erase or Flash.erase(block, _) called }
+  claim if succeeds {
+    Flash.erase(block, _) returned true or Flash.retire(block) returned _
   }
 
   // The density that's remembered is the one that the chip was given.

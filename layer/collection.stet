@@ -142,6 +142,7 @@ fn Layer.make_room(edit self, pages: Int) -> Bool {
   proved require not @needs_mount
   claim keeps_promises(old self, self)
   claim never fails Problem.no_room
+  claim never fails Problem.already_formatted
 
   if replace(edit @owes_last_pages, false) { @win_back_last_pages() }
   while @blocks.free < pages {
@@ -170,6 +171,7 @@ fn Layer.collect(edit self, block: Int, may_downgrade: Bool = true) {
   proved require not @needs_mount
   claim keeps_promises(old self, self)
   claim never fails Problem.no_room
+  claim never fails Problem.already_formatted
 
   if @move_live_pages(block) { @recycle(block, may_downgrade) }
 }
@@ -179,6 +181,9 @@ fn Layer.move_live_pages(edit self, block: Int) -> Bool {
   proved require not @needs_mount
   claim keeps_promises(old self, self)
   claim never fails Problem.no_room
+  claim never fails Problem.already_formatted
+  claim if succeeds and result { @blocks.all[block].live == 0 }
+  claim before Flash.program(_, _, tag, _) { old @used > 0 or tag.address >= old @sectors }
 
   var at = Location { block, page: 0 }, buffer = List.filled(@sector_size(), u8(0))
   while @blocks.all[block].live > 0 {
@@ -195,6 +200,8 @@ fn Layer.recycle(edit self, block: Int, may_downgrade: Bool, must_erase: Bool = 
   proved require every entry in @mapping.entries { not entry.is_in(block) }
   claim before Flash.erase(erased, _) { erased == block }
   claim before Flash.retire(retired) { retired == block }
+  claim before Flash.retire(_) { not must_erase or Flash.erase(block, _) called }
+  claim if succeeds { was_erased_or_retired(block) }
   claim if fails { @needs_mount }  // The chip may now have a lower density than the one on record.
   claim keeps_promises(old self, self)
   claim every at: Location { at.block == block or keeps_page(old self, self, at) }
@@ -214,6 +221,7 @@ fn Layer.move(edit self, from: Location, edit buffer: [u8]) {
   proved require not @needs_mount
   claim keeps_promises(old self, self)
   claim never fails Problem.no_room
+  claim before Flash.program(_, _, tag, _) { old @used > 0 or tag.address >= old @sectors }
 
   :tagged(tag) = @pages.read_tag(from) else fail Problem.corrupt
   if tag.address >= @mapping.size or @mapping.get(tag.address) != :stored(from) {

@@ -191,6 +191,7 @@ fn Layer.record(edit self, sectors: [Int], mark: Mark) {
   proved require not @needs_mount
   proved require every sector in sectors { @ledger.covers(@ledger.home_of(sectors[0]), sector) }
   claim keeps_promises(old self, self)
+  claim never fails Problem.already_formatted
 
   address = @ledger.address_for(sectors[0])
   var page = List.filled(@sector_size(), u8(0))

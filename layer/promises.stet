@@ -53,6 +53,29 @@ pub spec fn keeps_sectors(before: Layer, after: Layer) -> Bool {
   every sector: Int { is_kept(before, after, sector) }
 }
 
+// Each sector is as it was, or was in use and is now free.
+spec fn only_frees(before: Layer, after: Layer) -> Bool {
+  every sector: Int {
+    is_kept(before, after, sector)
+      or (before.state(sector) == :in_use and after.state(sector) == :free)
+  }
+}
+
+spec fn was_erased_or_retired(block: Int) -> Bool {
+  Flash.erase(block, _) returned true or Flash.retire(block) returned _
+}
+
+// The chip has said that a page is blank or the ledger's, or that it has no tag and can't be read.
+spec fn showed_no_data(at: Location, sectors: Int) -> Bool {
+  any Flash.read_tag(block, page) returned spare {
+    block == at.block and page == at.page and match spare {
+      :blank => true
+      :spoiled => Flash.read(at.block, at.page, _) returned none
+      :tagged(tag) => tag.address >= sectors
+    }
+  }
+}
+
 // What the helpers that move data have in common.
 spec fn keeps_promises(before: Layer, after: Layer) -> Bool {
   after.capacity == before.capacity
