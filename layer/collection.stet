@@ -187,6 +187,9 @@ fn Layer.move_live_pages(edit self, block: Int) -> Bool {
 
   var at = Location { block, page: 0 }, buffer = List.filled(@sector_size(), u8(0))
   while @blocks.all[block].live > 0 {
+    // This step keeps the proof steady.
+    invariant keeps_promises(old self, self)
+
     if @blocks.free == 0 { return false }
     if @blocks.is_live(at) { @move(at, edit buffer) } else { at.page += 1 }
   }
@@ -229,6 +232,7 @@ fn Layer.move(edit self, from: Location, edit buffer: [u8]) {
   }
 
   if tag.address < @sectors {
+    prove @mapping.entries[..@sectors][tag.address] is :stored(_) and @used > 0
     is_lost = not @read_page(from, edit buffer) or tag.is_lost
     _ = @append(tag.address, buffer, is_lost)
 
