@@ -50,10 +50,6 @@ fn Layer.finds_data(edit self) -> Bool {
   var buffer = List.filled(@sector_size(), u8(0))
   written = @blocks.written()
   for done, block in written {
-    invariant every at: Location {
-      if @blocks.is_written(at) and written[..done].has(at.block) { showed_no_data(at, @sectors) }
-    }
-
     for page in 0..@blocks.size_of(block) {
       invariant every at: Location {
         if @blocks.is_written(at)
