@@ -1,7 +1,9 @@
 # Notes
 
 ## Open questions about the spec
-None.
+- Does rule 12 also cover a batch that begins with no request? The last ticket keeps the other calls
+  as they were, so for now it doesn't. Like a write, such a batch may take the last blank pages that
+  failing blocks have left, and a trim after it can then be refused.
 
 ## Rules that must always hold
 1. I read back what I last wrote. If the flash has lost it, I'm told, and never get other data.
@@ -20,7 +22,7 @@ None.
 11. Every rule for writes and trims holds for batches, except that one which writes nothing, or
     lowers the sectors in use, may pass the safe limit.
 12. Keeping trims working comes first. A batch is refused if they couldn't go on after it, even one
-    that lowers the sectors in use.
+    that lowers the sectors in use. (The question above is about one exception.)
 13. Once a wipe has returned, nothing that I wrote before it can be read again, through the layer or
     from any block that isn't retired.
 

@@ -103,7 +103,9 @@ fn main() {
   before the chip is changed.
 - It goes by the sectors that will be in use once it's done. One that writes nothing, or lowers
   their number, may pass the safe limit. It's still refused with `:no_room` if failing blocks have
-  left too few blank pages for it, or if trims couldn't go on after it.
+  left too few blank pages for it, or if trims couldn't go on after it, since those come first.
+- If a batch is refused like that, as can happen on a tired one-bit chip after a power cut, trim one
+  sector by itself, and then try the batch again.
 - It programs a page for each write, and one for each page of the ledger that its trims change.
   Nothing is written twice, since the last page's tag says that the batch is finished.
 
