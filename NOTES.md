@@ -63,14 +63,11 @@
   next batch first moves the data out of those blocks and erases them, and is refused if it can't.
 - A batch that begins with a request is refused if no block could be emptied after it. When blank
   pages are short, downgrades wait until the ones that a batch took have been won back.
-- A wipe keeps the capacity, so released sectors stay released.
-- A wipe that's refused or cut off leaves each sector as it was or free, and has to be called again.
-- A wipe works while writes are refused. It's only refused for lack of room when blocks that fail,
-  or are close to it, have used up the blank pages.
 - A wipe programs and erases nothing if none of the host's data is on the chip. A page of a sector
   counts even if it's lost. A page with no tag counts if the chip can read it.
-- Any other wipe erases every block that isn't blank, and so writes the ledger afresh. It downgrades
-  the tired ones if there's room, and tries to erase a block before it retires it.
+- Any other wipe erases every block that isn't blank, and so writes the ledger afresh. It may leave
+  one with no data that it has no room to empty. It downgrades the tired ones if there's room, and
+  tries to erase a block before it retires it.
 - After a power cut during a change, the old Layer can read, and refuses changes with
   `:needs_mount`. A write that was cut off leaves its sector with either the old data or the new.
 - Chips that earlier versions wrote still mount. If one of those versions tagged a block as tired

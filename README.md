@@ -52,7 +52,8 @@ fn main() {
 | `batch(writes, trims)` | Writes and trims several sectors as one, and returns the layer's request if it has one. See below. |
 | `max_batch_size()` | Says how many sectors a batch may name, which is the pages in a new block. |
 | `request()` | Says how many sectors the layer would like, and what capacity that would leave. Call it after a mount, a trim or a release, which don't return the request that they may find. |
-| `trim(sectors)` | Discards those sectors' data, which makes them free. |
+| `trim(sectors)` | Discards those sectors' data, which makes them free. The data stays on the chip until its block is erased. |
+| `wipe()` | Frees every sector and erases all of the host's data, and returns the layer's request if it has one. See below. |
 | `release(sectors)` | Gives up free sectors for good, and returns the capacity that remains. |
 | `patrol()`, `patrol_block(block)` | Reads stored data, and moves what's fading. Call it when the device is idle. |
 | `capacity`, `used`, `state_of(sector)`, `blocks_at(density)` | Report on the sectors and blocks. |
@@ -109,6 +110,21 @@ fn main() {
 - It programs a page for each write, and one for each page of the ledger that its trims change.
   Nothing is written twice, since the last page's tag says that the batch is finished.
 
+## Wiping a device for its next user
+Trimming leaves data on the chip. `layer.wipe()` frees every sector and then erases every block that
+isn't blank, so older copies and sectors that were trimmed earlier go too. The device is then ready
+for its next user, with no format or mount. Released sectors stay released.
+
+**A retired block may still hold data.** It's out of the layer's reach, but perhaps not of someone
+who has the chip. A wipe retires a block that can't be erased, and goes on. Blocks that wore out
+earlier were retired without an erase. `blocks_at(0)` says how many are retired.
+
+- It works while writes are refused. Like a trim, it fails with `:no_room` only when blocks that
+  fail, or are close to failing, have used up the blank pages.
+- **If it fails, data may still be on the chip, even if no sector is in use.** Each sector is as it
+  was or free. After a power cut, mount and wipe again.
+- If none of the host's data is on the chip, as just after a wipe, it programs and erases nothing.
+
 ## Size and speed
 Pages are appended to a log, and the mapping has one bit-packed entry for each sector. For a 32 GB
 chip with 4 KB pages, that's 23 bits each and 21 MB in all, plus a bit for each page. Finding a
@@ -124,6 +140,7 @@ being downgraded. One run gave:
 | A sector in a batch of 192, likewise | 0.54 µs | 3.5 µs |
 | A read | 0.07 µs | 0.4 µs |
 | Mounting | 0.5 s | 0.03 s |
+| A wipe, though a real chip's erases would take far longer | 0.5 s | 0.05 s |
 
 ## What's proved
 These hold for every geometry and policy, and for calls that fail as well as those that succeed.
@@ -153,6 +170,13 @@ The claims are on `Layer` and its methods, in the words of layer/promises.stet.
   to do programs, erases or retires anything. If a batch runs out of room partway, each of its own
   pages is tagged as pending, and no batch begins its pages while the layer knows of such leftovers.
   What a mount makes of the tags is only tested.
+- **A wipe leaves no data.** After one that succeeds, no sector is in use, and each reads as zeros
+  or is released. One that fails has at most freed sectors. It only succeeds in one of two ways, and
+  changes nothing afterward. Either, with every sector free, it has erased or retired each block
+  that the layer didn't have as blank, has tried to erase each that it then retired, and has
+  programmed only the ledger. Or the chip has said of every page that the layer has as written that
+  it's blank, the ledger's, or untagged and unreadable. That the layer is right about which are
+  blank after a mount is only tested.
 - **A read gives the last write,** whatever other calls came between, and zeros for a free sector.
   A sector only becomes unreadable if the chip has failed to read one of its pages. This supposes
   that the chip never returns other data or another tag than a page was programmed with. It covers
@@ -164,10 +188,10 @@ The claims are on `Layer` and its methods, in the words of layer/promises.stet.
   the right ones is only tested. After `mount`, a sector is released just if the ledger page that
   was read says so, unless the sector has a newer page.
 - **The reserve.** A write never succeeds with more sectors in use than the safe limit was when it
-  began. Nor does a batch, unless it writes nothing or lowers their number. A write, a batch or a
-  patrol that succeeds returns what `request()` then says. A capacity that's reduced as asked is
-  within the safe limit, and one that draws no request would still be within it if a whole block
-  were lost.
+  began. Nor does a batch, unless it writes nothing or lowers their number. A write, a batch, a
+  wipe or a patrol that succeeds returns what `request()` then says. A capacity that's reduced as
+  asked is within the safe limit, and one that draws no request would still be within it if a whole
+  block were lost.
 - **Asking first.** A write that begins while `request()` gives none is never refused for lack of
   room unless the layer counts no blank page. Nor is such a batch, unless the layer counts fewer
   blank pages than it names sectors, or it first had to erase the leftovers of another. That only
@@ -180,9 +204,9 @@ The claims are on `Layer` and its methods, in the words of layer/promises.stet.
   claims about data rely on those notes being right, so read that file with them.
 - The safe limit comes from the layer's running count of usable pages. That count is proved never to
   rise, but that it matches the blocks is only tested, as is the count of blank pages.
-- They don't say that a trim, a release, or a write or a batch that begins with a request is ever
-  accepted, or that a call ends. Nor do they say which problem a batch with bad input gets, or that
-  a good one never gets such a problem.
+- They don't say that a trim, a release, a wipe, or a write or a batch that begins with a request is
+  ever accepted, or that a call ends. Nor do they say which problem a batch with bad input gets, or
+  that a good one never gets such a problem.
 
 ## What's only tested
 - That data, trims and releases survive a restart, and that a mount picks each address's newest
@@ -194,6 +218,9 @@ The claims are on `Layer` and its methods, in the words of layer/promises.stet.
   leftovers. That a lost page costs a batch only that sector, and how many pages it programs.
 - That a batch is accepted within the safe limit, and past it if it lowers the sectors in use, and
   that trims go on working after it. tests/batch_room.tests draws tired chips, and adds power cuts.
+- That a wipe lasts through a restart, brings back no older data whichever change the power is cut
+  in, and leaves a chip with no data alone. That it's accepted on a tired chip, which
+  tests/wipe_room.tests draws.
 - What `mount_lossy` brings back, and that a damaged ledger or a foreign tag is reported.
 - That writes aren't refused before the safe limit, that trims and releases can use the last blank
   pages and leave enough to outlast one failing block, and that a host which always agrees can keep
@@ -209,8 +236,8 @@ The claims are on `Layer` and its methods, in the words of layer/promises.stet.
 
 tests/model.tests compares the layer with a plain list of sectors, on generated geometries and
 policies at one to four bits per cell. Its chip wears, breaks and loses power, and its data and
-ledger pages fade and are lost. Its host makes batches among its other calls. The list says exactly
-which sectors may be unreadable.
+ledger pages fade and are lost. Its host makes batches and wipes among its other calls. The list
+says exactly which sectors may be unreadable.
 
 ## What's checked at run time
 A `Policy` is checked as it's made. The layer panics if a block that it recycles isn't closed, if it
