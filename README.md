@@ -144,69 +144,67 @@ being downgraded. One run gave:
 
 ## What's proved
 These hold for every geometry and policy, and for calls that fail as well as those that succeed.
-The claims are on `Layer` and its methods, in the words of layer/promises.stet.
+**They're about one `Layer`, from its format or mount on, so what survives a restart is only
+tested.** Where they speak of a sector's data, they mean data that was written through that layer,
+and suppose that the chip never returns wrong data or a wrong tag. The claims are on `Layer` and its
+methods, in the words of layer/promises.stet.
 
 - **Capacity.** It's always the number of sectors that aren't released, and `used` is the number
   that hold data. Only `release` changes it. A release that succeeds lowers it by exactly the free
-  sectors that were listed, each counted once. If one of them holds data, none is released. A
+  sectors that were listed, each counted once. If a listed sector holds data, none is released. A
   mounted layer never gives a released sector back.
-- **Live data is moved first.** No block is erased, downgraded or retired while a sector or a page
-  of the ledger maps to it, and no page that's mapped is programmed again. Each block's count of
-  live pages agrees with the mapping, and the bit-packed mapping behaves as a plain list.
-- **No promotion.** Both mounts record the densities that the chip reports, and `format` records
-  none higher. No call raises one, and no block is erased at a higher density than its record. Once
-  a program, an erase or a retirement has been cut off, that layer never changes the chip again.
-- **No downgrade for age or reading.** A block is only erased at a lower density if it's marked as
-  tired, and only retired if it's tired or its erase failed. No read, by the host or the layer,
-  marks one. A program only marks its own block, and only if it failed or its errors reached the
-  policy's share. The one other source of a mark is a mount, which takes them from the tags. That
-  the tags have the right marks, and that a program's result is passed on unchanged, is only tested.
+- **Live data is moved first.** No block is erased, downgraded or retired while it has the current
+  copy of a sector or of the ledger, which is the chip's record of free and released sectors. No
+  such copy is programmed over.
+- **No promotion.** The layer starts from densities no higher than the chip reports, and never
+  raises one, in its own record or by an erase. Once a program, an erase or a retirement has been
+  cut off, that layer never changes the chip again.
+- **No downgrade for age or reading.** A block is only downgraded if it's marked as tired, and only
+  retired if it's tired or its erase failed. No read, by the host or the layer, marks one. A program
+  only marks its own block, and only if it failed or its errors reached `tired_percent`. A mount
+  also marks blocks, from their tags. That it marks the right ones, and that a program's errors are
+  passed on unchanged, is only tested.
 - **Other sectors are left alone.** A write changes only its own sector, and one that's refused
   changes none. A trim or a release changes only the listed sectors, and all that it should if it
-  succeeds. A read or a patrol changes none. This covers each sector's state, and its data as below.
-- **A batch is all or nothing,** in the layer that makes it. One that succeeds has stored every
-  write, has freed every trimmed sector that was in use, and has changed no other sector. One that's
-  refused or cut off has changed none. One with bad input fails, and neither it nor one with nothing
-  to do programs, erases or retires anything. If a batch runs out of room partway, each of its own
-  pages is tagged as pending, and no batch begins its pages while the layer knows of such leftovers.
-  What a mount makes of the tags is only tested.
-- **A wipe leaves no data.** After one that succeeds, no sector is in use, and each reads as zeros
-  or is released. One that fails has at most freed sectors. It only succeeds in one of two ways, and
-  changes nothing afterward. Either, with every sector free, it has erased or retired each block
-  that the layer didn't have as blank, has tried to erase each that it then retired, and has
-  programmed only the ledger. Or the chip has said of every page that the layer has as written that
-  it's blank, the ledger's, or untagged and unreadable. That the layer is right about which are
-  blank after a mount is only tested.
-- **A read gives the last write,** whatever other calls came between, and zeros for a free sector.
-  A sector only becomes unreadable if the chip has failed to read one of its pages. This supposes
-  that the chip never returns other data or another tag than a page was programmed with. It covers
-  what was written since the layer was formatted or mounted.
+  succeeds. A read or a patrol changes none.
+- **A batch is all or nothing.** One that succeeds has stored every write, has freed every trimmed
+  sector that was in use, and has changed no other sector. One that's refused or cut off has changed
+  none. One with bad input fails and leaves the chip alone, and one with nothing to do leaves it
+  alone too. If a batch runs out of room partway, its pages are all tagged as pending, and no other
+  batch is stored while the layer knows of such leftovers.
+- **A wipe leaves no data, except in retired blocks.** After one that succeeds, every sector reads
+  as zeros or is released. Each block that the layer knows was written has been erased, or retired,
+  or searched and found to hold none of the host's data, and the wipe has put none back. A wipe that
+  fails has at most freed sectors, and may have erased nothing. That a mount finds every written
+  block is only tested.
+- **A read gives the last write,** or zeros for a free sector, whatever was done to other sectors in
+  between. It only says `:unreadable` if the chip has at some time failed to read a page of that
+  sector. That writing such a sector makes it readable again is only tested.
 - **Reads continue.** A read is never refused for lack of room or because a change was cut off.
   Neither a read nor a mount programs, erases or retires anything.
-- **The ledger.** The function that writes a page of it marks each sector with its state, or with
-  the one that it's being given. A batch's pages of it are filled in the same way, but that it has
-  the right ones is only tested. After `mount`, a sector is released just if the ledger page that
-  was read says so, unless the sector has a newer page.
+- **The ledger.** A page of it is filled in with each sector's state, or with the one that the
+  sector is being given. After `mount`, a sector is released just if the ledger says so, unless the
+  sector was written later. That a trim, a release or a batch has saved the right pages of it by the
+  time it returns is only tested.
 - **The reserve.** A write never succeeds with more sectors in use than the safe limit was when it
   began. Nor does a batch, unless it writes nothing or lowers their number. A write, a batch, a
   wipe or a patrol that succeeds returns what `request()` then says. A capacity that's reduced as
   asked is within the safe limit, and one that draws no request would still be within it if a whole
   block were lost.
-- **Asking first.** A write that begins while `request()` gives none is never refused for lack of
-  room unless the layer counts no blank page. Nor is such a batch, unless the layer counts fewer
-  blank pages than it names sectors, or it first had to erase the leftovers of another. That only
-  failing blocks bring either to that is tested.
+- **Asking first.** If `request()` gives none, the next write is only refused for lack of room when
+  no page is blank. The next batch is only refused for it when fewer pages are blank than it names
+  sectors, or when an unfinished batch has left pages to erase. That it takes failing blocks to
+  cause such a refusal is only tested.
 
 ## Where the proofs stop
-- They're about one `Layer`, from its mount on. They don't say that a mount finds what the last
-  layer left, or that a trim, a release or a batch's trims have reached the chip when it returns.
+- They don't say that a trim, a release, a wipe, or a write or a batch that begins with a request is
+  ever accepted. REVIEWS.md has cases in which power cuts leave trims and wipes wrongly refused.
+- They don't say that a call ends, which problem a batch with bad input gets, or that a good one
+  never gets such a problem.
+- The safe limit and the number of blank pages are the layer's own figures. That they match the
+  chip, and that the limit holds back the policy's share, is only tested.
 - What the chip was given and what it answered is noted, for proofs alone, by layer/pages.stet. The
   claims about data rely on those notes being right, so read that file with them.
-- The safe limit comes from the layer's running count of usable pages. That count is proved never to
-  rise, but that it matches the blocks is only tested, as is the count of blank pages.
-- They don't say that a trim, a release, a wipe, or a write or a batch that begins with a request is
-  ever accepted, or that a call ends. Nor do they say which problem a batch with bad input gets, or
-  that a good one never gets such a problem.
 
 ## What's only tested
 - That data, trims and releases survive a restart, and that a mount picks each address's newest
