@@ -90,3 +90,71 @@ trim when a batch is refused.
 - **A wipe by an out-of-date `Layer` can succeed and leave a record.** Format a chip, and release
   sectors 0 to 10 singly. Mount a second layer and write sector 20 with it. The first layer's wipe
   succeeds, and the next mount reads sector 20 as written.
+
+## 2027-01-08, a second review, at 8a62dab
+I looked where the review above didn't: blocks that reads have disturbed, weak error correction,
+wear across restarts, lossy mounts, and a driver other than the simulated chip. That driver lost
+power in reads too, left pages of a cut-off erase in any state, left readable pages with no tag,
+and gave nonsense for erase counts. On it, 30,000 random hosts made 535,000 cuts, 110,000 wipes and
+77,000 lossy mounts, with no wrong data, partial batch or data left by a wipe. Wipes went on past 24
+of 48 blocks that couldn't be erased. On tired chips of up to 8.4 million pages, 5,000 trims or
+batches took under a second. I found two more bugs, the worse one first, and numbered them on from
+those above.
+
+### Bug 3: a patrol or a write destroys readable data, by putting it in a block that's been read out
+```stet
+with Flash = Chip.new(small)
+
+var layer = Layer.format()
+for sector in 0..24 { put(edit layer, sector, 1000 + sector) }
+for _ in 0..76_000 { _ = get(edit layer, 11) }
+for _ in 0..102_499 { _ = get(edit layer, 23) }  // No read has failed so far.
+for sector in 11..23 { expect get(edit layer, sector) == 1000 + sector }
+_ = layer.patrol()
+```
+
+**The right answer:** sectors 11 to 22 still read as written. They did just before the patrol, whose
+job is to save them, and this new chip has 45 blank blocks. A host that patrols so late risks
+sector 23, but no other sector was in that block.
+
+**What it did:** the patrol succeeds, and sectors 11 to 21 then fail with `:unreadable`. One write
+of sector 100, in place of the patrol, destroys the same eleven.
+
+New changes are lost in that way too. Leave out the reads of sectors 11 to 22, and in place of the
+patrol do either of these:
+- Mount, and write sectors 100 to 110. Every write succeeds, and none can be read back even once.
+- Trim sector 0. That succeeds, but a mount straight after fails with `:ledger_damaged`, and a lossy
+  one brings the sector's data back.
+
+### Bug 4: with weak error correction, an allowed policy leaves a chip read-only early in its life
+Run the body of "no policy that's allowed leaves a healthy chip read-only", in tests/policy.tests,
+with `correctable_bits: 4` in its geometry, `Policy { tired_percent: 55 }` and a seed of 0.
+
+**The right answer:** the host, which always gives way, is never refused. README.md says that no
+allowed policy leaves a chip which lasts 20 erases read-only, and names no limit on the error
+correction. (Its opening does warn of chips that wear out everywhere at once, but this one wears
+just as the test's does.)
+
+**What it did:** after 18,298 of the random writes, the host gets `:no_room`. The capacity is still
+all 2,355 sectors, and 57 of the 64 blocks are still at three bits. A trim and a wipe are refused
+too, and the wipe still is after five mounts and patrols. The host was refused on 19 of 20 seeds,
+and as often with `correctable_bits: 1` and the default policy. With 2 bits and that policy it never
+was, and seed 0 took 74,749 writes. I also saw it at an endurance of 100, but not at 1,000, nor with
+a spread of 30.
+
+### More gaps that could hurt a user, for the owner to decide
+- **Frequent restarts defeat wear leveling.** Fill `Chip.new(small)`, and keep rewriting sector 0.
+  The first request comes after 250,770 writes. With a mount before each write, it comes after
+  146,462, when 35 of the 48 blocks have never been erased and one has been 2,902 times. Likewise,
+  with a spread of 0, 1,000 rounds of 50 writes, a wipe and a mount erase four blocks 1,000 times
+  and 39 never. Without the mounts, none passes 112. Should leveling hold for such a host?
+- **Freeing sectors one at a time can wear a few blocks until it's refused.** Fill a one-bit chip of
+  1,024 blocks, 64 rows, 512-byte pages and a spread of 0, wear each block by 780, and write at
+  random until refused. Then trim and release sectors 1, 2, 3 and so on, singly. That's refused
+  after 7,742 of 57,024, with no cut or defect, and only three blocks past 800 erases. Batches that
+  rewrite sector 0 and trim one more are refused after 18,385. A wipe still works. NOTES.md advises
+  long lists, but doesn't say that short ones can end like this.
+- **One `patrol_block` can rewrite the whole chip,** though it's meant for a host that can only
+  spare a moment. On 4,096 blocks of 64 rows, with a spread of 0 and each worn by 600, I filled the
+  chip, waited 800 days and read every sector. `patrol_block(0)` then programmed 666,624 pages,
+  which would take a real chip minutes. Should one call's work be bounded?
