@@ -25,6 +25,7 @@
     that lowers the sectors in use. (The question above is about one exception.)
 13. Once a wipe has returned, nothing that I wrote before it can be read again, through the layer or
     from any block that isn't retired.
+14. What the layer has just stored or moved can be read back, however often I read the chip before.
 
 ## Other rules that a user would notice
 - A free sector reads as zeros. Reading or writing a released one fails, and trimming it does
@@ -39,6 +40,11 @@
 - A block is fading if a page of it, of data or of the ledger, needs 75% of the error correction or
   is lost. A later write or patrol moves its data, and it keeps its density. A host that only reads
   has to patrol.
+- After a mount, or a read that finds many errors in the block that's being filled, the next change
+  first reads that block's newest page. If it's fading, or needs 80% of the error correction, the
+  block takes no more pages until it's erased.
+- If that block has the last blank pages, it keeps them so long as any of its pages is sound. If
+  none is, one blank page is spent on a trial, and a trim may be refused if that reads badly too.
 - If there's no room for a downgrade, it waits, and fading data is still moved if it has anywhere to
   go. A patrol doesn't report data that it couldn't move.
 - A restart may forget that a block is tired or fading, until a program or a read shows it again.

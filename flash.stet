@@ -73,7 +73,8 @@ pub port Flash {
   // programmed. An erase that's cut off may leave each page blank, spoiled or as it was.
   read_tag(block: Int, page: Int) readonly -> Spare fails PowerLost
 
-  // Returns how many bits had to be corrected, or none if the page is beyond repair.
+  // Returns how many bits had to be corrected, or none if the page is beyond repair. Reads may add
+  // errors to all of a block's pages alike, even the blank ones, until it's erased.
   read(block: Int, page: Int, edit into: [u8]) -> Int? fails PowerLost
 
   // Programs a block's first blank page, verifies it, and only then stores the tag. Returns how

@@ -86,8 +86,10 @@ pub unique type Layer {
   batches: Int = 0,
   // The blocks that have pages of a batch which hasn't been finished.
   unfinished: Set<Int> = Set(),
-  // A batch may have taken some of the last blank pages, which come back before any downgrade.
+  // Some of the last blank pages may have been taken, which come back before any downgrade.
   owes_last_pages: Bool = false,
+  // Reads may have disturbed the open block, so it has to be checked before it takes another page.
+  may_be_read_out: Bool = false,
   // This is set while the chip is being changed, so it stays set if the power fails then. There's
   // no telling how far the change got, but every mapped page is intact, so reads can go on.
   needs_mount: Bool = false,

@@ -38,7 +38,7 @@ pub type Blocks {
   // Has each closed block that will still hold pages once it's erased.
   ranking: Ranking,
   // The open block's first blank page.
-  head: Location? = none,
+  pub readonly head: Location? = none,
   pub readonly sequence: Int = 0,
   // The pages that can be programmed without erasing anything.
   pub readonly free: Int = 0,

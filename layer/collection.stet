@@ -144,6 +144,7 @@ fn Layer.make_room(edit self, pages: Int) -> Bool {
   claim never fails Problem.no_room
   claim never fails Problem.already_formatted
 
+  @close_if_read_out()
   if replace(edit @owes_last_pages, false) { @win_back_last_pages() }
   while @blocks.free < pages {
     block = @blocks.cheapest() else return false

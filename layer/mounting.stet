@@ -170,6 +170,7 @@ fn replay_log(policy: Policy) -> Layer {
   // Writing goes on in the newest block. Otherwise a run of restarts would use up the erased ones.
   // But if it only has pages of an unfinished batch, an erase of it may have been cut off.
   if first_blank is some(at) and layer.blocks.all[at.block].live > 0 { layer.blocks.reopen(at) }
+  layer.may_be_read_out = true
   for block in order { layer.schedule_if_tired(block) }
 
   has_had_batch = layer.batches > 0 or not layer.unfinished.is_empty()
@@ -194,12 +195,12 @@ fn Layer.replay_block(edit self, block: Int) -> Location? {
       :blank => continue
       :spoiled => {}
       :tagged(tag) => {
-        if tag.sectors != @sectors or tag.address >= @mapping.size { fail Problem.corrupt }
+        if tag.sectors != @sectors or tag.address > @trial_address() { fail Problem.corrupt }
         if not 0 <= tag.batches <= @batches { fail Problem.corrupt }
         if tag.is_tired { @blocks.mark_tired(block) }
         if tag.is_pending and tag.batches == @batches {
           _ = @unfinished.add(block)
-        } else {
+        } else if tag.address != @trial_address() {
           @place(tag.address, :stored(Location { block, page }))
         }
       }

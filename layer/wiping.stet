@@ -29,6 +29,8 @@ pub fn Layer.wipe(edit self) -> Request? fails Problem | PowerLost uses Flash {
   @check_mounted()
   if @used == 0 and not @finds_data() { return @request() }
 
+  @close_if_read_out()
+
   // A power cut may have come between taking the last blank pages and winning them back.
   @win_back_last_pages()
   @trim_all()
@@ -72,7 +74,10 @@ fn Layer.may_hold_data(edit self, at: Location, edit buffer: [u8]) -> Bool {
 
   match @pages.read_tag(at) {
     :blank => false
-    :spoiled => @pages.read(at, edit buffer) is not none
+    :spoiled => {
+      @may_be_read_out = true
+      @pages.read(at, edit buffer) is not none
+    }
     :tagged(tag) => tag.address < @sectors
   }
 }
