@@ -1,14 +1,27 @@
 // However many power cuts came before, a trim, a release or a wipe works once the power stays on.
 
+import random
 import ../flash { Flash, Geometry, PowerLost }
-import ../shrinkflash { Layer }
+import ../shrinkflash { Layer, Policy, SectorState, Write }
 import ../simulation { Chip, Progress, Quality }
-import ./helpers { fill, get, has_data, small, write_until_refused }
+import ./helpers { fill, get, has_data, numbers, small, write_until_refused }
 
-type Call = trim(List<Int>) | release(List<Int>) | wipe
+type Call =
+  | trim(List<Int>)
+  | release(List<Int>)
+  | wipe
+  | write(Int)
+  | batch(List<Int>, List<Int>)
+  | patrol
 
-type Device { chip: Chip, layer: Layer }
+type Device { chip: Chip, layer: Layer, policy: Policy = Policy {} }
 
+// What a call stores in a sector.
+fn bytes_of(layer: Layer, sector: Int) -> List<u8> {
+  List.filled_by(layer.sector_size(), n => u8.wrap(sector >> (8 * (n % 2))))
+}
+
+// Only a write or a batch may be refused.
 fn Device.call(edit self, call: Call) {
   with Flash = edit @chip {
     match call {
@@ -18,13 +31,19 @@ fn Device.call(edit self, call: Call) {
         _ = @layer.wipe()
         expect not has_data(@layer.sectors)
       }
+      :write(sector) => _ = @layer.write(sector, bytes_of(@layer, sector)) catch :no_room { none }
+      :batch(written, trims) => {
+        writes = written.map(sector => Write { sector, bytes: bytes_of(@layer, sector) })
+        _ = @layer.batch(writes, trims) catch :no_room { none }
+      }
+      :patrol => _ = @layer.patrol()
     }
   }
 }
 
 fn Device.restart(edit self) {
   @chip.restore_power()
-  @layer = with Flash = edit @chip { Layer.mount() }
+  @layer = with Flash = edit @chip { Layer.mount(@policy) }
 }
 
 // The call may finish before the power is cut.
@@ -85,4 +104,91 @@ test "after three cuts, a trim and a release find the room that there is" {
   if each(false, true) { expect device.call(:trim([1])) succeeds }
   expect device.call(:release([0])) succeeds
   expect device.layer.capacity == 139
+}
+
+// Fills a new chip, tires some or all of its blocks or none, and writes on. The host's own erases
+// hardly add to the wear, so no block comes close to failing.
+fn draw_device(edit rng: random.Rng) -> Device {
+  geometry = Geometry {
+    blocks: rng.between(16, 40),
+    rows: rng.between(1, 6),
+    page_size: rng.between(1, 8),
+    density: rng.between(1, 4),
+  }
+
+  policy = Policy { spare_percent: rng.below(2) * 12 }
+  quality = Quality { endurance: 1_000_000, gain: rng.between(1, 2), spread_percent: 0 }
+  var chip = Chip.new(geometry, quality)
+  layer = with Flash = edit chip { Layer.format(policy) }
+  var device = Device { chip, layer, policy }
+  for sector in 0..device.layer.sectors { device.call(:write(sector)) }
+
+  tired_percent = rng.below(4) * 50
+  for block in 0..geometry.blocks {
+    if rng.below(100) < tired_percent { device.chip.wear(block, 780_000) }
+  }
+
+  for _ in 0..geometry.pages() { device.call(:write(rng.below(device.layer.sectors))) }
+  device
+}
+
+// Up to that many sectors, at random.
+fn Device.draw_sectors(self, most: Int, state: SectorState, edit rng: random.Rng) -> List<Int> {
+  var sectors = numbers(0, @layer.sectors).filter(sector => @layer.state_of(sector) == state)
+  rng.shuffle(edit sectors)
+  sectors.truncate(rng.between(1, most))
+  sectors
+}
+
+fn Device.draw_call(self, edit rng: random.Rng) -> Call {
+  most = if rng.below(4) == 0 { @layer.max_batch_size() } else { 1 }
+  in_use = @draw_sectors(most, :in_use, edit rng)
+  match rng.below(40) {
+    0 => :wipe
+    1..=3 => :patrol
+    4..=9 => if in_use.first() is some(sector) { :write(sector) } else { :patrol }
+    10..=15 => :batch(in_use[in_use.size.ceil_div(4)..], in_use[..in_use.size.ceil_div(4)])
+    16..=25 => :release(@draw_sectors(most, :free, edit rng))
+    else => :trim(in_use)
+  }
+}
+
+// On a copy of the chip, a call works if the power stays on, and harms no other sector.
+fn Device.expect_to_work(self, call: Call) {
+  var chip = copy @chip
+  layer = with Flash = edit chip { Layer.mount(@policy) }
+  var twin = Device { chip, layer, policy: @policy }
+  expect twin.call(call) succeeds
+  states = numbers(0, @layer.sectors).map(sector => twin.layer.state_of(sector))
+  twin.restart()
+
+  var buffer = List.filled(@layer.sector_size(), u8(0))
+  for sector, state in states {
+    expect twin.layer.state_of(sector) == state
+    if state is not :in_use { continue }
+    with Flash = edit twin.chip { twin.layer.read(sector, edit buffer) }
+    expect buffer == bytes_of(@layer, sector)
+  }
+}
+
+// All of it is drawn from the seed, since generated values lean toward small chips in good health.
+test "no run of power cuts leaves a trim, a release or a wipe refused" (seed: Int) {
+  set_time_limit(120s)
+  var rng = random.new(seed)
+  var device = draw_device(edit rng)
+  block_pages = device.layer.max_batch_size()
+  for _ in 0..30 {
+    // The worst that a battery can do is to let a few pages into a block, and spoil all the rest.
+    call = device.draw_call(edit rng)
+    for _ in 0..rng.between(1, 5) {
+      device.cut_after(rng.below(block_pages + 1), call, Progress.all[rng.below(3)])
+      for _ in 0..rng.below(2) * rng.below(2 * block_pages) { device.cut_after(0, call) }
+    }
+
+    device.expect_to_work(match rng.below(3) {
+      0 => :trim(device.draw_sectors(1, :in_use, edit rng))
+      1 => :release(device.draw_sectors(1, :free, edit rng))
+      else => :wipe
+    })
+  }
 }
