@@ -224,24 +224,6 @@ fn Layer.blocks_holding(self, addresses: [Int]) -> List<Int> {
   })
 }
 
-// Makes room for a batch on top of the last pages, as far as the dead pages allow. A downgrade
-// would use those up for good, so any that's due has to wait.
-fn Layer.win_back_last_pages(edit self) {
-  proved require not @needs_mount
-  claim keeps_promises(old self, self)
-  claim never fails Problem.no_room
-
-  wanted = @reserve.last_pages() + @max_batch_size()
-
-  // Each round gains a page unless a block fails, which one that isn't downgraded may do forever.
-  for _ in 0..wanted {
-    if @blocks.free >= wanted { return }
-    block = @blocks.most_dead() else @blocks.open_with_dead_pages() else return
-    @blocks.close(block)
-    @collect(block, may_downgrade: false)
-  }
-}
-
 // Programs a batch's pages, and returns where they are. None of them is mapped yet.
 fn Layer.program_batch(edit self, pages: [Write]) -> List<Location> {
   proved require not @needs_mount

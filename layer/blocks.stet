@@ -238,15 +238,21 @@ pub fn Blocks.cheapest(self) -> Int? {
   if @all[block].live < @next_size(block) { block } else { none }
 }
 
-// Returns the closed block with the most dead pages, of those whose live ones have room to move.
-// Unlike `cheapest`, this ignores downgrades, and has to look at every block.
+// The pages that have been used up in a block, but aren't live. Collecting it wins those back.
+pub fn Blocks.dead_pages(self, block: Int) -> Int {
+  Block { state, live, .. } = @all[block]
+  if @head is some(head) and head.block == block { return head.page - live }
+  if state is :closed { @size_of(block) - live } else { 0 }
+}
+
+// Returns the block with the most dead pages, of those whose live ones have room to move. Unlike
+// `cheapest`, this ignores downgrades, may give the open block, and has to look at every block.
 pub fn Blocks.most_dead(self) -> Int? {
   var best: Int? = none, most = 0
-  for number, block in @all {
-    dead = @size_of(number) - block.live
-    if block.state is :closed and block.live <= @free and dead > most {
-      best = number
-      most = dead
+  for block in 0..@all.size {
+    if @dead_pages(block) > most and @can_empty(block) {
+      best = block
+      most = @dead_pages(block)
     }
   }
 
@@ -277,12 +283,6 @@ pub fn Blocks.written(self) -> List<Int> {
   }
 
   found
-}
-
-// Returns the open block, if it has a dead page and its live ones have room to move.
-pub fn Blocks.open_with_dead_pages(self) -> Int? {
-  head = try @head
-  if @all[head.block].live < head.page and @can_empty(head.block) { head.block } else { none }
 }
 
 fn Blocks.rerank(edit self, block: Int) {

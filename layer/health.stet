@@ -126,13 +126,6 @@ fn Layer.is_fit_to_fill(edit self, head: Location) -> Bool {
 // The address after the ledger's last. A mount ignores a page that has it.
 fn Layer.trial_address(self) -> Int { @mapping.size }
 
-// If this is the open block, gives up its blank pages until they're won back.
-fn Layer.close_early(edit self, block: Int) {
-  if @blocks.all[block].state is not :open { return }
-  @blocks.close(block)
-  if @blocks.free < @reserve.last_pages() { @owes_last_pages = true }
-}
-
 // Moves the data out of one block that's due, if there's room. Returns false if none is due.
 fn Layer.tend(edit self) -> Bool {
   proved require not @needs_mount
@@ -147,7 +140,7 @@ fn Layer.tend(edit self) -> Bool {
     return true
   }
 
-  @blocks.close(block)
+  @close_early(block)
 
   // A downgrade may give back fewer pages than the move takes.
   shortfall = max(0, @blocks.all[block].live - @blocks.next_size(block))

@@ -173,8 +173,7 @@ fn replay_log(policy: Policy) -> Layer {
   layer.may_be_read_out = true
   for block in order { layer.schedule_if_tired(block) }
 
-  has_had_batch = layer.batches > 0 or not layer.unfinished.is_empty()
-  layer.owes_last_pages = has_had_batch and layer.blocks.free < layer.reserve.last_pages()
+  layer.owes_last_pages = layer.blocks.free < layer.reserve.last_pages()
   layer
 }
 

@@ -209,6 +209,5 @@ fn Layer.replace_ledger_room(edit self) {
   proved require not @needs_mount
   claim keeps_promises(old self, self)
 
-  if @make_room(@reserve.last_pages()) { return }
-  if @blocks.most_dead() is some(block) { @collect(block, may_downgrade: false) }
+  if not @make_room(@reserve.last_pages()) { _ = @collect_most_dead() }
 }
