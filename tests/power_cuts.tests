@@ -53,6 +53,17 @@ fn Device.cut_after(edit self, changes: Size, call: Call, progress: Progress = :
   @restart()
 }
 
+// The worst that a battery can do is to let some of a block's pages be moved, and spoil the rest of
+// the block that they went to. If it lets fewer through each time, no block is ever emptied.
+fn Device.scatter(edit self, changes: Size, call: Call) {
+  var allowed = changes
+  while allowed > 0 {
+    @cut_after(allowed, call)
+    for _ in 0..@layer.max_batch_size() { @cut_after(0, call) }
+    allowed /= 2
+  }
+}
+
 // It has 140 sectors, which are all in use, and refuses writes.
 fn tired_device() -> Device {
   var chip = Chip.new(Geometry { ..small, density: 1 }, Quality { spread_percent: 0 })
@@ -104,6 +115,17 @@ test "after three cuts, a trim and a release find the room that there is" {
   if each(false, true) { expect device.call(:trim([1])) succeeds }
   expect device.call(:release([0])) succeeds
   expect device.layer.capacity == 139
+}
+
+test "cuts that spoil every blank page don't strand a new chip" {
+  var chip = Chip.new(Geometry { blocks: 40, rows: 16, page_size: 64 }), rng = random.new(1)
+  layer = with Flash = edit chip { Layer.format(Policy { spare_percent: 0 }) }
+  var device = Device { chip, layer }
+  for sector in 0..device.layer.sectors { device.call(:write(sector)) }
+  for _ in 0..3000 { device.call(:write(rng.below(device.layer.sectors))) }
+
+  for sector in 0..3 { device.scatter(16, :write(sector)) }
+  device.expect_to_work(each(Call.wipe, :trim([100])))
 }
 
 // Fills a new chip, tires some or all of its blocks or none, and writes on. The host's own erases
@@ -178,12 +200,13 @@ test "no run of power cuts leaves a trim, a release or a wipe refused" (seed: In
   var device = draw_device(edit rng)
   block_pages = device.layer.max_batch_size()
   for _ in 0..30 {
-    // The worst that a battery can do is to let a few pages into a block, and spoil all the rest.
     call = device.draw_call(edit rng)
     for _ in 0..rng.between(1, 5) {
       device.cut_after(rng.below(block_pages + 1), call, Progress.all[rng.below(3)])
       for _ in 0..rng.below(2) * rng.below(2 * block_pages) { device.cut_after(0, call) }
     }
+
+    if rng.below(2) == 0 { device.scatter(rng.below(block_pages), call) }
 
     device.expect_to_work(match rng.below(3) {
       0 => :trim(device.draw_sectors(1, :in_use, edit rng))
