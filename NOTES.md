@@ -26,6 +26,7 @@
 13. Once a wipe has returned, nothing that I wrote before it can be read again, through the layer or
     from any block that isn't retired.
 14. What the layer has just stored or moved can be read back, however often I read the chip before.
+15. Power cuts alone never leave me unable to trim, release or wipe. The exception is rule 6's.
 
 ## Other rules that a user would notice
 - A free sector reads as zeros. Reading or writing a released one fails, and trimming it does
@@ -76,6 +77,9 @@
   tries to erase a block before it retires it.
 - After a power cut during a change, the old Layer can read, and refuses changes with
   `:needs_mount`. A write that was cut off leaves its sector with either the old data or the new.
+- If a mount finds fewer than two blocks of blank pages, the next change first wins them back, and
+  downgrades wait for that. If need be it undoes moves that were cut off, though never back to a
+  page that's lost or needs all of the error correction.
 - Chips that earlier versions wrote still mount. If one of those versions tagged a block as tired
   for a lost page, the block is still downgraded once, since the tag doesn't say why.
 - `format` refuses a chip that has already been formatted. The policy isn't stored on the chip.

@@ -43,10 +43,12 @@ pub data Tag {
   // How many sectors the chip was formatted with.
   sectors: u32,
   // How many batches had been finished, counting one that this page finishes. This and the next
-  // field have to read as their defaults in a tag that was stored before they were added.
+  // two fields have to read as their defaults in a tag that was stored before they were added.
   batches: Int = 0,
   // The page is part of a batch, and only counts if some tag has a higher number of batches.
   is_pending: Bool = false,
+  // The page that this one was moved from, if it was. Every block is numbered at its full size.
+  moved_from: u32? = none,
 }
 
 pub type Spare = blank | spoiled | tagged(Tag)

@@ -133,10 +133,12 @@ pub fn Blocks.erased_pages(self) -> Int {
   if @head is some(head) { @free - (@size_of(head.block) - head.page) } else { @free }
 }
 
-// Whether a block's live pages would fit in the blank pages of the others.
-pub fn Blocks.can_empty(self, block: Int) -> Bool {
-  @all[block].live <= if @all[block].state is :open { @erased_pages() } else { @free }
+pub fn Blocks.free_outside(self, block: Int) -> Int {
+  if @all[block].state is :open { @erased_pages() } else { @free }
 }
+
+// Whether a block's live pages would fit in the blank pages of the others.
+pub fn Blocks.can_empty(self, block: Int) -> Bool { @all[block].live <= @free_outside(block) }
 
 // Uses up the next blank page, which the caller has to program. Returns none if there isn't one.
 pub fn Blocks.take_page(edit self) -> Location? {
@@ -215,7 +217,17 @@ pub fn Blocks.remove_live(edit self, at: Location) {
 
 pub fn Blocks.is_live(self, at: Location) -> Bool { @live_pages.has(@number_of(at)) }
 
-fn Blocks.number_of(self, at: Location) -> Int { at.block * @geometry.block_pages() + at.page }
+pub fn Blocks.number_of(self, at: Location) -> Int { at.block * @geometry.block_pages() + at.page }
+
+// Returns the page that has a number, if it's in a closed block.
+pub fn Blocks.closed_page(self, number: u32) -> Location? {
+  claim if result is some(at) { @is_written(at) }
+
+  pages = @geometry.block_pages()
+  at = Location { block: number / pages, page: number % pages }
+  block = try @all.get(at.block)
+  if block.state is :closed and at.page < @size_of(at.block) { at } else { none }
+}
 
 fn Blocks.count_live(edit self, block: Int, change: Int) {
   @all[block].live += change

@@ -4,7 +4,13 @@ part of shrinkflash
 
 // Programs the next blank page, and makes it the live copy of an address. Returns false if the page
 // failed, in which case the old copy is still the live one.
-fn Layer.append(edit self, address: Int, bytes: [u8], is_lost: Bool = false) -> Bool {
+fn Layer.append(
+  edit self,
+  address: Int,
+  bytes: [u8],
+  is_lost: Bool = false,
+  from: Location? = none,
+) -> Bool {
   proved require not @needs_mount
   proved require @state(address) != :released
   claim @capacity == old @capacity and none_promoted(old @blocks.all, @blocks.all)
@@ -26,7 +32,7 @@ fn Layer.append(edit self, address: Int, bytes: [u8], is_lost: Bool = false) -> 
     not (old @mapping.entries).has(:stored(Location { block, page }))
   }
 
-  at = @program(address, bytes, if is_lost { :stand_in } else { :single }) else return false
+  at = @program(address, bytes, if is_lost { :stand_in } else { :single }, from) else return false
   @place(address, :stored(at))
   true
 }
@@ -35,7 +41,13 @@ fn Layer.append(edit self, address: Int, bytes: [u8], is_lost: Bool = false) -> 
 type Role = single | stand_in | pending | finishing
 
 // Programs the next blank page, without mapping it. Returns none if the page failed.
-fn Layer.program(edit self, address: Int, bytes: [u8], role: Role) -> Location? {
+fn Layer.program(
+  edit self,
+  address: Int,
+  bytes: [u8],
+  role: Role,
+  from: Location? = none,
+) -> Location? {
   proved require not @needs_mount
   claim keeps_promises(old self, self) and @mapping.entries == old @mapping.entries
   claim identical(@unfinished, old @unfinished) and @batches == old @batches
@@ -63,6 +75,7 @@ fn Layer.program(edit self, address: Int, bytes: [u8], role: Role) -> Location? 
     sectors: u32(@sectors),
     batches: @batches + Int(role is :finishing),
     is_pending: role is :pending,
+    moved_from: from.map(original => u32(@blocks.number_of(original))),
   }
 
   @needs_mount = true
@@ -82,6 +95,7 @@ fn Layer.append_ledger(
   edit page: [u8],
   changing: [Int] = [],
   mark: Mark = :free,
+  from: Location? = none,
 ) -> Bool {
   proved require not @needs_mount and address >= @sectors and page.size == @geometry.page_size
   proved require every sector in changing { @ledger.covers(address, sector) }
@@ -96,7 +110,7 @@ fn Layer.append_ledger(
   }
 
   @describe_ledger(address, edit page, changing, mark)
-  @append(address, page)
+  @append(address, page, from: from)
 }
 
 fn Layer.describe_ledger(self, address: Int, edit page: [u8], changing: [Int], mark: Mark) {
@@ -144,8 +158,7 @@ fn Layer.make_room(edit self, pages: Int) -> Bool {
   claim never fails Problem.no_room
   claim never fails Problem.already_formatted
 
-  @close_if_read_out()
-  if replace(edit @owes_last_pages, false) { @win_back_last_pages() }
+  @prepare_to_store()
   while @blocks.free < pages {
     block = @blocks.cheapest() else return false
     if @blocks.all[block].live > @blocks.free { return false }
@@ -235,13 +248,13 @@ fn Layer.move(edit self, from: Location, edit buffer: [u8]) {
   if tag.address < @sectors {
     prove @mapping.entries[..@sectors][tag.address] is :stored(_) and @used > 0
     is_lost = not @read_page(from, edit buffer) or tag.is_lost
-    _ = @append(tag.address, buffer, is_lost)
+    _ = @append(tag.address, buffer, is_lost, from)
 
     // This step keeps the proof quick.
     prove is_kept(old self, self, tag.address)
   } else {
     // A ledger page overrides every page that's older. A mere copy would call a sector free that
     // has been written since.
-    _ = @append_ledger(tag.address, edit buffer)
+    _ = @append_ledger(tag.address, edit buffer, from: from)
   }
 }

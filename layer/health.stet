@@ -77,14 +77,18 @@ fn Layer.schedule_if_tired(edit self, block: Int) {
 // from age, so the block is fading and not tired.
 fn Layer.read_page(edit self, at: Location, edit into: [u8]) -> Bool {
   errors = @pages.read(at, edit into)
+  @note_read(at.block, errors)
+  errors is not none
+}
+
+fn Layer.note_read(edit self, block: Int, errors: Int?) {
   is_sound = errors is some(count) and not @reaches(count, @policy.fading_percent)
   if not is_sound {
-    @blocks.mark_fading(at.block)
-    _ = @due.add(at.block)
+    @blocks.mark_fading(block)
+    _ = @due.add(block)
   }
 
-  if @blocks.all[at.block].state is :open and not @has_margin(errors) { @may_be_read_out = true }
-  errors is not none
+  if @blocks.all[block].state is :open and not @has_margin(errors) { @may_be_read_out = true }
 }
 
 fn Layer.has_margin(self, errors: Int?) -> Bool {

@@ -1,9 +1,23 @@
 // Keeps the last blank pages, without which nothing could be trimmed, released or wiped.
 //
 // A block's worth of them is enough to empty any block. Each call that finishes leaves that many,
-// unless blocks fail. A power cut may leave fewer, so they're won back before anything else.
+// unless blocks fail. Power cuts may spoil them all before a block has been emptied, but then the
+// pages that were moved still have their originals, and going back to those frees the room again.
 
 part of shrinkflash
+
+// Sees to what reads, a power cut or a batch may have left. Every change begins with this.
+fn Layer.prepare_to_store(edit self) {
+  proved require not @needs_mount
+  claim keeps_promises(old self, self)
+  claim never fails Problem.no_room
+
+  @close_if_read_out()
+  if replace(edit @owes_last_pages, false) {
+    @undo_cut_off_moves()
+    @win_back_last_pages()
+  }
+}
 
 // Makes room for a batch on top of the last pages, as far as the dead pages allow. A downgrade
 // would use those up for good, so any that's due has to wait.
@@ -37,4 +51,69 @@ fn Layer.close_early(edit self, block: Int) {
   if @blocks.all[block].state is not :open { return }
   @blocks.close(block)
   if @blocks.free < @reserve.last_pages() { @owes_last_pages = true }
+}
+
+// Gets back a block's worth of blank pages, if collecting one block wouldn't. A collection that
+// left fewer could end the chance to go back, so this only makes one that leaves enough.
+fn Layer.undo_cut_off_moves(edit self) {
+  proved require not @needs_mount
+  claim keeps_promises(old self, self)
+  claim never fails Problem.no_room
+
+  enough = @geometry.block_pages()
+  if @blocks.most_dead() is some(block) and @blocks.free + @blocks.dead_pages(block) >= enough {
+    return
+  }
+
+  // Empty blocks go first, and then the newest, which may have copies of the others' copies.
+  var order = @blocks.written()
+  order.sort_by(block => (@blocks.all[block].live > 0, -@blocks.all[block].sequence))
+  for block in order {
+    if @blocks.free >= enough or @pages.has_moved { return }
+    originals = @find_originals(block)
+    left = @blocks.all[block].live - originals.size
+    free_after = @blocks.free + @blocks.dead_pages(block) + originals.size
+    if left == 0 or (left <= @blocks.free_outside(block) and free_after >= enough) {
+      @go_back_to(originals)
+      @blocks.close(block)
+      @collect(block, may_downgrade: false)
+    }
+  }
+}
+
+// The page that an address was moved from.
+data Original { address: Int, at: Location }
+
+// Finds those that a block's live pages could go back to.
+fn Layer.find_originals(edit self, block: Int) -> List<Original> {
+  var found = List<Original>(), buffer = List.filled(@sector_size(), u8(0))
+  for page in 0..@blocks.size_of(block) {
+    at = Location { block, page }
+    :tagged(tag) = @pages.read_tag(at) else continue
+    if tag.address >= @mapping.size or @mapping.get(tag.address) != :stored(at) { continue }
+    if @original_of(tag, edit buffer) is some(original) {
+      found.push(Original { address: tag.address, at: original })
+    }
+  }
+
+  found
+}
+
+// Returns none if the page wasn't moved, or if its original is gone or can barely be read.
+fn Layer.original_of(edit self, moved: Tag, edit buffer: [u8]) -> Location? {
+  at = try @blocks.closed_page(try moved.moved_from)
+
+  // A block with no live page may be partly erased, and a newer one has been used again.
+  Block { live, sequence, .. } = @blocks.all[at.block]
+  if live == 0 or sequence >= moved.sequence { return none }
+  :tagged(tag) = @pages.read_tag(at) else return none
+  if tag.address != moved.address { return none }
+
+  errors = @pages.read(at, edit buffer)
+  @note_read(at.block, errors)
+  if moved.is_lost or (errors is some(count) and not @reaches(count, 100)) { at } else { none }
+}
+
+fn Layer.go_back_to(edit self, originals: [Original]) {
+  for original in originals { @place(original.address, :stored(original.at)) }
 }

@@ -177,7 +177,8 @@ fn replay_log(policy: Policy) -> Layer {
   layer
 }
 
-// Returns the first of the blank pages that end the block, if it has any.
+// Returns the first of the blank pages that end the block, if it has any. It returns none if an
+// erase that was cut off has left others before them.
 fn Layer.replay_block(edit self, block: Int) -> Location? {
   proved require @blocks.all.get(block) is some(it) and it.state is :closed
   proved require every entry in @mapping.entries { not entry.is_in(block) }
@@ -188,7 +189,7 @@ fn Layer.replay_block(edit self, block: Int) -> Location? {
 
   claim if succeeds and result is some(at) { @blocks.is_written(at) and @maps_nothing_from(at) }
 
-  var end = 0
+  var end = 0, has_gap = false
   for page in 0..@blocks.size_of(block) {
     match Flash.read_tag(block, page) {
       :blank => continue
@@ -205,10 +206,11 @@ fn Layer.replay_block(edit self, block: Int) -> Location? {
       }
     }
 
+    if page > end { has_gap = true }
     end = page + 1
   }
 
-  if end < @blocks.size_of(block) { Location { block, page: end } } else { none }
+  if end < @blocks.size_of(block) and not has_gap { Location { block, page: end } } else { none }
 }
 
 // Frees and releases the sectors that the ledger says to. Returns false if part of it is damaged,

@@ -1,5 +1,5 @@
 // Programs and reads the chip's pages. For proofs alone, it remembers what each was programmed with
-// and whether the chip's answers have agreed with that. None of this takes any time or memory.
+// and whether the chip's answers have agreed with that. None of that takes any time or memory.
 
 import ../flash { Flash, Spare, Tag }
 import ./mapping { Location }
@@ -13,7 +13,13 @@ pub type Pages {
   pub readonly is_faithful: ProofOnly<Bool> = proof_only(true),
   // The addresses that have had a page which the chip couldn't read.
   pub readonly failed: ProofOnly<SpecSet<Int>> = proof_only(SpecSet()),
+  // Until this is set, every page that was moved was moved before the mount.
+  pub readonly has_moved: Bool = false,
 }
+  claim @has_moved or every at: Location {
+    if @get(at) is some(page) { page.tag.moved_from is none }
+  }
+
   // Only an answer from the chip can count against it.
   claim every method except [read, read_tag] {
     @is_faithful == old @is_faithful and @failed == old @failed
@@ -48,6 +54,7 @@ pub fn Pages.program(edit self, at: Location, tag: Tag, bytes: [u8]) -> Int? {
   claim every other: Location { other == at or @get(other) == (old self).get(other) }
 
   @programmed = proof_only(@programmed.with_entry(at.block, @in_block(at.block).without(at.page)))
+  if tag.moved_from is not none { @has_moved = true }
   errors = try Flash.program(at.block, at.page, tag, bytes)
   @programmed = proof_only(
     @programmed.with_entry(at.block, @in_block(at.block).with_entry(at.page, Page { tag, bytes }))

@@ -29,9 +29,7 @@ pub fn Layer.wipe(edit self) -> Request? fails Problem | PowerLost uses Flash {
   @check_mounted()
   if @used == 0 and not @finds_data() { return @request() }
 
-  @close_if_read_out()
-
-  // A power cut may have come between taking the last blank pages and winning them back.
+  @prepare_to_store()
   @win_back_last_pages()
   @trim_all()
 

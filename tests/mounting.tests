@@ -252,3 +252,13 @@ test "a count of batches that falls within a block is refused" {
   _ = Flash.program(0, 2, tag, page_of(2))
   expect Layer.mount() fails :corrupt
 }
+
+test "writing doesn't go on in a block with a gap, which only an erase that was cut off leaves" {
+  var layer = Layer.format()
+  for sector in 0..3 { put(edit layer, 0, sector) }
+  Flash.erase_page(0, 1)
+
+  layer = Layer.mount()
+  put(edit layer, 5, 2)
+  expect copies_of(5) == [(1, 0)] and get(edit layer, 0) == 2
+}

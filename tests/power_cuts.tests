@@ -117,15 +117,19 @@ test "after three cuts, a trim and a release find the room that there is" {
   expect device.layer.capacity == 139
 }
 
-test "cuts that spoil every blank page don't strand a new chip" {
+// A full chip in good health, whose moves have been cut off until no block can be emptied.
+fn scattered_device() -> Device {
   var chip = Chip.new(Geometry { blocks: 40, rows: 16, page_size: 64 }), rng = random.new(1)
   layer = with Flash = edit chip { Layer.format(Policy { spare_percent: 0 }) }
   var device = Device { chip, layer }
   for sector in 0..device.layer.sectors { device.call(:write(sector)) }
   for _ in 0..3000 { device.call(:write(rng.below(device.layer.sectors))) }
-
   for sector in 0..3 { device.scatter(16, :write(sector)) }
-  device.expect_to_work(each(Call.wipe, :trim([100])))
+  device
+}
+
+test "cuts that spoil every blank page don't strand a new chip" {
+  scattered_device().expect_to_work(each(Call.wipe, :trim([100])))
 }
 
 // Fills a new chip, tires some or all of its blocks or none, and writes on. The host's own erases
