@@ -219,3 +219,17 @@ test "no run of power cuts leaves a trim, a release or a wipe refused" (seed: In
     })
   }
 }
+
+// The first mark in a part of the ledger adds a page to it, and a release frees none in return.
+test "a host that has never used its last sectors can release them all" {
+  geometry = Geometry { blocks: 200, rows: 2, page_size: 2, density: 1 }
+  var chip = Chip.new(geometry, Quality { spread_percent: 0 })
+  layer = with Flash = edit chip { Layer.format() }
+  var device = Device { chip, layer }
+  for block in 0..geometry.blocks { device.chip.wear(block, 780) }
+  for n in 0..1000 { device.call(:write(n % 100)) }
+  device.call(:patrol)
+
+  expect device.call(:release(numbers(100, device.layer.sectors))) succeeds
+  expect device.call(:wipe) succeeds
+}
