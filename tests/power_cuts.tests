@@ -233,3 +233,39 @@ test "a host that has never used its last sectors can release them all" {
   expect device.call(:release(numbers(100, device.layer.sectors))) succeeds
   expect device.call(:wipe) succeeds
 }
+
+test "nor does a growing ledger leave a call refused, whatever the host has used" (seed: Int) {
+  set_time_limit(120s)
+  var rng = random.new(seed)
+  geometry = Geometry {
+    blocks: rng.between(40, 120),
+    rows: rng.between(1, 3),
+    page_size: rng.between(1, 2),
+    density: rng.between(1, 3),
+  }
+
+  var chip = Chip.new(geometry, Quality { endurance: 1_000_000, gain: 1, spread_percent: 0 })
+  layer = with Flash = edit chip { Layer.format() }
+  var device = Device { chip, layer }
+  var written = numbers(0, device.layer.sectors)
+  if rng.below(2) == 0 { rng.shuffle(edit written) }
+  var unused = written.split_off(rng.between(1, written.size))
+  for block in 0..geometry.blocks { device.chip.wear(block, 780_000) }
+  for n in 0..4 * geometry.pages() { device.call(:write(written[n % written.size])) }
+  device.call(:patrol)
+  if rng.below(4) == 0 { device.call(:wipe) }
+
+  // Each of these trims one sector more than it writes, but may add several pages to the ledger.
+  block_pages = geometry.block_pages()
+  for _ in 0..rng.below(2) * rng.below(40) {
+    trims = device.draw_sectors(block_pages.ceil_div(2), :in_use, edit rng)
+    fresh = unused.split_off(max(0, unused.size - max(0, trims.size - 1)))
+    device.call(:batch(fresh, trims))
+  }
+
+  free = numbers(0, device.layer.sectors).filter(sector => device.layer.state_of(sector) == :free)
+  for call in [Call.release(free), :trim(device.draw_sectors(1, :in_use, edit rng)), :wipe] {
+    device.scatter(rng.below(block_pages), call)
+    expect device.call(call) succeeds
+  }
+}
