@@ -46,6 +46,8 @@
   block takes no more pages until it's erased.
 - If that block has the last blank pages, it keeps them so long as any of its pages is sound. If
   none is, one blank page is spent on a trial, and a trim may be refused if that reads badly too.
+- A downgrade has to leave three blocks of pages blank or dead, besides those that releases could
+  still add to the ledger, unless failing blocks have left less than one block blank.
 - If there's no room for a downgrade, it waits, and fading data is still moved if it has anywhere to
   go. A patrol doesn't report data that it couldn't move.
 - A restart may forget that a block is tired or fading, until a program or a read shows it again.
@@ -68,7 +70,8 @@
 - After a power cut during a batch, the old Layer reads none of it, though the mount may show all.
 - The pages of a batch that didn't happen stay on the chip until their blocks are collected. The
   next batch first moves the data out of those blocks and erases them, and is refused if it can't.
-- A batch that begins with a request is refused if no block could be emptied after it. When blank
+- A batch that begins with a request is refused if no block could be emptied after it, or if it adds
+  more pages than it frees and would leave less than two blocks of them blank or dead. When blank
   pages are short, downgrades wait until the ones that a batch took have been won back.
 - A wipe programs and erases nothing if none of the host's data is on the chip. A page of a sector
   counts even if it's lost. A page with no tag counts if the chip can read it.

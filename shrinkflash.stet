@@ -15,6 +15,7 @@ import ./layer/ledger { Ledger, Mark, mark_of }
 import ./layer/mapping { Entry, Location, Mapping }
 import ./layer/pages { Pages, keeps_faults }
 import ./layer/reserve { Reserve }
+import ./layer/unsaved { Unsaved }
 
 pub data Policy {
   // A block is downgraded once a newly programmed page needs this much of the error correction.
@@ -79,6 +80,7 @@ pub unique type Layer {
   blocks: Blocks,
   mapping: Mapping,
   ledger: Ledger,
+  unsaved: Unsaved,
   pages: Pages = Pages.new(),
   // The blocks whose data should be moved soon, even if that gains no room.
   due: Set<Int> = Set(),

@@ -197,14 +197,18 @@ fn Layer.erase_unfinished(edit self) -> Bool {
     block = any_of(@unfinished) else break
     if not @blocks.can_empty(block) { return false }
     @blocks.close(block)
-    @collect(block, may_downgrade: has_room)
+    @collect(block, may_downgrade: has_room and @can_spare(block))
   }
 
   true
 }
 
-// Whether some block could still be emptied after a batch. One page is no more than a trim takes.
+// Whether the last pages could be won back after a batch, and some block could still be emptied.
+// One page is no more than a trim takes.
 fn Layer.leaves_room_for_trims(self, pages: [Write], freed: [Int]) -> Bool {
+  added = pages.count(page => @mapping.get(page.sector) is :empty) - freed.size
+  if added > 0 and @slack() - added < @reserve.last_pages() { return false }
+
   left = @blocks.free - pages.size
   if pages.size == 1 or left >= @geometry.block_pages() { return true }
 

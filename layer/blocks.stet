@@ -42,6 +42,8 @@ pub type Blocks {
   pub readonly sequence: Int = 0,
   // The pages that can be programmed without erasing anything.
   pub readonly free: Int = 0,
+  // The pages that are blank or dead.
+  pub readonly not_live: Int = 0,
   // The pages that the chip will have once its tired blocks have been downgraded.
   pub readonly usable: Int = 0,
 }
@@ -115,6 +117,7 @@ pub fn Blocks.new(geometry: Geometry, take all: List<Block>) -> Blocks {
     invariant every erased in blocks.erased.items() { erased < block }
 
     blocks.usable += blocks.next_size(block)
+    blocks.not_live += blocks.size_of(block)
     blocks.sequence = max(blocks.sequence, blocks.all[block].sequence)
     if blocks.all[block].state is :erased { blocks.add_erased(block) }
     blocks.rerank(block)
@@ -231,6 +234,7 @@ pub fn Blocks.closed_page(self, number: u32) -> Location? {
 
 fn Blocks.count_live(edit self, block: Int, change: Int) {
   @all[block].live += change
+  @not_live -= change
   @rerank(block)
 }
 
@@ -355,6 +359,7 @@ pub fn Blocks.recycle(edit self, block: Int, may_downgrade: Bool = true, must_er
     @all[block] = Block { state: :retired, density: 0 }
   }
 
+  @not_live -= @geometry.rows * before.density - @size_of(block)
   @rerank(block)
 }
 

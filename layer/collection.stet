@@ -142,6 +142,7 @@ fn Layer.place(edit self, address: Int, entry: Entry) {
   before = @mapping.get(address)
   if before is :stored(at) { @blocks.remove_live(at) }
   if entry is :stored(at) { @blocks.add_live(at) }
+  if before is :empty and entry is :stored(_) { @unsaved.note_stored(address) }
   if address < @sectors {
     @used += Int(entry is :stored(_)) - Int(before is :stored(_))
     @capacity -= Int(entry is :released) - Int(before is :released)
@@ -161,7 +162,7 @@ fn Layer.make_room(edit self, pages: Int) -> Bool {
   @prepare_to_store()
   while @blocks.free < pages {
     block = @blocks.cheapest() else return false
-    if @blocks.all[block].live > @blocks.free { return false }
+    if @blocks.all[block].live > @blocks.free or not @can_spare(block) { return false }
     @collect(block)
   }
 

@@ -148,7 +148,7 @@ fn Layer.tend(edit self) -> Bool {
 
   // A downgrade may give back fewer pages than the move takes.
   shortfall = max(0, @blocks.all[block].live - @blocks.next_size(block))
-  has_room = @make_room(@reserve.working_pages + shortfall)
+  has_room = @make_room(@reserve.working_pages + shortfall) and @can_spare(block)
   if not @due.has(block) { return true }  // Making room has collected this very block.
 
   // Without that room the downgrade has to wait, but fading data can't.

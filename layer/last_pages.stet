@@ -19,6 +19,18 @@ fn Layer.prepare_to_store(edit self) {
   }
 }
 
+// The pages that could be made blank, even after any release.
+fn Layer.slack(self) -> Int { @blocks.not_live - @unsaved.pages }
+
+// Whether a block's downgrade, if one is due, would leave room for a batch on top of the last
+// pages. Once failing blocks have taken those, a downgrade is the only way to get sound ones.
+fn Layer.can_spare(self, block: Int) -> Bool {
+  lost = @blocks.size_of(block) - @blocks.next_size(block)
+  lost == 0
+    or @slack() - lost >= @reserve.last_pages() + @max_batch_size()
+    or @blocks.free < @geometry.block_pages()
+}
+
 // Makes room for a batch on top of the last pages, as far as the dead pages allow. A downgrade
 // would use those up for good, so any that's due has to wait.
 fn Layer.win_back_last_pages(edit self) {

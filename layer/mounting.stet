@@ -64,7 +64,8 @@ fn empty_layer(geometry: Geometry, policy: Policy, take blocks: Blocks, sectors:
   reserve = Reserve.new(geometry, policy.spare_percent)
   ledger = Ledger { sectors, page_size: geometry.page_size }
   mapping = Mapping.new(geometry, sectors + ledger.pages())
-  Layer { geometry, policy, reserve, blocks, mapping, ledger, sectors, capacity: sectors }
+  unsaved = Unsaved.new(ledger)
+  Layer { geometry, policy, reserve, blocks, mapping, ledger, unsaved, sectors, capacity: sectors }
 }
 
 // Finds each block's density and age, and the number of sectors if any page has a tag.
