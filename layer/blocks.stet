@@ -336,7 +336,8 @@ pub fn Blocks.recycle(edit self, block: Int, may_downgrade: Bool = true, must_er
     old @all[block].is_tired or Flash.erase(block, _) returned false
   }
 
-  claim before Flash.retire(_) { not must_erase or Flash.erase(block, _) called }
+  // No block is retired with data in it, unless it can't be erased.
+  claim before Flash.retire(_) { Flash.erase(block, _) returned _ }
   claim if succeeds {
     Flash.erase(block, _) returned true or Flash.retire(block) returned _
   }
