@@ -27,6 +27,7 @@
     from any block that isn't retired.
 14. What the layer has just stored or moved can be read back, however often I read the chip before.
 15. Power cuts alone never leave me unable to trim, release or wipe. The exception is rule 6's.
+16. No block is retired with my data in it, unless it can't be erased.
 
 ## Other rules that a user would notice
 - A free sector reads as zeros. Reading or writing a released one fails, and trimming it does
@@ -76,8 +77,7 @@
 - A wipe programs and erases nothing if none of the host's data is on the chip. A page of a sector
   counts even if it's lost. A page with no tag counts if the chip can read it.
 - Any other wipe erases every block that isn't blank, and so writes the ledger afresh. It may leave
-  one with no data that it has no room to empty. It downgrades the tired ones if there's room, and
-  tries to erase a block before it retires it.
+  one with no data that it has no room to empty. It downgrades the tired ones if there's room.
 - After a power cut during a change, the old Layer can read, and refuses changes with
   `:needs_mount`. A write that was cut off leaves its sector with either the old data or the new.
 - If a mount finds fewer than two blocks of blank pages, the next change first wins them back, and

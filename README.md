@@ -116,8 +116,9 @@ isn't blank, so older copies and sectors that were trimmed earlier go too. The d
 for its next user, with no format or mount. Released sectors stay released.
 
 **A retired block may still hold data.** It's out of the layer's reach, but perhaps not of someone
-who has the chip. A wipe retires a block that can't be erased, and goes on. Blocks that wore out
-earlier were retired without an erase. `blocks_at(0)` says how many are retired.
+who has the chip. Every call tries to erase a block before it retires it, but one that can't be
+erased is retired as it is, and a wipe then goes on. Earlier versions also retired worn-out blocks
+without an erase, and no wipe reaches those. `blocks_at(0)` says how many are retired.
 
 - It works while writes are refused. Like a trim, it fails with `:no_room` only when blocks that
   fail, or are close to failing, have used up the blank pages.

@@ -313,8 +313,8 @@ fn Blocks.rerank(edit self, block: Int) {
 
 // Erases a closed block, at a lower density if it's tired. It's retired if it has no lower density
 // or can't be erased. If the downgrade is put off, the block stays tired. Retiring a block leaves
-// its pages as they are, so `must_erase` has it erased even then.
-pub fn Blocks.recycle(edit self, block: Int, may_downgrade: Bool = true, must_erase: Bool = false) {
+// its pages as they are, so it's erased even then.
+pub fn Blocks.recycle(edit self, block: Int, may_downgrade: Bool = true) {
   require @all[block].state is :closed and @all[block].live == 0
   proved require 0 <= block < @all.size and @all[block].live == 0
 
@@ -350,7 +350,7 @@ pub fn Blocks.recycle(edit self, block: Int, may_downgrade: Bool = true, must_er
   before = @all[block]
   density = if may_downgrade { before.next_density() } else { before.density }
   is_tired = before.is_tired and not may_downgrade
-  if density == 0 and must_erase { _ = Flash.erase(block, before.density) }
+  if density == 0 { _ = Flash.erase(block, before.density) }
   if density > 0 and Flash.erase(block, density) {
     @all[block] = Block { state: :erased, density, is_tired, erases: before.erases + 1 }
     @add_erased(block)

@@ -212,13 +212,13 @@ fn Layer.move_live_pages(edit self, block: Int) -> Bool {
   true
 }
 
-fn Layer.recycle(edit self, block: Int, may_downgrade: Bool, must_erase: Bool = false) {
+fn Layer.recycle(edit self, block: Int, may_downgrade: Bool) {
   proved require not @needs_mount
   proved require 0 <= block < @blocks.all.size
   proved require every entry in @mapping.entries { not entry.is_in(block) }
   claim before Flash.erase(erased, _) { erased == block }
   claim before Flash.retire(retired) { retired == block }
-  claim before Flash.retire(_) { not must_erase or Flash.erase(block, _) called }
+  claim before Flash.retire(_) { Flash.erase(block, _) called }
   claim if succeeds { was_erased_or_retired(block) }
   claim if fails { @needs_mount }  // The chip may now have a lower density than the one on record.
   claim keeps_promises(old self, self)
@@ -226,7 +226,7 @@ fn Layer.recycle(edit self, block: Int, may_downgrade: Bool, must_erase: Bool = 
 
   @needs_mount = true
   @pages.forget(block)
-  @blocks.recycle(block, may_downgrade, must_erase)
+  @blocks.recycle(block, may_downgrade)
   @needs_mount = false
   _ = @due.swap_remove(block)
   _ = @unfinished.swap_remove(block)
