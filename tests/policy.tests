@@ -4,7 +4,7 @@ import random
 import sim
 import tasks
 import ../flash { Flash, Geometry }
-import ../shrinkflash { Layer, Policy, Request }
+import ../shrinkflash { Layer, Policy, Problem, Request }
 import ../simulation { Chip, Quality }
 import ./helpers { copies_of, fill, get, give_way, put, small }
 
@@ -94,15 +94,50 @@ test "the share for fading has to be at least 20 above the one for a tired block
   }
 }
 
+fn short_lived_chip(correctable_bits: u32, seed: Int) -> Chip {
+  geometry = Geometry { blocks: 64, rows: 16, page_size: 16, correctable_bits }
+  Chip.new(geometry, Quality { endurance: 20, spread_percent: 0, seed })
+}
+
+// Fills the chip, and then writes at random and gives what's asked, until nothing is left.
+fn live_out(take new_layer: Layer, seed: Int) {
+  var layer = new_layer, rng = random.new(seed)
+  for sector in 0..layer.sectors { _ = layer.write(sector, [1; 16]) }
+  while layer.capacity > 0 {
+    _ = layer.write(rng.below(layer.capacity), [2; 16])
+    give_way(edit layer)
+  }
+}
+
 test "no policy that's allowed leaves a healthy chip read-only" (policy: Policy, seed: Int) {
   set_time_limit(120s)
-  geometry = Geometry { blocks: 64, rows: 16, page_size: 16 }
-  with Flash = Chip.new(geometry, Quality { endurance: 20, spread_percent: 0, seed }) {
-    var layer = Layer.format(policy), rng = random.new(seed)
-    for sector in 0..layer.sectors { _ = layer.write(sector, [1; 16]) }
-    while layer.capacity > 0 {
-      expect layer.write(rng.below(layer.capacity), [2; 16]) succeeds
-      give_way(edit layer)
-    }
+  with Flash = short_lived_chip(40, seed) { expect live_out(Layer.format(policy), seed) succeeds }
+}
+
+test "formatting fails if both thresholds come to the same number of bits" {
+  (correctable_bits, tired_percent, fading_percent) = each((4, 55, 75), (2, 30, 50), (1, 50, 75))
+  with Flash = Chip.new(Geometry { ..small, correctable_bits: u32(correctable_bits) }) {
+    expect Layer.format(Policy { tired_percent, fading_percent }) fails Problem(_)
+    expect Flash.program never called and Flash.erase never called
+  }
+}
+
+test "a mount still accepts such a policy" {
+  with Flash = Chip.new(Geometry { ..small, correctable_bits: 4 }) {
+    policy = Policy { tired_percent: 55 }
+    expect Layer.format(policy) fails Problem(_)
+    var layer = Layer.format()
+    put(edit layer, 0, 1000)
+    layer = if each(false, true) { Layer.mount(policy) } else { Layer.mount_lossy(policy) }
+    expect get(edit layer, 0) == 1000
+  }
+}
+
+test "thresholds that are one bit apart are enough" {
+  set_time_limit(120s)
+  (correctable_bits, tired_percent, fading_percent) = each((2, 50, 75), (3, 55, 75), (5, 80, 100))
+  policy = Policy { tired_percent, fading_percent }
+  with Flash = short_lived_chip(u32(correctable_bits), seed: each(0..10)) {
+    expect live_out(Layer.format(policy), seed: 0) succeeds
   }
 }
