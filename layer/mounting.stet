@@ -17,6 +17,9 @@ pub fn Layer.format(policy: Policy = Policy {}) -> Layer fails Problem | PowerLo
 
   claim if fails Problem.already_formatted { leaves_chip_alone() }
 
+  // A page can show that its block is tired without showing that it's close to failing.
+  claim if succeeds { has_warning(result.policy, result.geometry) }
+
   geometry = Flash.geometry()
   (blocks, sectors_found) = survey(geometry)
   if sectors_found is not none { fail Problem.already_formatted }

@@ -136,8 +136,20 @@ test "a mount still accepts such a policy" {
 test "thresholds that are one bit apart are enough" {
   set_time_limit(120s)
   (correctable_bits, tired_percent, fading_percent) = each((2, 50, 75), (3, 55, 75), (5, 80, 100))
-  policy = Policy { tired_percent, fading_percent }
-  with Flash = short_lived_chip(u32(correctable_bits), seed: each(0..10)) {
-    expect live_out(Layer.format(policy), seed: 0) succeeds
+  (policy, seed) = (Policy { tired_percent, fading_percent }, each(0..10))
+  with Flash = short_lived_chip(u32(correctable_bits), seed) {
+    expect live_out(Layer.format(policy), seed) succeeds
+  }
+}
+
+// All of it is drawn from the seed, since generated values lean toward the ends of their ranges.
+test "however weak the error correction, no chip that formats ends read-only" (seed: Int) {
+  set_time_limit(120s)
+  var rng = random.new(seed)
+  tired_percent = rng.between(1, 80)
+  policy = Policy { tired_percent, fading_percent: min(tired_percent + rng.between(20, 40), 100) }
+  with Flash = short_lived_chip(u32(rng.between(1, 8)), seed) {
+    layer = Layer.format(policy) catch Problem(_) { return }
+    expect live_out(layer, seed) succeeds
   }
 }
