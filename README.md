@@ -44,8 +44,8 @@ fn main() {
 
 | Call | What it does |
 |-|-|
-| `Layer.format(policy)` | Sets up a chip that holds nothing yet. The `Policy` is optional, and sets the error thresholds and the reserve. Its `fading_percent` has to be at least 20 above its `tired_percent`, or making it panics. |
-| `Layer.mount(policy)` | Picks up after a restart or a power cut. There's no unmount. |
+| `Layer.format(policy)` | Sets up a chip that holds nothing yet. The `Policy` is optional, and sets the error thresholds and the reserve. Its `fading_percent` has to be at least 20 above its `tired_percent`, or making it panics. It fails with `:equal_thresholds`, and leaves the chip alone, if the two shares of the chip's correctable bits are equal once each is rounded up to a whole bit. That can only happen with 4 bits or fewer, and with 1 bit it always does. |
+| `Layer.mount(policy)` | Picks up after a restart or a power cut. There's no unmount. It accepts any policy, so that old data can be read. |
 | `Layer.mount_lossy(policy)` | Does so even if the record of free and released sectors is damaged. Some of those may then come back. |
 | `read(sector, edit buffer)` | Reads a sector. It fails with `:unreadable` if the flash has lost the data. |
 | `write(sector, bytes)` | Stores a sector, and returns the layer's request if it has one. It fails with `:no_room` if that isn't safe, but not if it began with no request, unless failing blocks have used up the blank pages. |

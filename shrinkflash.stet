@@ -22,7 +22,8 @@ pub data Policy {
   tired_percent: Int = 50,
   // A block's data is moved once a page of it needs this much, and if a new page does, the block
   // takes no more. It has to be at least 20 above `tired_percent`. Otherwise blocks would give out
-  // before they were downgraded, and leave a healthy chip read-only.
+  // before they were downgraded, and leave a healthy chip read-only. For the same reason, `format`
+  // fails if the two come to the same number of whole bits.
   fading_percent: Int = 75,
   // The share of the chip that's held back, on top of a few blocks. More means less copying.
   spare_percent: Int = 12,
@@ -50,6 +51,7 @@ pub type Problem =
   | corrupt
   | batch_too_large
   | named_twice(Int)
+  | equal_thresholds
 
 Problem is Shown {
   fn text(self) -> Text {
@@ -69,6 +71,8 @@ Problem is Shown {
       :corrupt => "the flash has a tag or a density that this layer didn't give it"
       :batch_too_large => "the batch names more sectors than a new block has pages"
       :named_twice(sector) => "the batch names sector {sector} twice"
+      :equal_thresholds =>
+        "the policy's two thresholds come to the same number of bits on this chip"
     }
   }
 }

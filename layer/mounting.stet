@@ -15,12 +15,13 @@ pub fn Layer.format(policy: Policy = Policy {}) -> Layer fails Problem | PowerLo
     }
   }
 
-  claim if fails Problem.already_formatted { leaves_chip_alone() }
+  claim if fails Problem.already_formatted or fails Problem.equal_thresholds { leaves_chip_alone() }
 
   // A page can show that its block is tired without showing that it's close to failing.
   claim if succeeds { has_warning(result.policy, result.geometry) }
 
   geometry = Flash.geometry()
+  if not are_thresholds_apart(policy, geometry) { fail Problem.equal_thresholds }
   (blocks, sectors_found) = survey(geometry)
   if sectors_found is not none { fail Problem.already_formatted }
 
@@ -33,6 +34,14 @@ pub fn Layer.format(policy: Policy = Policy {}) -> Layer fails Problem | PowerLo
   var layer = empty_layer(geometry, policy, blocks, sectors)
   layer.record([0], :free)
   layer
+}
+
+// Errors come in whole bits, so each share of the error correction is rounded up to one.
+fn are_thresholds_apart(policy: Policy, geometry: Geometry) -> Bool {
+  claim result == has_warning(policy, geometry)
+
+  bits = Int(geometry.correctable_bits)
+  (bits * policy.tired_percent).ceil_div(100) != (bits * policy.fading_percent).ceil_div(100)
 }
 
 // Picks up a formatted chip where it was left, even by a power cut. This never changes the chip.

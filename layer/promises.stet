@@ -151,7 +151,9 @@ spec fn Layer.shows_wear(self, errors: Int?) -> Bool {
 // Some number of errors reaches the policy's share for a tired block, but not the one for fading.
 spec fn has_warning(policy: Policy, geometry: Geometry) -> Bool {
   bits = Int(geometry.correctable_bits)
-  any errors in 0..=bits { policy.tired_percent * bits <= 100 * errors < policy.fading_percent * bits }
+  any errors in 0..=bits {
+    policy.tired_percent * bits <= 100 * errors < policy.fading_percent * bits
+  }
 }
 
 // Each block's density is the one that the chip gave for it.

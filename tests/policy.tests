@@ -4,7 +4,7 @@ import random
 import sim
 import tasks
 import ../flash { Flash, Geometry }
-import ../shrinkflash { Layer, Policy, Problem, Request }
+import ../shrinkflash { Layer, Policy, Request }
 import ../simulation { Chip, Quality }
 import ./helpers { copies_of, fill, get, give_way, put, small }
 
@@ -117,7 +117,7 @@ test "no policy that's allowed leaves a healthy chip read-only" (policy: Policy,
 test "formatting fails if both thresholds come to the same number of bits" {
   (correctable_bits, tired_percent, fading_percent) = each((4, 55, 75), (2, 30, 50), (1, 50, 75))
   with Flash = Chip.new(Geometry { ..small, correctable_bits: u32(correctable_bits) }) {
-    expect Layer.format(Policy { tired_percent, fading_percent }) fails Problem(_)
+    expect Layer.format(Policy { tired_percent, fading_percent }) fails :equal_thresholds
     expect Flash.program never called and Flash.erase never called
   }
 }
@@ -125,7 +125,7 @@ test "formatting fails if both thresholds come to the same number of bits" {
 test "a mount still accepts such a policy" {
   with Flash = Chip.new(Geometry { ..small, correctable_bits: 4 }) {
     policy = Policy { tired_percent: 55 }
-    expect Layer.format(policy) fails Problem(_)
+    expect Layer.format(policy) fails :equal_thresholds
     var layer = Layer.format()
     put(edit layer, 0, 1000)
     layer = if each(false, true) { Layer.mount(policy) } else { Layer.mount_lossy(policy) }
@@ -149,7 +149,7 @@ test "however weak the error correction, no chip that formats ends read-only" (s
   tired_percent = rng.between(1, 80)
   policy = Policy { tired_percent, fading_percent: min(tired_percent + rng.between(20, 40), 100) }
   with Flash = short_lived_chip(u32(rng.between(1, 8)), seed) {
-    layer = Layer.format(policy) catch Problem(_) { return }
+    layer = Layer.format(policy) catch :equal_thresholds { return }
     expect live_out(layer, seed) succeeds
   }
 }
