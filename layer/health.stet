@@ -115,6 +115,8 @@ fn Layer.is_fit_to_fill(edit self, head: Location) -> Bool {
 
   var buffer = List.filled(@sector_size(), u8(0))
   for page in reverse 0..head.page {
+    invariant keeps_promises(old self, self)
+
     at = Location { ..head, page }
     if @pages.read_tag(at) is not :tagged(_) { continue }
     if @has_margin(@pages.read(at, edit buffer)) { return true }

@@ -11,6 +11,7 @@ fn Layer.prepare_to_store(edit self) {
   proved require not @needs_mount
   claim keeps_promises(old self, self)
   claim never fails Problem.no_room
+  claim never fails Problem.already_formatted
 
   @close_if_read_out()
   if replace(edit @owes_last_pages, false) {
@@ -37,6 +38,7 @@ fn Layer.win_back_last_pages(edit self) {
   proved require not @needs_mount
   claim keeps_promises(old self, self)
   claim never fails Problem.no_room
+  claim never fails Problem.already_formatted
 
   wanted = @reserve.last_pages() + @max_batch_size()
 
@@ -51,6 +53,7 @@ fn Layer.collect_most_dead(edit self) -> Bool {
   proved require not @needs_mount
   claim keeps_promises(old self, self)
   claim never fails Problem.no_room
+  claim never fails Problem.already_formatted
 
   block = @blocks.most_dead() else return false
   @blocks.close(block)
@@ -71,6 +74,7 @@ fn Layer.undo_cut_off_moves(edit self) {
   proved require not @needs_mount
   claim keeps_promises(old self, self)
   claim never fails Problem.no_room
+  claim never fails Problem.already_formatted
 
   enough = @geometry.block_pages()
   if @blocks.most_dead() is some(block) and @blocks.free + @blocks.dead_pages(block) >= enough {
@@ -81,6 +85,8 @@ fn Layer.undo_cut_off_moves(edit self) {
   var order = @blocks.written()
   order.sort_by(block => (@blocks.all[block].live > 0, -@blocks.all[block].sequence))
   for block in order {
+    invariant keeps_promises(old self, self)
+
     if @blocks.free >= enough or @pages.has_moved { return }
     originals = @find_originals(block)
     left = @blocks.all[block].live - originals.size
@@ -98,8 +104,17 @@ data Original { address: Int, at: Location }
 
 // Finds those that a block's live pages could go back to.
 fn Layer.find_originals(edit self, block: Int) -> List<Original> {
+  proved require not @pages.has_moved
+  claim keeps_promises(old self, self)
+  claim if succeeds {
+    every original in result { @can_go_back_to(original) }
+  }
+
   var found = List<Original>(), buffer = List.filled(@sector_size(), u8(0))
   for page in 0..@blocks.size_of(block) {
+    invariant keeps_promises(old self, self) and not @pages.has_moved
+    invariant every original in found { @can_go_back_to(original) }
+
     at = Location { block, page }
     :tagged(tag) = @pages.read_tag(at) else continue
     if tag.address >= @mapping.size or @mapping.get(tag.address) != :stored(at) { continue }
@@ -113,6 +128,17 @@ fn Layer.find_originals(edit self, block: Int) -> List<Original> {
 
 // Returns none if the page wasn't moved, or if its original is gone or can barely be read.
 fn Layer.original_of(edit self, moved: Tag, edit buffer: [u8]) -> Location? {
+  claim keeps_promises(old self, self) and @mapping.entries == old @mapping.entries
+  claim @pages.has_moved == old @pages.has_moved
+  claim every at: Location {
+    @pages.get(at) == (old @pages).get(at)
+      and @blocks.is_written(at) == (old @blocks).is_written(at)
+  }
+
+  claim if succeeds and result is some(at) {
+    @blocks.is_written(at) and moved.moved_from is not none
+  }
+
   at = try @blocks.closed_page(try moved.moved_from)
 
   // A block with no live page may be partly erased, and a newer one has been used again.
@@ -127,5 +153,13 @@ fn Layer.original_of(edit self, moved: Tag, edit buffer: [u8]) -> Location? {
 }
 
 fn Layer.go_back_to(edit self, originals: [Original]) {
-  for original in originals { @place(original.address, :stored(original.at)) }
+  proved require every original in originals { @can_go_back_to(original) }
+  claim keeps_promises(old self, self)
+
+  for original in originals {
+    invariant keeps_promises(old self, self)
+    invariant every other in originals { @blocks.is_written(other.at) }
+
+    @place(original.address, :stored(original.at))
+  }
 }

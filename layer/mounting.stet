@@ -15,10 +15,13 @@ pub fn Layer.format(policy: Policy = Policy {}) -> Layer fails Problem | PowerLo
     }
   }
 
-  claim if fails Problem.already_formatted or fails Problem.equal_thresholds { leaves_chip_alone() }
+  claim if fails Problem.already_formatted { leaves_chip_alone() }
 
   // A page can show that its block is tired without showing that it's close to failing.
   claim if succeeds { has_warning(result.policy, result.geometry) }
+  claim any Flash.geometry() returned given {
+    has_warning(policy, given) or (fails Problem.equal_thresholds and leaves_chip_alone())
+  }
 
   geometry = Flash.geometry()
   if not are_thresholds_apart(policy, geometry) { fail Problem.equal_thresholds }
@@ -41,7 +44,10 @@ fn are_thresholds_apart(policy: Policy, geometry: Geometry) -> Bool {
   claim result == has_warning(policy, geometry)
 
   bits = Int(geometry.correctable_bits)
-  (bits * policy.tired_percent).ceil_div(100) != (bits * policy.fading_percent).ceil_div(100)
+  tired_bits = (bits * policy.tired_percent).ceil_div(100)
+  fading_bits = (bits * policy.fading_percent).ceil_div(100)
+  prove if tired_bits != fading_bits { is_warning(tired_bits, policy, geometry) }
+  tired_bits != fading_bits
 }
 
 // Picks up a formatted chip where it was left, even by a power cut. This never changes the chip.

@@ -132,6 +132,16 @@ spec fn Layer.has_page(self, at: Location, address: Int, bytes: [u8], is_lost: B
     and page.bytes == bytes
 }
 
+// The address is the ledger's, or its data is from before the mount. So the proofs know nothing of
+// that data, and that the original has the same is only tested.
+spec fn Layer.can_go_back_to(self, original: Original) -> Bool {
+  @blocks.is_written(original.at) and match @state(original.address) {
+    none => true
+    some(:in_use) => @content(original.address) is :unseen or not @is_chip_faithful()
+    else => false
+  }
+}
+
 // A page that had been programmed is as it was.
 spec fn keeps_page(before: Layer, after: Layer, at: Location) -> Bool {
   if before.blocks.is_written(at) {
@@ -148,12 +158,14 @@ spec fn Layer.shows_wear(self, errors: Int?) -> Bool {
   100 * count >= @policy.tired_percent * @geometry.correctable_bits
 }
 
-// Some number of errors reaches the policy's share for a tired block, but not the one for fading.
-spec fn has_warning(policy: Policy, geometry: Geometry) -> Bool {
+// That many errors reach the policy's share for a tired block, but not the one for fading.
+spec fn is_warning(errors: Int, policy: Policy, geometry: Geometry) -> Bool {
   bits = Int(geometry.correctable_bits)
-  any errors in 0..=bits {
-    policy.tired_percent * bits <= 100 * errors < policy.fading_percent * bits
-  }
+  policy.tired_percent * bits <= 100 * errors < policy.fading_percent * bits
+}
+
+spec fn has_warning(policy: Policy, geometry: Geometry) -> Bool {
+  any errors: Int { is_warning(errors, policy, geometry) }
 }
 
 // Each block's density is the one that the chip gave for it.
