@@ -1,9 +1,9 @@
 # Notes
 
 ## Open questions about the spec
-- Does rule 12 also cover a batch that begins with no request? The last ticket keeps the other calls
-  as they were, so for now it doesn't. Like a write, such a batch may take the last blank pages that
-  failing blocks have left, and a trim after it can then be refused.
+- Should a wipe be able to give up data to make room? Rule 15 relies on going back to the originals
+  of pages whose move was cut off. The layer can't if an earlier version moved them, or if they've
+  since been lost to age or reading. For now rule 1 comes first, so such a chip may stay read-only.
 
 ## Rules that must always hold
 1. I read back what I last wrote. If the flash has lost it, I'm told, and never get other data.
@@ -22,7 +22,8 @@
 11. Every rule for writes and trims holds for batches, except that one which writes nothing, or
     lowers the sectors in use, may pass the safe limit.
 12. Keeping trims working comes first. A batch is refused if they couldn't go on after it, even one
-    that lowers the sectors in use. (The question above is about one exception.)
+    that lowers the sectors in use. This doesn't cover a batch that begins with no request, which is
+    treated as a write is, since rule 6 comes first.
 13. Once a wipe has returned, nothing that I wrote before it can be read again, through the layer or
     from any block that isn't retired.
 14. What the layer has just stored or moved can be read back, however often I read the chip before.
@@ -67,7 +68,8 @@
 - A batch goes by the sectors that will be in use once it's done. Free and released sectors that it
   trims count toward its size, and can't be named twice either.
 - A batch with bad input is refused before the chip is changed. One with nothing to do programs no
-  page, and one of n writes and no trims programs at most n + 1, apart from failed pages and moves.
+  page, and one of n writes and no trims programs at most n + 1, apart from failed pages, moves
+  and a trial page.
 - After a power cut during a batch, the old Layer reads none of it, though the mount may show all.
 - The pages of a batch that didn't happen stay on the chip until their blocks are collected. The
   next batch first moves the data out of those blocks and erases them, and is refused if it can't.
@@ -86,3 +88,5 @@
 - Chips that earlier versions wrote still mount. If one of those versions tagged a block as tired
   for a lost page, the block is still downgraded once, since the tag doesn't say why.
 - `format` refuses a chip that has already been formatted. The policy isn't stored on the chip.
+  If its thresholds are equal, that's reported first.
+- An earlier version fails with `:corrupt` on a chip that has a trial page.

@@ -8,11 +8,14 @@ When a block's new pages have many errors, the layer moves its data and erases i
 per cell, so that it holds fewer pages but lasts longer. When that has eaten into the reserve, each
 write returns a request for free sectors. The capacity only shrinks if the host releases some. If it
 doesn't, and no safe room remains, writes are refused and reads continue. Data that has only faded
-with age or reading is moved, and its block keeps its density, even if a page was lost.
+with age or reading is moved, and its block keeps its density, even if a page was lost. Reads
+disturb a block's blank pages too, so one that has been read too often takes no more until it's
+erased.
 
 A block that's close to failing takes no more data, even if it has the last blank pages. So a chip
 that lasts only a few erases, or wears out everywhere at once, can still end read-only, perhaps
-before the host has been asked.
+before the host has been asked. Power cuts alone never do that: a trim, a release or a wipe works
+once the power stays on.
 
 ## Using it
 Add the package with `stet add PATH_TO_THIS_FOLDER local/shrinkflash`.
@@ -73,8 +76,9 @@ demo/main.stet`. These are some of its rows:
 
 To drive another chip, provide the `Flash` port in flash.stet. The layer relies on what its comments
 promise. Above all, a page's tag is stored last and doesn't fade, and the chip remembers each
-block's density. A driver has to store every field of a `Tag`, and give the defaults for `batches`
-and `is_pending` in a tag that was stored before those were added.
+block's density. A driver has to store every field of a `Tag`, and give the defaults for `batches`,
+`is_pending` and `moved_from` in a tag that was stored before those were added. Without
+`moved_from`, a long run of power cuts could leave no room to trim or wipe.
 
 ## Changing several sectors as one
 You see all of a batch or none of it, even if the power is cut. This one deletes a file, by
@@ -105,8 +109,7 @@ fn main() {
 - It goes by the sectors that will be in use once it's done. One that writes nothing, or lowers
   their number, may pass the safe limit. It's still refused with `:no_room` if failing blocks have
   left too few blank pages for it, or if trims couldn't go on after it, since those come first.
-- If a batch is refused like that, as can happen on a tired one-bit chip after a power cut, trim one
-  sector by itself, and then try the batch again.
+- If a batch is refused like that, trim sectors by themselves, and then try it again.
 - It programs a page for each write, and one for each page of the ledger that its trims change.
   Nothing is written twice, since the last page's tag says that the batch is finished.
 
@@ -157,6 +160,12 @@ methods, in the words of layer/promises.stet.
 - **Live data is moved first.** No block is erased, downgraded or retired while it has the current
   copy of a sector or of the ledger, which is the chip's record of free and released sectors. No
   such copy is programmed over.
+- **A block is erased before it's retired.** Whichever call retires a block has just asked the chip
+  to erase it. It's retired even if that erase failed.
+- **The thresholds are apart.** A chip is only formatted if some number of errors reaches
+  `tired_percent` without reaching `fading_percent`. Otherwise the format fails with
+  `:equal_thresholds`, and leaves the chip alone. That no other format gets that problem is only
+  tested.
 - **No promotion.** The layer starts from densities no higher than the chip reports, and never
   raises one, in its own record or by an erase. Once a program, an erase or a retirement has been
   cut off, that layer never changes the chip again.
@@ -199,7 +208,7 @@ methods, in the words of layer/promises.stet.
 
 ## Where the proofs stop
 - They don't say that a trim, a release, a wipe, or a write or a batch that begins with a request is
-  ever accepted. REVIEWS.md has cases in which power cuts leave trims and wipes wrongly refused.
+  ever accepted, or that a page which was just stored can be read.
 - They don't say that a call ends, which problem a batch with bad input gets, or that a good one
   never gets such a problem.
 - The safe limit and the number of blank pages are the layer's own figures. That they match the
@@ -212,6 +221,11 @@ methods, in the words of layer/promises.stet.
   page. Three tests cut the power before, during and after each change to the chip, in runs with
   downgrades and defects, with lost and fading pages, and with few blank pages. A cut may leave any
   pages of an unneeded block blank.
+- That no run of power cuts leaves a trim, a release or a wipe refused, even as the ledger grows.
+  tests/power_cuts.tests draws the chips and the cuts. That undoing a move which was cut off loses
+  nothing, and goes back to a page with the same data.
+- That whatever a call stores or moves can be read, however much was read before, with or without
+  a restart. tests/disturbance.tests draws the chips, the policies and the reads.
 - That a mount shows all of a batch or none, and that nothing later changes which. The power is cut
   in each change that a batch makes, also while it meets failing blocks or erases another's
   leftovers. That a lost page costs a batch only that sector, and how many pages it programs.
@@ -228,7 +242,7 @@ methods, in the words of layer/promises.stet.
   erase fails and no new page is already fading. tests/recovery.tests draws the chip, the policy and
   the harm, and tests/asking.tests adds power cuts.
 - That a policy with close thresholds is refused, and that no other leaves a chip which lasts 20
-  erases read-only.
+  erases read-only, if it corrects 40 bits or from 2 to 8.
 - That a sound chip keeps every block's density through any mix of age, lost pages, reads and
   restarts. tests/aging.tests draws those.
 - The error thresholds, the policy, patrols, wear leveling and the choice of a block to collect.

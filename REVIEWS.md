@@ -1,4 +1,6 @@
 # Reviews
+Bugs 1 to 4 below have since been fixed, and blocks are now erased before they're retired. The owner
+has accepted that a batch with no request can take a trim's room. The other gaps are still open.
 
 ## 2027-01-08, at 30af544
 I ran about 50,000 random hosts against a plain list of sectors, with writes, batches, trims,
