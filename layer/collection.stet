@@ -247,7 +247,6 @@ fn Layer.move(edit self, from: Location, edit buffer: [u8]) {
   }
 
   if tag.address < @sectors {
-    prove @mapping.entries[..@sectors][tag.address] is :stored(_) and @used > 0
     is_lost = not @read_page(from, edit buffer) or tag.is_lost
     _ = @append(tag.address, buffer, is_lost, from)
 

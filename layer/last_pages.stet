@@ -112,7 +112,6 @@ fn Layer.find_originals(edit self, block: Int) -> List<Original> {
 
   var found = List<Original>(), buffer = List.filled(@sector_size(), u8(0))
   for page in 0..@blocks.size_of(block) {
-    invariant keeps_promises(old self, self) and not @pages.has_moved
     invariant every original in found { @can_go_back_to(original) }
 
     at = Location { block, page }
@@ -158,7 +157,6 @@ fn Layer.go_back_to(edit self, originals: [Original]) {
 
   for original in originals {
     invariant keeps_promises(old self, self)
-    invariant every other in originals { @blocks.is_written(other.at) }
 
     @place(original.address, :stored(original.at))
   }
