@@ -1,10 +1,5 @@
 # Notes
 
-## Open questions about the spec
-- Should a wipe be able to give up data to make room? Rule 15 relies on going back to the originals
-  of pages whose move was cut off. The layer can't if an earlier version moved them, or if they've
-  since been lost to age or reading. For now rule 1 comes first, so such a chip may stay read-only.
-
 ## Rules that must always hold
 1. I read back what I last wrote. If the flash has lost it, I'm told, and never get other data.
 2. My capacity shrinks only by the sectors that I released, and I can't release one that holds data.
@@ -27,7 +22,10 @@
 13. Once a wipe has returned, nothing that I wrote before it can be read again, through the layer or
     from any block that isn't retired.
 14. What the layer has just stored or moved can be read back, however often I read the chip before.
-15. Power cuts alone never leave me unable to trim, release or wipe. The exception is rule 6's.
+15. Power cuts alone never leave me unable to trim, release or wipe. One exception is rule 6's. The
+    other is that a chip may stay read-only if a move that was cut off can't be undone, because an
+    earlier version made it or its original has since been lost. A wipe doesn't give up data to make
+    room.
 16. No block is retired with my data in it, unless it can't be erased.
 
 ## Other rules that a user would notice

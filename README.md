@@ -14,8 +14,9 @@ erased.
 
 A block that's close to failing takes no more data, even if it has the last blank pages. So a chip
 that lasts only a few erases, or wears out everywhere at once, can still end read-only, perhaps
-before the host has been asked. Power cuts alone never do that: a trim, a release or a wipe works
-once the power stays on.
+before the host has been asked. After power cuts, a trim, a release or a wipe works once the power
+stays on. But a chip may stay read-only if a move that was cut off can't be undone, because an
+earlier version made it or its original has since been lost.
 
 ## Using it
 Add the package with `stet add PATH_TO_THIS_FOLDER local/shrinkflash`.
