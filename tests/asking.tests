@@ -4,7 +4,7 @@ import random
 import ../flash { Flash, Geometry, PowerLost }
 import ../shrinkflash { Layer, Policy, Problem, Request }
 import ../simulation { Chip, Progress, Quality }
-import ./helpers { fill, give_way, page_of, put, writes_of }
+import ./helpers { fill, give_way, numbers, page_of, put, writes_of }
 
 // A tired block of this chip is lost whole, and one write can find several of them.
 fn one_bit_chip(seed: Int) -> Chip {
@@ -131,5 +131,33 @@ test "on any chip whose new pages are sound, only a host that's been asked is re
       chip.restore_power()
       layer = with Flash = edit chip { Layer.mount(policy) }
     }
+  }
+}
+
+// These figures move with any change to when blocks are collected or downgraded.
+test "a chip's whole life takes a known number of requests, writes and programs" {
+  (density, sectors, expected_counts, blocks_left) =
+    each((3, 2355, (25, 174_170, 182_665), 25), (1, 785, (21, 13_412, 15_028), 10))
+
+  geometry = Geometry { blocks: 64, rows: 16, page_size: 16, density }
+  with Flash = Chip.new(geometry, Quality { endurance: 20, spread_percent: 0 }) {
+    var layer = Layer.format(), requests = 0, writes = 0, next = 0
+    expect layer.sectors == sectors
+    for sector in 0..sectors { _ = layer.write(sector, wide_page_of(sector)) }
+    while layer.capacity > 0 {
+      writes += 1
+      if layer.write(next, wide_page_of(writes)) is some(request) {
+        given = numbers(layer.capacity - request.sectors, layer.capacity)
+        layer.trim(given)
+        _ = layer.release(given)
+        requests += 1
+        next = 0
+      } else {
+        next = (next + 1) % layer.capacity
+      }
+    }
+
+    expect (requests, writes, Flash.programs) == expected_counts
+    expect layer.blocks_at(1) == blocks_left and layer.blocks_at(0) == 64 - blocks_left
   }
 }

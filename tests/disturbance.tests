@@ -4,7 +4,7 @@ import random
 import ../flash { Flash, Geometry }
 import ../shrinkflash { Layer, Policy, Problem }
 import ../simulation { Chip, Quality }
-import ./helpers { get, numbers, put, small, writes_of }
+import ./helpers { copies_of, get, numbers, put, small, writes_of }
 
 with Flash = Chip.new(small)
 
@@ -162,5 +162,24 @@ test "a wipe's own search for data can read a block out" {
     for _ in 0..2050 { _ = layer.wipe() }
     put(edit layer, 0, 1000)
     expect get(edit layer, 0) == 1000
+  }
+}
+
+test "after a mount, the open block takes no more if its newest page is fading or marginal" {
+  // The second policy's share for fading is above the 80% that's marginal whatever the policy.
+  (policy, too_many) =
+    each((Policy {}, 30), (Policy { tired_percent: 80, fading_percent: 100 }, 32))
+  (errors, next_block) = each((too_many, 1), (too_many - 1, 0))
+  with Flash = Chip.new(small, Quality { spread_percent: 0 }) {
+    var layer = Layer.format(policy)
+    for sector in 0..3 { put(edit layer, sector, 1000 + sector) }
+    (block, page) = copies_of(2)[0]
+    Flash.damage(block, page, errors)
+
+    layer = Layer.mount(policy)
+    put(edit layer, 3, 1003)
+    expect copies_of(3).map(at => at.0) == [next_block]
+    for sector in 0..4 { expect get(edit layer, sector) == 1000 + sector }
+    expect layer.blocks_at(3) == 48
   }
 }

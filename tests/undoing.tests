@@ -7,15 +7,18 @@ import ./helpers { get, page_of, put, small }
 
 // Leaves three blocks and no blank page. Block 0 has the ledger and sectors 0 to 10, and block 1
 // has 11 to 22. Sectors 0 to 5 have been moved to block 2, and cuts have spoiled the rest of it.
-fn cut_off_move(first_from: u32 = 1) -> Chip {
+// A test may change the page that sector 0 says it came from, make one sector's moved page stand in
+// for a lost one, or keep more blocks, which are blank.
+fn cut_off_move(first_from: u32 = 1, lost: Int? = none, blocks: Int = 3) -> Chip {
   var chip = Chip.new(small)
   with Flash = edit chip {
     var layer = Layer.format()
     for sector in 0..23 { put(edit layer, sector, 1000 + sector) }
-    for block in 3..small.blocks { Flash.retire(block) }
+    for block in blocks..small.blocks { Flash.retire(block) }
     for sector in 0..6 {
       moved_from = if sector == 0 { first_from } else { u32(sector + 1) }
-      tag = Tag { address: u32(sector), sequence: 3, sectors: 416, moved_from }
+      is_lost = lost == sector
+      tag = Tag { address: u32(sector), is_lost, sequence: 3, sectors: 416, moved_from }
       _ = Flash.program(2, sector, tag, page_of(1000 + sector))
     }
   }
@@ -72,5 +75,38 @@ test "nor to a page that isn't the original" {
     var layer = Layer.mount()
     expect layer.trim([22]) fails :no_room
     expect has_its_data(edit layer)
+  }
+}
+
+test "a move that found its page lost can be undone, though the original can't be read" {
+  with Flash = cut_off_move(lost: 2) {
+    Flash.damage(0, 3, 41)
+    var layer = Layer.mount()
+    expect layer.trim([22]) succeeds
+    for restarts in 0..2 {
+      if restarts > 0 { layer = Layer.mount() }
+      expect layer.used == 22
+      expect get(edit layer, 2) fails :unreadable(2)
+      for sector in 0..22 {
+        expect sector == 2 or get(edit layer, sector) == 1000 + sector
+      }
+    }
+  }
+}
+
+test "undoing a move never goes back to a block that has been used again since" {
+  with Flash = cut_off_move(first_from: 36, blocks: 4) {
+    // Page 36 is the first of block 3. It names sector 0, but for a batch that was never finished.
+    tag = Tag { address: 0, sequence: 4, sectors: 416 }
+    _ = Flash.program(3, 0, Tag { ..tag, is_pending: true }, page_of(9999))
+    for sector in 23..=33 {
+      _ = Flash.program(3, sector - 22, Tag { ..tag, address: u32(sector) }, page_of(1000 + sector))
+    }
+
+    var layer = Layer.mount()
+    expect layer.trim([22]) fails :no_room
+    expect get(edit layer, 0) == 1000
+    layer = Layer.mount()
+    expect get(edit layer, 0) == 1000
   }
 }

@@ -4,7 +4,7 @@ import random
 import ../flash { Flash, Geometry, PowerLost }
 import ../shrinkflash { Layer }
 import ../simulation { Chip, Progress, Quality }
-import ./helpers { get, has_data, numbers, put, small }
+import ./helpers { fill, get, has_data, numbers, put, small }
 
 with Flash = Chip.new(small, Quality { spread_percent: 0 })
 
@@ -110,4 +110,17 @@ test "it succeeds if the only block that it has no room to empty holds no data" 
   Flash.break_block(0, :cannot_erase)
   expect layer.wipe() succeeds
   expect not has_data(layer.sectors) and Layer.mount().used == 0
+}
+
+test "a wipe comes back to a block that had to wait for room" {
+  var layer = Layer.format()
+  fill(edit layer)
+  for block in 0..small.blocks { Flash.wear(block, 900) }
+  for sector in 0..105 { put(edit layer, sector, 1000 + sector) }
+  expect put(edit layer, 105, 1105) fails :no_room
+  for block in 0..2 { Flash.break_block(block, :cannot_erase) }
+
+  expect layer.wipe()?.sectors == 122
+  expect not has_data(layer.sectors) and Layer.mount().used == 0
+  expect layer.blocks_at(0) == 2 and Flash.density(0) == 0 and Flash.density(1) == 0
 }

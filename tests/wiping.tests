@@ -206,3 +206,20 @@ test "a tired block is downgraded, and is erased even if that retires it" {
     expect Flash.density(0) == density - 1 and Flash.erases_of(0) == 781
   }
 }
+
+test "a wipe that finds no data leaves a damaged ledger, and a patrol mends it" {
+  var layer = Layer.format()
+  fill(edit layer)
+  _ = layer.wipe()
+  for block in 0..small.blocks {
+    for page in 0..small.rows * Flash.density(block) {
+      if Flash.read_tag(block, page) is not :blank { Flash.damage(block, page, 41) }
+    }
+  }
+
+  layer = Layer.mount_lossy()
+  expect layer.wipe() succeeds
+  expect Layer.mount() fails :ledger_damaged
+  _ = layer.patrol()
+  expect Layer.mount() succeeds
+}
