@@ -3,7 +3,7 @@
 import ../flash { Flash, PowerLost }
 import ../shrinkflash { Layer, Problem }
 import ../simulation { Chip, Progress, Quality }
-import ./helpers { contents, copies_of, fill, numbers, put, small, writes_of }
+import ./helpers { contents, copies_of, fill, mount_with_blocks, numbers, put, small, writes_of }
 
 with Flash = Chip.new(small, Quality { spread_percent: 0 })
 
@@ -59,8 +59,7 @@ test "if every blank block fails, a batch goes on in blocks that have no live pa
 test "a batch that's refused partway changes no sector, then or after another batch" {
   var layer = Layer.format()
   fill(edit layer)
-  for block in 40..small.blocks { Flash.retire(block) }
-  layer = Layer.mount()
+  layer = mount_with_blocks(40)
   for block in blank_blocks() { Flash.wear(block, 900) }  // So each is closed at its first page.
 
   before = contents(edit layer)

@@ -4,7 +4,8 @@ import random
 import ../flash { Flash, Geometry, PowerLost }
 import ../shrinkflash { Layer, Policy, Write }
 import ../simulation { Chip, Progress, Quality }
-import ./helpers { fill, get, give_way, numbers, put, small, write_until_refused, writes_of }
+import ./helpers { fill, get, give_way, mount_with_blocks, numbers, put, small }
+import ./helpers { write_until_refused, writes_of }
 
 with Flash = Chip.new(small, Quality { spread_percent: 0 })
 
@@ -178,8 +179,7 @@ test "batches leave enough blank pages to outlast any one block that fails" {
 test "a batch may use the last blank pages, unless no block could be emptied after it" {
   var layer = Layer.format()
   for sector in 0..23 { put(edit layer, sector, 1000 + sector) }
-  for block in 3..small.blocks { Flash.retire(block) }
-  layer = Layer.mount()
+  layer = mount_with_blocks(3)
 
   // This would take all 12, and leave live pages in both of the other blocks.
   expect layer.batch(writes_of(numbers(5, 16), 0), [0]) fails :no_room
@@ -196,8 +196,7 @@ test "two blocks of blank pages are enough for batches that lower the sectors in
     kept = numbers(0, 6 * (blocks - 2) - 1)
     for sector in kept { put(edit layer, sector, 1) }
     for block in 0..blocks { Flash.wear(block, wear) }
-    for block in blocks..small.blocks { Flash.retire(block) }
-    layer = Layer.mount()
+    layer = mount_with_blocks(blocks)
 
     for last in reverse kept {
       size = min(min(rng.below(8), 5), last)
@@ -211,8 +210,7 @@ test "the dead pages in the open block count as room" {
   for sector in 0..24 { put(edit layer, sector, 1) }
   for value in 0..10 { put(edit layer, 24, value) }
   for block in 3..5 { _ = Flash.erase(block, 2) }
-  for block in 5..small.blocks { Flash.retire(block) }
-  layer = Layer.mount()
+  layer = mount_with_blocks(5)
 
   // Only 17 pages are blank, and the 5 that this would leave couldn't empty block 0 or 1.
   expect layer.batch(writes_of(numbers(6, 17), 0), [23]) succeeds

@@ -4,7 +4,7 @@ import random
 import ../flash { Flash, Geometry }
 import ../shrinkflash { Layer, Policy, Problem }
 import ../simulation { Chip, Quality }
-import ./helpers { copies_of, get, numbers, put, small, writes_of }
+import ./helpers { copies_of, get, mount_with_blocks, numbers, put, small, tagged_pages, writes_of }
 
 with Flash = Chip.new(small)
 
@@ -45,17 +45,11 @@ type Place = (Int, Int, Int)
 
 // Every page that has a sector or a part of the ledger, with its address, oldest first.
 fn log_of(layer: Layer) -> List<(Place, Int)> {
-  geometry = Flash.geometry()
-  addresses = layer.sectors + layer.sectors.ceil_div(4 * geometry.page_size)
-  var log = List<(Place, Int)>()
-  for block in 0..geometry.blocks {
-    for page in 0..geometry.rows * Flash.density(block) {
-      :tagged(tag) = Flash.read_tag(block, page) else continue
-      if tag.address < addresses { log.push(((tag.sequence, block, page), Int(tag.address))) }
-    }
-  }
-
-  log.sorted()
+  addresses = layer.sectors + layer.sectors.ceil_div(4 * Flash.geometry().page_size)
+  tagged_pages()
+    .filter(((tag, _, _)) => tag.address < addresses)
+    .map(((tag, block, page)) => ((tag.sequence, block, page), Int(tag.address)))
+    .sorted()
 }
 
 // Reads the chip up to a fifth more often than a block can bear, mostly where it was last written.
@@ -124,8 +118,7 @@ test "a block that has the last blank pages takes no more once it has been read 
   with Flash = Chip.new(small, Quality { read_limit: 2000 }) {
     var layer = Layer.format()
     for sector in 0..each(24, 30, 34) { put(edit layer, sector, 1000 + sector) }
-    for block in 3..small.blocks { Flash.retire(block) }
-    layer = Layer.mount()
+    layer = mount_with_blocks(3)
     for _ in 0..2050 {
       _ = get(edit layer, 23) catch :unreadable(_) { 0 }
     }

@@ -1,6 +1,6 @@
 // What the tests share. They see only what a user of the package would.
 
-import ../flash { Flash, Geometry }
+import ../flash { Flash, Geometry, Tag }
 import ../shrinkflash { Layer, Write }
 
 // 48 blocks of 12 pages.
@@ -31,37 +31,57 @@ pub fn fill(edit layer: Layer) {
   for sector in 0..layer.sectors { put(edit layer, sector, 1000 + sector) }
 }
 
-// The blocks and pages that have a copy of an address, live or not.
-pub fn copies_of(address: Int) -> List<(Int, Int)> {
+// The block and page of every page that the chip has at its present densities.
+pub fn all_pages() -> List<(Int, Int)> {
   geometry = Flash.geometry()
-  var found = List<(Int, Int)>()
+  var pages = List<(Int, Int)>()
   for block in 0..geometry.blocks {
-    for page in 0..geometry.rows * Flash.density(block) {
-      if Flash.read_tag(block, page) is :tagged(tag) and tag.address == address {
-        found.push((block, page))
-      }
-    }
+    for page in 0..geometry.rows * Flash.density(block) { pages.push((block, page)) }
   }
 
-  found
+  pages
+}
+
+// The tag, block and page of every page that has a tag.
+pub fn tagged_pages() -> List<(Tag, Int, Int)> {
+  var tagged = List<(Tag, Int, Int)>()
+  for (block, page) in all_pages() {
+    if Flash.read_tag(block, page) is :tagged(tag) { tagged.push((tag, block, page)) }
+  }
+
+  tagged
+}
+
+// The blocks and pages that have a copy of an address, live or not.
+pub fn copies_of(address: Int) -> List<(Int, Int)> {
+  tagged_pages()
+    .filter(((tag, _, _)) => tag.address == address)
+    .map(((_, block, page)) => (block, page))
 }
 
 // Whether any block that isn't retired has a copy of a sector, or a page that can be read and isn't
 // the ledger's.
 pub fn has_data(sectors: Int) -> Bool {
-  geometry = Flash.geometry()
-  var bytes = List.filled(geometry.page_size, u8(0))
-  for block in 0..geometry.blocks {
-    for page in 0..geometry.rows * Flash.density(block) {
-      if Flash.read_tag(block, page) is :tagged(tag) {
-        if tag.address < sectors { return true }
-      } else if Flash.read(block, page, edit bytes) is not none {
-        return true
-      }
+  var bytes = List.filled(Flash.geometry().page_size, u8(0))
+  for (block, page) in all_pages() {
+    if Flash.read_tag(block, page) is :tagged(tag) {
+      if tag.address < sectors { return true }
+    } else if Flash.read(block, page, edit bytes) is not none {
+      return true
     }
   }
 
   false
+}
+
+// Retires all the others, which is a quick way to leave a chip with few blank pages.
+pub fn keep_first_blocks(blocks: Int) {
+  for block in blocks..Flash.geometry().blocks { Flash.retire(block) }
+}
+
+pub fn mount_with_blocks(blocks: Int) -> Layer {
+  keep_first_blocks(blocks)
+  Layer.mount()
 }
 
 // Whether every sector still has what `fill` wrote.

@@ -4,10 +4,10 @@
 // harm is done, so the layer can't pass by calling a sector unreadable that it could have saved.
 
 import random
-import ../flash { Flash, Geometry, PowerLost, Tag }
+import ../flash { Flash, Geometry, PowerLost }
 import ../shrinkflash { Layer, Policy, Problem, Write }
 import ../simulation { Chip, Defect, Progress, Quality }
-import ./helpers { has_data, numbers }
+import ./helpers { give_way, has_data, numbers, tagged_pages }
 
 const tiny = Geometry { blocks: 24, rows: 2, page_size: 8 }
 
@@ -231,16 +231,7 @@ fn Host.recover_batch(edit self, after: [Sector]) {
 // The block and page of each address's newest copy, going by the tags alone. A page of a batch that
 // wasn't finished isn't a copy.
 fn Host.newest_copies(edit self) -> Map<Int, (Int, Int)> {
-  var tagged = List<(Tag, Int, Int)>()
-  with Flash = edit @chip {
-    for block in 0..@geometry.blocks {
-      for page in 0..@geometry.rows * Flash.density(block) {
-        :tagged(tag) = Flash.read_tag(block, page) else continue
-        tagged.push((tag, block, page))
-      }
-    }
-  }
-
+  tagged = with Flash = edit @chip { tagged_pages() }
   finished = tagged.map(((tag, _, _)) => tag.batches).max() else 0
   copies = tagged
     .filter(((tag, _, _)) => not tag.is_pending or tag.batches < finished)

@@ -2,7 +2,7 @@ import random
 import ../flash { Flash, Geometry }
 import ../shrinkflash { Layer, Policy }
 import ../simulation { Chip, Quality }
-import ./helpers { fill, get, give_way, numbers, page_of, put, small }
+import ./helpers { fill, get, give_way, mount_with_blocks, numbers, page_of, put, small }
 
 with Flash = Chip.new(small, Quality { endurance: 20 })
 
@@ -117,8 +117,7 @@ test "it can stay full at any density, even if several blocks give out in one wr
 test "at the safe limit, a new sector is refused and an old one can still be rewritten" {
   with Flash = Chip.new(small) {
     var layer = Layer.format()
-    for block in 40..48 { Flash.retire(block) }
-    layer = Layer.mount()
+    layer = mount_with_blocks(40)
 
     // 480 pages are left. 13 are for the ledger, 38 are working pages and 24 are two more blocks,
     // and a third of 12% of the remaining 405 is 16.
@@ -140,8 +139,7 @@ test "trims and releases can use the last blank pages, and then the device is re
 
     // That leaves 12 blank pages, which is far less than collection keeps ready, or 4, which is too
     // few to collect any block.
-    for block in 3..small.blocks { Flash.retire(block) }
-    layer = Layer.mount()
+    layer = mount_with_blocks(3)
     expect put(edit layer, 0, 1) fails :no_room
     layer.trim([0])
     expect layer.release([0]) == layer.sectors - 1

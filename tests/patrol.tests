@@ -2,7 +2,7 @@ import random
 import ../flash { Flash }
 import ../shrinkflash { Layer }
 import ../simulation { Chip, Quality }
-import ./helpers { copies_of, fill, get, is_as_filled, numbers, put, small }
+import ./helpers { copies_of, fill, get, is_as_filled, mount_with_blocks, numbers, put, small }
 
 with Flash = Chip.new(small, Quality { spread_percent: 0 })
 
@@ -74,8 +74,7 @@ test "a patrol looks at every page of a block" {
 fn layer_without_room() -> Layer {
   var layer = Layer.format()
   for sector in 0..407 { put(edit layer, sector, 1000 + sector) }
-  for block in 36..small.blocks { Flash.retire(block) }
-  Layer.mount()
+  mount_with_blocks(36)
 }
 
 test "without room for a downgrade, fading data is moved and its block keeps its density" {

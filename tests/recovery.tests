@@ -5,7 +5,7 @@ import random
 import ../flash { Flash, Geometry }
 import ../shrinkflash { Layer, Policy }
 import ../simulation { Chip, Quality }
-import ./helpers { copies_of, fill, get, numbers, put, small }
+import ./helpers { copies_of, fill, get, mount_with_blocks, numbers, put, small }
 
 // A host that keeps its device full, and gives up sectors that are scattered all over it.
 type Host {
@@ -143,8 +143,7 @@ test "a fading page doesn't cost the last blank pages, which a trim needs" {
   with Flash = Chip.new(small) {
     var layer = Layer.format()
     for sector in 0..31 { put(edit layer, sector, 1000 + sector) }
-    for block in 3..small.blocks { Flash.retire(block) }
-    layer = Layer.mount()
+    layer = mount_with_blocks(3)
 
     Flash.damage(2, 0, 30)  // Block 2 is open, and has the only 4 blank pages.
     _ = layer.patrol()
@@ -158,8 +157,7 @@ test "nor does harm to any other page, however few blank ones are left" {
   with Flash = Chip.new(small) {
     var layer = Layer.format()
     for sector in 0..written { put(edit layer, sector, 1000 + sector) }
-    for block in 3..small.blocks { Flash.retire(block) }
-    layer = Layer.mount()
+    layer = mount_with_blocks(3)
 
     for (block, page) in copies_of(harmed) { Flash.damage(block, page, errors) }
     _ = layer.patrol()

@@ -3,7 +3,7 @@
 import ../flash { Flash, PowerLost, Tag }
 import ../shrinkflash { Layer }
 import ../simulation { Chip, Progress }
-import ./helpers { get, page_of, put, small }
+import ./helpers { get, keep_first_blocks, page_of, put, small }
 
 // Leaves three blocks and no blank page. Block 0 has the ledger and sectors 0 to 10, and block 1
 // has 11 to 22. Sectors 0 to 5 have been moved to block 2, and cuts have spoiled the rest of it.
@@ -14,7 +14,7 @@ fn cut_off_move(first_from: u32 = 1, lost: Int? = none, blocks: Int = 3) -> Chip
   with Flash = edit chip {
     var layer = Layer.format()
     for sector in 0..23 { put(edit layer, sector, 1000 + sector) }
-    for block in blocks..small.blocks { Flash.retire(block) }
+    keep_first_blocks(blocks)
     for sector in 0..6 {
       moved_from = if sector == 0 { first_from } else { u32(sector + 1) }
       is_lost = lost == sector

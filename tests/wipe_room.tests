@@ -4,15 +4,9 @@ import random
 import ../flash { Flash, Geometry, PowerLost }
 import ../shrinkflash { Layer }
 import ../simulation { Chip, Progress, Quality }
-import ./helpers { fill, get, has_data, numbers, put, small }
+import ./helpers { fill, get, has_data, mount_with_blocks, numbers, put, small }
 
 with Flash = Chip.new(small, Quality { spread_percent: 0 })
-
-// Leaves a chip with its first blocks alone.
-fn mount_with_blocks(blocks: Int) -> Layer {
-  for block in blocks..small.blocks { Flash.retire(block) }
-  Layer.mount()
-}
 
 // Fills a new chip, tires every block, and writes on, which most such chips soon refuse. The host's
 // own erases hardly add to the wear, so no block comes close to failing.

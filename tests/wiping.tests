@@ -4,8 +4,8 @@ import random
 import ../flash { Flash, Geometry, PowerLost }
 import ../shrinkflash { Layer }
 import ../simulation { Chip, Quality }
-import ./helpers { contents, copies_of, fill, get, has_data, is_as_filled, numbers, put, small }
-import ./helpers { write_until_refused, writes_of }
+import ./helpers { all_pages, contents, copies_of, fill, get, has_data, is_as_filled, numbers, put }
+import ./helpers { small, write_until_refused, writes_of }
 
 with Flash = Chip.new(small, Quality { spread_percent: 0 })
 
@@ -13,10 +13,8 @@ with Flash = Chip.new(small, Quality { spread_percent: 0 })
 // ledger is all zeros once its sectors are free.
 fn reads_only_zeros() -> Bool {
   var bytes = [u8(0); 8]
-  for block in 0..small.blocks {
-    for page in 0..small.rows * Flash.density(block) {
-      if Flash.read(block, page, edit bytes) is not none and bytes != [0; 8] { return false }
-    }
+  for (block, page) in all_pages() {
+    if Flash.read(block, page, edit bytes) is not none and bytes != [0; 8] { return false }
   }
 
   true
@@ -107,10 +105,8 @@ test "not even a lossy mount brings back a sector, though it was unreadable" {
   _ = layer.wipe()
   expect get(edit layer, 3) == 0
 
-  for block in 0..small.blocks {
-    for page in 0..small.rows * Flash.density(block) {
-      if Flash.read_tag(block, page) is not :blank { Flash.damage(block, page, 41) }
-    }
+  for (block, page) in all_pages() {
+    if Flash.read_tag(block, page) is not :blank { Flash.damage(block, page, 41) }
   }
 
   expect Layer.mount_lossy().used == 0
@@ -211,10 +207,8 @@ test "a wipe that finds no data leaves a damaged ledger, and a patrol mends it" 
   var layer = Layer.format()
   fill(edit layer)
   _ = layer.wipe()
-  for block in 0..small.blocks {
-    for page in 0..small.rows * Flash.density(block) {
-      if Flash.read_tag(block, page) is not :blank { Flash.damage(block, page, 41) }
-    }
+  for (block, page) in all_pages() {
+    if Flash.read_tag(block, page) is not :blank { Flash.damage(block, page, 41) }
   }
 
   layer = Layer.mount_lossy()
