@@ -4,21 +4,16 @@ import random
 import ../flash { Flash, Geometry, PowerLost }
 import ../shrinkflash { Layer }
 import ../simulation { Chip, Progress, Quality }
-import ./helpers { copies_of, fill, get, put, small }
+import ./helpers { copies_of, fill, get, page_of, put, small }
 
 with Flash = Chip.new(small, Quality { spread_percent: 0 })
-
-// Fills a page of 512 bytes with a number.
-fn large_page_of(value: Int) -> List<u8> {
-  List.filled_by(512, n => u8.wrap(value >> (8 * (n % 2))))
-}
 
 test "years in a drawer cost a tablet most of its data, and none of its capacity" {
   geometry = Geometry { blocks: 64, rows: 16, page_size: 512, density: 1 }
   with Flash = Chip.new(geometry, Quality { spread_percent: 0 }) {
     for block in 0..64 { Flash.wear(block, 550) }  // That's about 12 of the 40 bits.
     var layer = Layer.format(), buffer = [u8(0); 512], lost = 0
-    for sector in 0..799 { _ = layer.write(sector, large_page_of(sector)) }
+    for sector in 0..799 { put(edit layer, sector, sector) }
     Flash.wait(2000)
     expect layer.sectors == 799 and layer.patrol() is none
 
@@ -28,17 +23,17 @@ test "years in a drawer cost a tablet most of its data, and none of its capacity
         continue
       }
 
-      expect buffer == large_page_of(sector)
+      expect buffer == page_of(sector, 512)
     }
 
     expect lost > 799 / 2 and layer.request() is none
     for sector in 0..799 {
-      expect layer.write(sector, large_page_of(1000 + sector)) is none
+      expect layer.write(sector, page_of(1000 + sector, 512)) is none
     }
 
     for sector in 0..799 {
       layer.read(sector, edit buffer)
-      expect buffer == large_page_of(1000 + sector)
+      expect buffer == page_of(1000 + sector, 512)
     }
 
     expect layer.blocks_at(1) == 64

@@ -12,9 +12,6 @@ fn one_bit_chip(seed: Int) -> Chip {
   Chip.new(geometry, Quality { endurance: 100, spread_percent: 0, seed })
 }
 
-// The contents of one of that chip's sectors.
-fn wide_page_of(value: Int) -> List<u8> { concat([page_of(value), page_of(value)]) }
-
 test "a host that gives way is never refused by a one-bit chip" {
   with Flash = one_bit_chip(seed: each(0..10)) {
     var layer = Layer.format(), sector = 0
@@ -49,7 +46,7 @@ test "a host that ignores requests is asked, is then refused, and keeps its data
     loop {
       is_next = is_in_order or writes < layer.sectors
       sector = if is_next { writes % layer.sectors } else { rng.below(layer.sectors) }
-      last_request = layer.write(sector, wide_page_of(writes)) catch :no_room { break }
+      last_request = layer.write(sector, page_of(writes, 16)) catch :no_room { break }
       expected[sector] = writes
       writes += 1
     }
@@ -60,7 +57,7 @@ test "a host that ignores requests is asked, is then refused, and keeps its data
       if restarts > 0 { layer = Layer.mount() }
       for sector, value in expected {
         layer.read(sector, edit buffer)
-        expect buffer == wide_page_of(value)
+        expect buffer == page_of(value, 16)
       }
     }
   }
@@ -143,10 +140,10 @@ test "a chip's whole life takes a known number of requests, writes and programs"
   with Flash = Chip.new(geometry, Quality { endurance: 20, spread_percent: 0 }) {
     var layer = Layer.format(), requests = 0, writes = 0, next = 0
     expect layer.sectors == sectors
-    for sector in 0..sectors { _ = layer.write(sector, wide_page_of(sector)) }
+    fill(edit layer)
     while layer.capacity > 0 {
       writes += 1
-      if layer.write(next, wide_page_of(writes)) is some(request) {
+      if layer.write(next, page_of(writes, 16)) is some(request) {
         given = numbers(layer.capacity - request.sectors, layer.capacity)
         layer.trim(given)
         _ = layer.release(given)

@@ -5,7 +5,7 @@ import ../flash { Flash, Geometry, PowerLost }
 import ../shrinkflash { Layer, Policy, Write }
 import ../simulation { Chip, Progress, Quality }
 import ./helpers { fill, get, give_way, mount_with_blocks, numbers, put, small }
-import ./helpers { write_until_refused, writes_of }
+import ./helpers { write_in_order_until_refused, write_until_refused, writes_of }
 
 with Flash = Chip.new(small, Quality { spread_percent: 0 })
 
@@ -45,7 +45,7 @@ test "a worn chip that refuses writes can be emptied by batches that rewrite a d
   var layer = Layer.format()
   fill(edit layer)
   for block in 0..small.blocks { Flash.wear(block, 780) }
-  write_until_refused(edit layer)
+  _ = write_in_order_until_refused(edit layer)
   for n in 0..83 {
     expect layer.batch(writes_of([0], n), numbers(5 * n + 1, 5 * n + 6)) succeeds
   }
@@ -124,7 +124,7 @@ test "on a tired chip, batches that lower the sectors in use never run out of ro
   var layer = with Flash = edit chip { Layer.format() }
   with Flash = edit chip { fill(edit layer) }
   for block in 0..geometry.blocks { chip.wear(block, 78 * erases_per_percent) }
-  with Flash = edit chip { write_until_refused(edit layer) }
+  with Flash = edit chip { _ = write_in_order_until_refused(edit layer) }
 
   kept = numbers(0, layer.sectors)
   var host = Host { layer, kept, is_narrow: rng.below(2) == 0 }
@@ -160,7 +160,7 @@ test "batches leave enough blank pages to outlast any one block that fails" {
     var layer = Layer.format()
     fill(edit layer)
     for block in 0..small.blocks { Flash.wear(block, 780) }
-    write_until_refused(edit layer)
+    _ = write_in_order_until_refused(edit layer)
 
     // Single trims leave fewer blank pages than batches do.
     kept = numbers(0, layer.sectors - singles)
@@ -224,9 +224,7 @@ test "a batch that lowers the sectors in use is refused before it leaves trims w
     var layer = Layer.format(), accepted = 0
     for sector in 0..220 { _ = layer.write(sector, [1]) }
     for block in 0..geometry.blocks { Flash.wear(block, 780) }
-    for n in 0..1000 {
-      _ = layer.write(n % 220, [1]) catch :no_room { break }
-    }
+    _ = write_until_refused(edit layer, n => n % 220, most: 1000)
 
     for n in 0..9 {
       writes = List.filled_by(5, k => Write { sector: 220 + 5 * n + k, bytes: [2] })

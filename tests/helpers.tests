@@ -1,19 +1,24 @@
 // What the tests share. They see only what a user of the package would.
 
+import random
 import ../flash { Flash, Geometry, Tag }
 import ../shrinkflash { Layer, Write }
 
 // 48 blocks of 12 pages.
 pub const small = Geometry { blocks: 48, rows: 4, page_size: 8 }
 
-// A sector's contents, which are one number.
-pub fn page_of(value: Int) -> [u8; 8] { u64(value).le_bytes() }
+// A sector's contents, which are one number's eight bytes, repeated or cut short to fit.
+pub fn page_of(value: Int, page_size: Size = 8) -> List<u8> {
+  List.filled_by(page_size, n => u8.wrap(value >> (8 * (n % 8))))
+}
 
-pub fn put(edit layer: Layer, sector: Int, value: Int) { _ = layer.write(sector, page_of(value)) }
+pub fn put(edit layer: Layer, sector: Int, value: Int) {
+  _ = layer.write(sector, page_of(value, layer.sector_size()))
+}
 
 // Writes for a batch, which give each sector its number plus `base`.
-pub fn writes_of(sectors: [Int], base: Int) -> List<Write> {
-  sectors.map(sector => Write { sector, bytes: copy page_of(base + sector)[..] })
+pub fn writes_of(sectors: [Int], base: Int, page_size: Size = 8) -> List<Write> {
+  sectors.map(sector => Write { sector, bytes: page_of(base + sector, page_size) })
 }
 
 pub fn get(edit layer: Layer, sector: Int) -> Int {
@@ -95,13 +100,27 @@ pub fn is_as_filled(edit layer: Layer) -> Bool {
 
 pub fn numbers(first: Int, end: Int) -> List<Int> { List.filled_by(end - first, n => first + n) }
 
-// Writes what `fill` does over and over, ignoring requests.
-pub fn write_until_refused(edit layer: Layer) {
-  var sector = 0
-  loop {
-    put(edit layer, sector, 1000 + sector) catch :no_room { return }
-    sector = (sector + 1) % layer.sectors
+// Gives sectors what `fill` does, ignoring requests, until a write is refused or it has made
+// `most`. `pick` is told how many have been made, and chooses the next sector. Returns that count.
+pub fn write_until_refused(edit layer: Layer, pick: fn(Int) -> Int, most: Int? = none) -> Int {
+  var writes = 0
+  while writes != most {
+    sector = pick(writes)
+    put(edit layer, sector, 1000 + sector) catch :no_room { break }
+    writes += 1
   }
+
+  writes
+}
+
+pub fn write_in_order_until_refused(edit layer: Layer) -> Int {
+  sectors = layer.sectors
+  write_until_refused(edit layer, n => n % sectors)
+}
+
+pub fn write_at_random_until_refused(edit layer: Layer, edit rng: random.Rng, most: Int? = none) {
+  sectors = layer.sectors
+  _ = write_until_refused(edit layer, _ => rng.below(sectors), most)
 }
 
 // Trims and releases the highest sectors, until the layer asks for no more.

@@ -3,6 +3,7 @@ import ../flash { Flash, Geometry }
 import ../shrinkflash { Layer, Policy }
 import ../simulation { Chip, Quality }
 import ./helpers { fill, get, give_way, mount_with_blocks, numbers, page_of, put, small }
+import ./helpers { write_at_random_until_refused }
 
 with Flash = Chip.new(small, Quality { endurance: 20 })
 
@@ -61,10 +62,7 @@ test "the host is asked before it's refused, and can fill what remains if it agr
 test "a host that ignored the request keeps its capacity, and can still give way later" {
   var layer = Layer.format(), rng = random.new(each(0..4))
   fill(edit layer)
-  loop {
-    put(edit layer, rng.below(layer.sectors), 1) catch :no_room { break }
-  }
-
+  write_at_random_until_refused(edit layer, edit rng)
   expect layer.capacity == layer.sectors
 
   // One sector at a time is the way that takes the most room.

@@ -3,6 +3,7 @@ import ../flash { Flash }
 import ../shrinkflash { Layer }
 import ../simulation { Chip, Quality }
 import ./helpers { copies_of, fill, get, is_as_filled, mount_with_blocks, numbers, put, small }
+import ./helpers { write_at_random_until_refused }
 
 with Flash = Chip.new(small, Quality { spread_percent: 0 })
 
@@ -47,10 +48,7 @@ test "patrols go on saving data after writes have been refused" {
     for block in 0..small.blocks { Flash.wear(block, endurance * 55 / 100) }
     var layer = Layer.format(), rng = random.new(1)
     fill(edit layer)
-    loop {
-      sector = rng.below(layer.sectors)
-      put(edit layer, sector, 1000 + sector) catch :no_room { break }
-    }
+    write_at_random_until_refused(edit layer, edit rng)
 
     for _ in 0..2 * years {
       Flash.wait(180)

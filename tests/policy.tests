@@ -102,7 +102,7 @@ fn short_lived_chip(correctable_bits: u32, seed: Int) -> Chip {
 // Fills the chip, and then writes at random and gives what's asked, until nothing is left.
 fn live_out(take new_layer: Layer, seed: Int) {
   var layer = new_layer, rng = random.new(seed)
-  for sector in 0..layer.sectors { _ = layer.write(sector, [1; 16]) }
+  fill(edit layer)
   while layer.capacity > 0 {
     _ = layer.write(rng.below(layer.capacity), [2; 16])
     give_way(edit layer)

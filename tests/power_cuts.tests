@@ -2,9 +2,10 @@
 
 import random
 import ../flash { Flash, Geometry, PowerLost }
-import ../shrinkflash { Layer, Policy, SectorState, Write }
+import ../shrinkflash { Layer, Policy, SectorState }
 import ../simulation { Chip, Progress, Quality }
-import ./helpers { fill, get, has_data, numbers, small, write_until_refused }
+import ./helpers { fill, get, has_data, numbers, page_of, put, small, write_in_order_until_refused }
+import ./helpers { writes_of }
 
 type Call =
   | trim(List<Int>)
@@ -16,12 +17,7 @@ type Call =
 
 type Device { chip: Chip, layer: Layer, policy: Policy = Policy {} }
 
-// What a call stores in a sector.
-fn bytes_of(layer: Layer, sector: Int) -> List<u8> {
-  List.filled_by(layer.sector_size(), n => u8.wrap(sector >> (8 * (n % 2))))
-}
-
-// Only a write or a batch may be refused.
+// Each sector that a call writes is given its own number. Only a write or a batch may be refused.
 fn Device.call(edit self, call: Call) {
   with Flash = edit @chip {
     match call {
@@ -31,9 +27,9 @@ fn Device.call(edit self, call: Call) {
         _ = @layer.wipe()
         expect not has_data(@layer.sectors)
       }
-      :write(sector) => _ = @layer.write(sector, bytes_of(@layer, sector)) catch :no_room { none }
+      :write(sector) => put(edit @layer, sector, sector) catch :no_room {}
       :batch(written, trims) => {
-        writes = written.map(sector => Write { sector, bytes: bytes_of(@layer, sector) })
+        writes = writes_of(written, 0, @layer.sector_size())
         _ = @layer.batch(writes, trims) catch :no_room { none }
       }
       :patrol => _ = @layer.patrol()
@@ -71,7 +67,7 @@ fn tired_device() -> Device {
   with Flash = edit chip { fill(edit layer) }
   for block in 0..small.blocks { chip.wear(block, 780) }
   with Flash = edit chip {
-    write_until_refused(edit layer)
+    _ = write_in_order_until_refused(edit layer)
     _ = layer.patrol()
   }
 
@@ -193,7 +189,7 @@ fn Device.expect_to_work(self, call: Call) {
     expect twin.layer.state_of(sector) == state
     if state is not :in_use { continue }
     with Flash = edit twin.chip { twin.layer.read(sector, edit buffer) }
-    expect buffer == bytes_of(@layer, sector)
+    expect buffer == page_of(sector, buffer.size)
   }
 }
 

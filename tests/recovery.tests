@@ -6,6 +6,7 @@ import ../flash { Flash, Geometry }
 import ../shrinkflash { Layer, Policy }
 import ../simulation { Chip, Quality }
 import ./helpers { copies_of, fill, get, mount_with_blocks, numbers, put, small }
+import ./helpers { write_in_order_until_refused, write_until_refused }
 
 // A host that keeps its device full, and gives up sectors that are scattered all over it.
 type Host {
@@ -48,10 +49,7 @@ fn Host.work(edit self) {
 // Writes at random without giving way. If most blocks are worn, it's refused before long, and by
 // then its dead pages are all in tired blocks.
 fn Host.ignore_requests(edit self) {
-  page = List.filled(@layer.sector_size(), u8(1))
-  for _ in 0..3 * @kept.size {
-    _ = @layer.write(@kept[@rng.below(@kept.size)], page) catch :no_room { break }
-  }
+  _ = write_until_refused(edit @layer, _ => @kept[@rng.below(@kept.size)], most: 3 * @kept.size)
 }
 
 fn worn_chip(geometry: Geometry, erases: Size) -> Chip {
@@ -113,10 +111,7 @@ test "blocks that all come close to failing together leave the device read-only"
     for block in 0..small.blocks { Flash.wear(block, 900) }  // That's about 33 of the 40 bits.
 
     // Each is closed at its first page, since it isn't safe room.
-    loop {
-      put(edit host.layer, host.kept[0], 7) catch :no_room { break }
-    }
-
+    _ = write_until_refused(edit host.layer, _ => host.kept[0])
     expect host.layer.trim([0]) fails :no_room
     for sector in host.kept { expect get(edit host.layer, sector) != 0 }
   }
@@ -125,13 +120,10 @@ test "blocks that all come close to failing together leave the device read-only"
 test "trims leave enough blank pages to outlast any one block that fails" {
   geometry = Geometry { ..small, density: 1 }
   with Flash = worn_chip(geometry, 0) {
-    var layer = Layer.format(), sector = 0
+    var layer = Layer.format()
     fill(edit layer)
     for block in 0..geometry.blocks { Flash.wear(block, 780) }
-    loop {
-      put(edit layer, sector, 1) catch :no_room { break }
-      sector = (sector + 1) % 140
-    }
+    _ = write_in_order_until_refused(edit layer)
 
     Flash.break_block(each(0..geometry.blocks), :cannot_program)
     for n in 0..140 { expect layer.trim([13 * n % 140]) succeeds }

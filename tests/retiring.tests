@@ -3,7 +3,7 @@
 import ../flash { Flash, Geometry }
 import ../shrinkflash { Layer }
 import ../simulation { Chip, Quality }
-import ./helpers { fill, small, write_until_refused }
+import ./helpers { fill, small, write_in_order_until_refused }
 
 with Flash = Chip.new(Geometry { ..small, density: 1 }, Quality { spread_percent: 0 })
 
@@ -11,7 +11,7 @@ test "the blocks that wore out before a wipe have been erased too" {
   var layer = Layer.format()
   fill(edit layer)
   for block in 0..small.blocks { Flash.wear(block, 780) }
-  write_until_refused(edit layer)
+  _ = write_in_order_until_refused(edit layer)
   _ = layer.patrol()
   expect layer.blocks_at(0) > 0
   _ = layer.wipe()

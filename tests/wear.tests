@@ -2,7 +2,7 @@ import random
 import ../flash { Flash }
 import ../shrinkflash { Layer, Policy }
 import ../simulation { Chip, Quality }
-import ./helpers { copies_of, fill, get, is_as_filled, put, small }
+import ./helpers { copies_of, fill, get, is_as_filled, put, small, write_at_random_until_refused }
 
 with Flash = Chip.new(small, Quality { spread_percent: 0, read_limit: 2000 })
 
@@ -74,10 +74,7 @@ test "a full device that wears out refuses writes and keeps its data" {
   with Flash = Chip.new(small, Quality { endurance: 20, seed: each(0..4) }) {
     var layer = Layer.format(), rng = random.new(1)
     fill(edit layer)
-    loop {
-      sector = rng.below(layer.sectors)
-      put(edit layer, sector, 1000 + sector) catch :no_room { break }
-    }
+    write_at_random_until_refused(edit layer, edit rng)
 
     expect layer.blocks_at(2) > 0 and is_as_filled(edit layer)
     expect put(edit layer, 0, 5) fails :no_room
@@ -112,10 +109,7 @@ test "sound data isn't poured into blocks that are close to failing" {
   fill(edit layer)
   erases = each(920, 950, 1000)  // That's about 34 to 40 bits.
   for block in 0..small.blocks { Flash.wear(block, erases) }
-  loop {
-    sector = rng.below(layer.sectors)
-    put(edit layer, sector, 1000 + sector) catch :no_room { break }
-  }
+  write_at_random_until_refused(edit layer, edit rng)
 
   // Each block may take the one page that shows how worn it is. Only those fade this soon.
   Flash.wait(365)

@@ -5,6 +5,7 @@ import ../flash { Flash, Geometry, PowerLost }
 import ../shrinkflash { Layer }
 import ../simulation { Chip, Progress, Quality }
 import ./helpers { fill, get, has_data, mount_with_blocks, numbers, put, small }
+import ./helpers { write_at_random_until_refused, write_in_order_until_refused }
 
 with Flash = Chip.new(small, Quality { spread_percent: 0 })
 
@@ -21,16 +22,10 @@ fn tire_out(edit rng: random.Rng) -> (Chip, Layer) {
   quality = Quality { endurance: 1_000_000, gain: rng.between(1, 2), spread_percent: 0 }
   var chip = Chip.new(geometry, quality)
   var layer = with Flash = edit chip { Layer.format() }
-  page = List.filled(geometry.page_size, u8(7))
-  with Flash = edit chip {
-    for sector in 0..layer.sectors { _ = layer.write(sector, page) }
-  }
-
+  with Flash = edit chip { fill(edit layer) }
   for block in 0..geometry.blocks { chip.wear(block, 780_000) }
   with Flash = edit chip {
-    for _ in 0..geometry.pages() {
-      _ = layer.write(rng.below(layer.sectors), page) catch :no_room { break }
-    }
+    write_at_random_until_refused(edit layer, edit rng, most: geometry.pages())
   }
 
   (chip, layer)
@@ -110,8 +105,7 @@ test "a wipe comes back to a block that had to wait for room" {
   var layer = Layer.format()
   fill(edit layer)
   for block in 0..small.blocks { Flash.wear(block, 900) }
-  for sector in 0..105 { put(edit layer, sector, 1000 + sector) }
-  expect put(edit layer, 105, 1105) fails :no_room
+  expect write_in_order_until_refused(edit layer) == 105
   for block in 0..2 { Flash.break_block(block, :cannot_erase) }
 
   expect layer.wipe()?.sectors == 122

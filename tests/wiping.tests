@@ -5,7 +5,7 @@ import ../flash { Flash, Geometry, PowerLost }
 import ../shrinkflash { Layer }
 import ../simulation { Chip, Quality }
 import ./helpers { all_pages, contents, copies_of, fill, get, has_data, is_as_filled, numbers, put }
-import ./helpers { small, write_until_refused, writes_of }
+import ./helpers { small, write_in_order_until_refused, writes_of }
 
 with Flash = Chip.new(small, Quality { spread_percent: 0 })
 
@@ -86,7 +86,7 @@ test "it works while writes are refused, and returns the request" {
   var layer = Layer.format()
   fill(edit layer)
   for block in 0..small.blocks { Flash.wear(block, 780) }
-  write_until_refused(edit layer)
+  _ = write_in_order_until_refused(edit layer)
 
   request = layer.wipe()
   expect request is not none and request == layer.request()
