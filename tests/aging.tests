@@ -4,13 +4,14 @@ import random
 import ../flash { Flash, Geometry, PowerLost }
 import ../shrinkflash { Layer }
 import ../simulation { Chip, Progress, Quality }
+import ./chips { even }
 import ./helpers { copies_of, fill, get, page_of, put, small }
 
-with Flash = Chip.new(small, Quality { spread_percent: 0 })
+with Flash = Chip.new(small, even)
 
 test "years in a drawer cost a tablet most of its data, and none of its capacity" {
   geometry = Geometry { blocks: 64, rows: 16, page_size: 512, density: 1 }
-  with Flash = Chip.new(geometry, Quality { spread_percent: 0 }) {
+  with Flash = Chip.new(geometry, even) {
     for block in 0..64 { Flash.wear(block, 550) }  // That's about 12 of the 40 bits.
     var layer = Layer.format(), buffer = [u8(0); 512], lost = 0
     for sector in 0..799 { put(edit layer, sector, sector) }

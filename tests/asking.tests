@@ -4,6 +4,7 @@ import random
 import ../flash { Flash, Geometry, PowerLost }
 import ../shrinkflash { Layer, Policy, Problem, Request }
 import ../simulation { Chip, Progress, Quality }
+import ./chips { durable, erases_for, wear_limit }
 import ./helpers { fill, give_way, numbers, page_of, put, writes_of }
 
 // A tired block of this chip is lost whole, and one write can find several of them.
@@ -63,13 +64,10 @@ test "a host that ignores requests is asked, is then refused, and keeps its data
   }
 }
 
-// The host's own erases hardly add to the wear of a chip that lasts this long.
-const erases_per_percent = 10_000
-
-// Wears a run of blocks until they're tired, but not close to failing. A new page's errors are
-// within a tenth of the square of the wear. On a chip with no gain, that holds at every density.
+// Wears a run of blocks until they're tired, but not close to failing. On a chip with no gain, that
+// holds at every density.
 fn tire_some(edit chip: Chip, geometry: Geometry, policy: Policy, edit rng: random.Rng) {
-  erases = (90 * policy.fading_percent).isqrt() * erases_per_percent
+  erases = erases_for(wear_limit(policy.fading_percent), durable)
   first = rng.below(geometry.blocks)
   for n in 0..rng.between(1, geometry.blocks) {
     block = (first + n) % geometry.blocks
@@ -102,7 +100,7 @@ test "on any chip whose new pages are sound, only a host that's been asked is re
   tired_percent = rng.between(1, 80)
   fading_percent = rng.between(tired_percent + 20, 100)
   policy = Policy { tired_percent, fading_percent, spare_percent: rng.below(2) * rng.below(30) }
-  quality = Quality { endurance: 100 * erases_per_percent, gain: 1, spread_percent: 0, seed }
+  quality = Quality { ..durable, gain: 1, seed }
   var chip = Chip.new(geometry, quality)
   var layer = with Flash = edit chip { Layer.format(policy) }
   with Flash = edit chip { fill(edit layer) }

@@ -2,10 +2,11 @@
 
 import ../flash { Flash, PowerLost }
 import ../shrinkflash { Layer, Problem }
-import ../simulation { Chip, Progress, Quality }
+import ../simulation { Chip, Progress }
+import ./chips { even }
 import ./helpers { contents, copies_of, fill, mount_with_blocks, numbers, put, small, writes_of }
 
-with Flash = Chip.new(small, Quality { spread_percent: 0 })
+with Flash = Chip.new(small, even)
 
 fn blank_blocks() -> List<Int> {
   numbers(0, small.blocks)

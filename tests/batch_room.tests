@@ -4,10 +4,11 @@ import random
 import ../flash { Flash, Geometry, PowerLost }
 import ../shrinkflash { Layer, Policy, Write }
 import ../simulation { Chip, Progress, Quality }
+import ./chips { durable, even, tire_until_refused, tired_erases, wear_every_block }
 import ./helpers { fill, get, give_way, mount_with_blocks, numbers, put, small }
-import ./helpers { write_in_order_until_refused, write_until_refused, writes_of }
+import ./helpers { write_until_refused, writes_of }
 
-with Flash = Chip.new(small, Quality { spread_percent: 0 })
+with Flash = Chip.new(small, even)
 
 // With this, a new chip has a request, and its safe limit is 401.
 const cautious = Policy { spare_percent: 60 }
@@ -42,17 +43,16 @@ test "past the safe limit, only a batch that lowers the sectors in use is accept
 }
 
 test "a worn chip that refuses writes can be emptied by batches that rewrite a directory" {
-  var layer = Layer.format()
-  fill(edit layer)
-  for block in 0..small.blocks { Flash.wear(block, 780) }
-  _ = write_in_order_until_refused(edit layer)
-  for n in 0..83 {
-    expect layer.batch(writes_of([0], n), numbers(5 * n + 1, 5 * n + 6)) succeeds
-  }
+  var (chip, layer) = tire_until_refused(small)
+  with Flash = take chip {
+    for n in 0..83 {
+      expect layer.batch(writes_of([0], n), numbers(5 * n + 1, 5 * n + 6)) succeeds
+    }
 
-  for restarts in 0..2 {
-    if restarts > 0 { layer = Layer.mount() }
-    expect layer.used == 1 and get(edit layer, 0) == 82
+    for restarts in 0..2 {
+      if restarts > 0 { layer = Layer.mount() }
+      expect layer.used == 1 and get(edit layer, 0) == 82
+    }
   }
 }
 
@@ -98,10 +98,6 @@ fn Host.shed(edit self, most: Int) {
   _ = @layer.batch(writes_of(rewritten, 0), @kept[left..])
 }
 
-// The host's own erases hardly add to the wear of a chip that lasts this long. With no gain, a
-// block is tired again at each density, so downgrades keep taking what the host frees.
-const erases_per_percent = 10_000
-
 // All of it is drawn from the seed, since generated values lean toward small chips in good health.
 test "on a tired chip, batches that lower the sectors in use never run out of room" (seed: Int) {
   set_time_limit(120s)
@@ -113,19 +109,9 @@ test "on a tired chip, batches that lower the sectors in use never run out of ro
     density: rng.between(1, 4),
   }
 
-  gain = rng.between(1, 2)
-  var chip = Chip.new(geometry, Quality {
-    endurance: 100 * erases_per_percent,
-    gain,
-    spread_percent: 0,
-    seed,
-  })
-
-  var layer = with Flash = edit chip { Layer.format() }
-  with Flash = edit chip { fill(edit layer) }
-  for block in 0..geometry.blocks { chip.wear(block, 78 * erases_per_percent) }
-  with Flash = edit chip { _ = write_in_order_until_refused(edit layer) }
-
+  // With no gain, a block is tired again at each density, so downgrades keep taking what's freed.
+  quality = Quality { ..durable, gain: rng.between(1, 2), seed }
+  var (chip, layer) = tire_until_refused(geometry, quality)
   kept = numbers(0, layer.sectors)
   var host = Host { layer, kept, is_narrow: rng.below(2) == 0 }
   if rng.below(2) == 0 { rng.shuffle(edit host.kept) }
@@ -156,12 +142,8 @@ test "on a tired chip, batches that lower the sectors in use never run out of ro
 test "batches leave enough blank pages to outlast any one block that fails" {
   set_time_limit(120s)
   (density, broken, singles) = (each(1, 3), each(0..small.blocks), each(0, 30, 60))
-  with Flash = Chip.new(Geometry { ..small, density }, Quality { spread_percent: 0 }) {
-    var layer = Layer.format()
-    fill(edit layer)
-    for block in 0..small.blocks { Flash.wear(block, 780) }
-    _ = write_in_order_until_refused(edit layer)
-
+  var (chip, layer) = tire_until_refused(Geometry { ..small, density })
+  with Flash = take chip {
     // Single trims leave fewer blank pages than batches do.
     kept = numbers(0, layer.sectors - singles)
     for sector in kept.size..layer.sectors { layer.trim([sector]) }
@@ -189,9 +171,9 @@ test "a batch may use the last blank pages, unless no block could be emptied aft
 }
 
 test "two blocks of blank pages are enough for batches that lower the sectors in use" {
-  (blocks, wear, seed) = (each(4..7), each(0, 780), each(0..200))
+  (blocks, wear, seed) = (each(4..7), each(0, tired_erases), each(0..200))
   geometry = Geometry { ..small, rows: 6, density: 1 }
-  with Flash = Chip.new(geometry, Quality { spread_percent: 0 }) {
+  with Flash = Chip.new(geometry, even) {
     var layer = Layer.format(), rng = random.new(seed)
     kept = numbers(0, 6 * (blocks - 2) - 1)
     for sector in kept { put(edit layer, sector, 1) }
@@ -220,10 +202,14 @@ test "the dead pages in the open block count as room" {
 // The first trim in a part of the ledger adds a page to it, so these store more than they free.
 test "a batch that lowers the sectors in use is refused before it leaves trims without room" {
   geometry = Geometry { ..small, rows: 12, page_size: 1, density: 1 }
-  with Flash = Chip.new(geometry, Quality { spread_percent: 0 }) {
-    var layer = Layer.format(), accepted = 0
+  var chip = Chip.new(geometry, even), accepted = 0
+  var layer = with Flash = edit chip { Layer.format() }
+  with Flash = edit chip {
     for sector in 0..220 { _ = layer.write(sector, [1]) }
-    for block in 0..geometry.blocks { Flash.wear(block, 780) }
+  }
+
+  wear_every_block(edit chip, tired_erases)
+  with Flash = take chip {
     _ = write_until_refused(edit layer, n => n % 220, most: 1000)
 
     for n in 0..9 {

@@ -3,10 +3,11 @@
 import random
 import ../flash { Flash, PowerLost }
 import ../shrinkflash { Layer, Write }
-import ../simulation { Chip, Progress, Quality }
+import ../simulation { Chip, Progress }
+import ./chips { even }
 import ./helpers { contents, copies_of, fill, get, numbers, put, small, writes_of }
 
-with Flash = Chip.new(small, Quality { spread_percent: 0 })
+with Flash = Chip.new(small, even)
 
 test "a batch writes some sectors and trims others" {
   var layer = Layer.format()

@@ -4,6 +4,7 @@ import random
 import ../flash { Flash, Geometry }
 import ../shrinkflash { Layer, Policy, Problem }
 import ../simulation { Chip, Quality }
+import ./chips { durable, erases_for, even, wear_limit, worn_chip }
 import ./helpers { copies_of, get, mount_with_blocks, numbers, put, small, tagged_pages, writes_of }
 
 with Flash = Chip.new(small)
@@ -90,11 +91,10 @@ test "whatever a call stores or moves can be read, however much was read before"
   fading_percent = min(rng.between(40, 120), 100)
   policy = Policy { tired_percent: fading_percent - 20, fading_percent }
 
-  // No block is tired, since a new page's errors are within a tenth of the square of the wear.
-  (read_limit, wear_percent) = (2000, rng.below(2) * rng.below((90 * policy.tired_percent).isqrt()))
-  var chip =
-    Chip.new(geometry, Quality { endurance: 1_000_000, spread_percent: 0, read_limit, seed })
-  for block in 0..geometry.blocks { chip.wear(block, wear_percent * 10_000) }
+  // No block is tired.
+  (read_limit, wear_percent) = (2000, rng.below(2) * rng.below(wear_limit(policy.tired_percent)))
+  quality = Quality { ..durable, read_limit, seed }
+  var chip = worn_chip(geometry, erases_for(wear_percent, quality), quality)
 
   // On a chip with no wear, a page's errors all come from reading, so it shouldn't even be fading.
   // The one bit more is for this test's own reads.
@@ -163,7 +163,7 @@ test "after a mount, the open block takes no more if its newest page is fading o
   (policy, too_many) =
     each((Policy {}, 30), (Policy { tired_percent: 80, fading_percent: 100 }, 32))
   (errors, next_block) = each((too_many, 1), (too_many - 1, 0))
-  with Flash = Chip.new(small, Quality { spread_percent: 0 }) {
+  with Flash = Chip.new(small, even) {
     var layer = Layer.format(policy)
     for sector in 0..3 { put(edit layer, sector, 1000 + sector) }
     (block, page) = copies_of(2)[0]

@@ -7,6 +7,7 @@ import random
 import ../flash { Flash, Geometry, PowerLost }
 import ../shrinkflash { Layer, Policy, Problem, Write }
 import ../simulation { Chip, Defect, Progress, Quality }
+import ./chips { tired_erases, wear_every_block }
 import ./helpers { give_way, has_data, numbers, tagged_pages }
 
 const tiny = Geometry { blocks: 24, rows: 2, page_size: 8 }
@@ -555,9 +556,9 @@ test "it agrees whichever change the power is cut in, when blank pages are short
     for sector in 0..host.model.size { host.write(sector) }
     host.run(:churn(100))
     match harm {
-      :close_to_failing => for block in 0..tiny.blocks { host.chip.wear(block, 900) }
+      :close_to_failing => wear_every_block(edit host.chip, 900)
       :tired => {
-        for block in 0..tiny.blocks { host.chip.wear(block, 780) }
+        wear_every_block(edit host.chip, tired_erases)
         host.run(:churn(100))
       }
       :lost_page => for sector in 0..host.model.size by 2 { host.run(:lose(u8(sector))) }
@@ -578,12 +579,12 @@ test "it agrees whichever change the power is cut in, when blank pages are short
 
 test "it agrees whichever change of a wipe the power is cut in, and the next wipe finishes the job" {
   set_time_limit(120s)
-  (progress, erases, density) = (each(Progress.all), each(0, 780), each(1, 3))
+  (progress, erases, density) = (each(Progress.all), each(0, tired_erases), each(1, 3))
   var changes = 0
   loop {
     var host = new_host(endurance: 1000, geometry: Geometry { ..tiny, density }, has_batches: true)
     for step in [Step.churn(200), :trim(3, 4), :release(3, 4), :lose(1)] { host.run(step) }
-    for block in 0..tiny.blocks { host.chip.wear(block, erases) }
+    wear_every_block(edit host.chip, erases)
     for step in [
       Step.churn(100),
       :break_block(5, :cannot_erase),

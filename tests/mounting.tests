@@ -1,9 +1,10 @@
 import ../flash { Flash, PowerLost, Spare, Tag }
 import ../shrinkflash { Layer }
-import ../simulation { Chip, Progress, Quality }
+import ../simulation { Chip, Progress }
+import ./chips { even, tired_erases }
 import ./helpers { copies_of, fill, get, is_as_filled, page_of, put, small }
 
-with Flash = Chip.new(small, Quality { spread_percent: 0 })
+with Flash = Chip.new(small, even)
 
 test "a restart keeps data, trims and releases" {
   var before = Layer.format()
@@ -48,7 +49,7 @@ test "after a power cut, the old layer can read but has to be replaced to change
 }
 
 test "a block that was found tired is downgraded despite a restart" {
-  Flash.wear(0, 780)
+  Flash.wear(0, tired_erases)
   var layer = Layer.format()
   for sector in 0..11 { put(edit layer, sector, 1) }
   expect Flash.density_of(0) == 3
@@ -160,7 +161,7 @@ test "a sector that the ledger says is in use can't silently go missing" {
 
 test "after a cut in an erase, the old layer can't raise the density that the chip was given" {
   progress = each(Progress.all)
-  Flash.wear(0, 780)
+  Flash.wear(0, tired_erases)
   var layer = Layer.format()
   for sector in 0..11 { put(edit layer, sector, 1) }
 
@@ -207,11 +208,11 @@ test "a block whose first page is spoiled is still known to be the newest" {
 test "a restart may forget that a block is tired, until the block shows it again" {
   var layer = Layer.format()
   for _ in 0..10 { put(edit layer, 0, 1) }
-  Flash.wear(0, 780)
+  Flash.wear(0, tired_erases)
   put(edit layer, 0, 1)  // This is the block's last page, so no tag can say what it showed.
 
   layer = Layer.mount()
-  for (erases, density) in [(781, 3), (782, 2)] {
+  for (erases, density) in [(tired_erases + 1, 3), (tired_erases + 2, 2)] {
     while Flash.erases_of(0) < erases { put(edit layer, 0, 1) }
     expect Flash.density_of(0) == density
   }

@@ -2,10 +2,11 @@ import random
 import ../flash { Flash }
 import ../shrinkflash { Layer }
 import ../simulation { Chip, Quality }
+import ./chips { erases_for, even, tired_erases, worn_chip }
 import ./helpers { copies_of, fill, get, is_as_filled, mount_with_blocks, numbers, put, small }
 import ./helpers { write_at_random_until_refused }
 
-with Flash = Chip.new(small, Quality { spread_percent: 0 })
+with Flash = Chip.new(small, even)
 
 test "patrols keep data that would otherwise fade away" {
   is_patrolled = each(true, false)
@@ -44,8 +45,8 @@ test "a patrol mends a ledger page that has been lost, even in the open block" {
 test "patrols go on saving data after writes have been refused" {
   // Refreshing wears a chip too, and ten years of it is more than 20 erases can give.
   (endurance, years) = each((20, 5), (1000, 10))
-  with Flash = Chip.new(small, Quality { endurance, seed: each(0..8) }) {
-    for block in 0..small.blocks { Flash.wear(block, endurance * 55 / 100) }
+  quality = Quality { endurance, seed: each(0..8) }
+  with Flash = worn_chip(small, erases_for(55, quality), quality) {
     var layer = Layer.format(), rng = random.new(1)
     fill(edit layer)
     write_at_random_until_refused(edit layer, edit rng)
@@ -76,12 +77,14 @@ fn layer_without_room() -> Layer {
 }
 
 test "without room for a downgrade, fading data is moved and its block keeps its density" {
-  Flash.wear(33, 780)
+  Flash.wear(33, tired_erases)
   var layer = layer_without_room()
   Flash.damage(33, 1, 30)
   request = layer.patrol_block(33)
   expect request is not none and request == layer.request()
-  expect Flash.erases_of(33) == 781 and Flash.density_of(33) == 3 and get(edit layer, 396) == 1396
+  expect Flash.erases_of(33) == tired_erases + 1
+    and Flash.density_of(33) == 3
+    and get(edit layer, 396) == 1396
 }
 
 test "without that room, the rest of a block that lost a page is moved too" {
@@ -92,7 +95,7 @@ test "without that room, the rest of a block that lost a page is moved too" {
 }
 
 test "a downgrade that had to wait is done once there's room, by a patrol or by writes" {
-  Flash.wear(33, 780)
+  Flash.wear(33, tired_erases)
   var layer = layer_without_room()
   _ = layer.patrol_block(33)
   expect Flash.erase never called

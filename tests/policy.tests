@@ -6,9 +6,10 @@ import tasks
 import ../flash { Flash, Geometry }
 import ../shrinkflash { Layer, Policy, Request }
 import ../simulation { Chip, Quality }
+import ./chips { even, tired_erases }
 import ./helpers { copies_of, fill, get, give_way, put, small }
 
-with Flash = Chip.new(small, Quality { spread_percent: 0 })
+with Flash = Chip.new(small, even)
 
 type Start = format | mount | mount_lossy
 
@@ -50,7 +51,7 @@ test "the shares are of the chip's own error correction" {
 
 test "a block takes no more pages once a new one needs the policy's share for fading" {
   (fading_percent, programs) = each((50, 1), (75, 12))
-  Flash.wear(2, 780)  // That's about 24 of the 40 bits.
+  Flash.wear(2, tired_erases)  // That's about 24 of the 40 bits.
   var layer = start(each(Start.all), Policy { tired_percent: 30, fading_percent })
   fill(edit layer)
   expect Flash.program.calls.count(call => call.args.block == 2) == programs

@@ -4,8 +4,9 @@ import random
 import ../flash { Flash, Geometry, PowerLost }
 import ../shrinkflash { Layer, Policy, SectorState }
 import ../simulation { Chip, Progress, Quality }
-import ./helpers { fill, get, has_data, numbers, page_of, put, small, write_in_order_until_refused }
-import ./helpers { writes_of }
+import ./chips { durable, erases_for, even, tire_until_refused, tired_erases, tired_wear_percent }
+import ./chips { wear_every_block }
+import ./helpers { get, has_data, numbers, page_of, put, small, writes_of }
 
 type Call =
   | trim(List<Int>)
@@ -62,15 +63,8 @@ fn Device.scatter(edit self, changes: Size, call: Call) {
 
 // It has 140 sectors, which are all in use, and refuses writes.
 fn tired_device() -> Device {
-  var chip = Chip.new(Geometry { ..small, density: 1 }, Quality { spread_percent: 0 })
-  var layer = with Flash = edit chip { Layer.format() }
-  with Flash = edit chip { fill(edit layer) }
-  for block in 0..small.blocks { chip.wear(block, 780) }
-  with Flash = edit chip {
-    _ = write_in_order_until_refused(edit layer)
-    _ = layer.patrol()
-  }
-
+  var (chip, layer) = tire_until_refused(Geometry { ..small, density: 1 })
+  with Flash = edit chip { _ = layer.patrol() }
   Device { chip, layer }
 }
 
@@ -139,7 +133,7 @@ fn draw_device(edit rng: random.Rng) -> Device {
   }
 
   policy = Policy { spare_percent: rng.below(2) * 12 }
-  quality = Quality { endurance: 1_000_000, gain: rng.between(1, 2), spread_percent: 0 }
+  quality = Quality { ..durable, gain: rng.between(1, 2) }
   var chip = Chip.new(geometry, quality)
   layer = with Flash = edit chip { Layer.format(policy) }
   var device = Device { chip, layer, policy }
@@ -147,7 +141,9 @@ fn draw_device(edit rng: random.Rng) -> Device {
 
   tired_percent = rng.below(4) * 50
   for block in 0..geometry.blocks {
-    if rng.below(100) < tired_percent { device.chip.wear(block, 780_000) }
+    if rng.below(100) < tired_percent {
+      device.chip.wear(block, erases_for(tired_wear_percent, quality))
+    }
   }
 
   for _ in 0..geometry.pages() { device.call(:write(rng.below(device.layer.sectors))) }
@@ -219,10 +215,10 @@ test "no run of power cuts leaves a trim, a release or a wipe refused" (seed: In
 // The first mark in a part of the ledger adds a page to it, and a release frees none in return.
 test "a host that has never used its last sectors can release them all" {
   geometry = Geometry { blocks: 200, rows: 2, page_size: 2, density: 1 }
-  var chip = Chip.new(geometry, Quality { spread_percent: 0 })
+  var chip = Chip.new(geometry, even)
   layer = with Flash = edit chip { Layer.format() }
   var device = Device { chip, layer }
-  for block in 0..geometry.blocks { device.chip.wear(block, 780) }
+  wear_every_block(edit device.chip, tired_erases)
   for n in 0..1000 { device.call(:write(n % 100)) }
   device.call(:patrol)
 
@@ -240,13 +236,13 @@ test "nor does a growing ledger leave a call refused, whatever the host has used
     density: rng.between(1, 3),
   }
 
-  var chip = Chip.new(geometry, Quality { endurance: 1_000_000, gain: 1, spread_percent: 0 })
+  var chip = Chip.new(geometry, Quality { ..durable, gain: 1 })
   layer = with Flash = edit chip { Layer.format() }
   var device = Device { chip, layer }
   var written = numbers(0, device.layer.sectors)
   if rng.below(2) == 0 { rng.shuffle(edit written) }
   var unused = written.split_off(rng.between(1, written.size))
-  for block in 0..geometry.blocks { device.chip.wear(block, 780_000) }
+  wear_every_block(edit device.chip, erases_for(tired_wear_percent, durable))
   for n in 0..4 * geometry.pages() { device.call(:write(written[n % written.size])) }
   device.call(:patrol)
   if rng.below(4) == 0 { device.call(:wipe) }

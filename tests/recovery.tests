@@ -5,8 +5,9 @@ import random
 import ../flash { Flash, Geometry }
 import ../shrinkflash { Layer, Policy }
 import ../simulation { Chip, Quality }
-import ./helpers { copies_of, fill, get, mount_with_blocks, numbers, put, small }
-import ./helpers { write_in_order_until_refused, write_until_refused }
+import ./chips { erases_for, even, tire_until_refused, tired_erases, wear_every_block, wear_limit }
+import ./chips { worn_chip }
+import ./helpers { copies_of, get, mount_with_blocks, numbers, put, small, write_until_refused }
 
 // A host that keeps its device full, and gives up sectors that are scattered all over it.
 type Host {
@@ -52,12 +53,6 @@ fn Host.ignore_requests(edit self) {
   _ = write_until_refused(edit @layer, _ => @kept[@rng.below(@kept.size)], most: 3 * @kept.size)
 }
 
-fn worn_chip(geometry: Geometry, erases: Size) -> Chip {
-  var chip = Chip.new(geometry, Quality { spread_percent: 0 })
-  for block in 0..geometry.blocks { chip.wear(block, erases) }
-  chip
-}
-
 test "a tablet whose data has faded away in a drawer can be used again" {
   with Flash = worn_chip(Geometry { ..small, blocks: 256, rows: 8, page_size: 64 }, 600) {
     var host = new_host()
@@ -80,11 +75,11 @@ test "so can one with two bits per cell, whose host would give up sectors one at
 
 test "a tablet that wore until its writes were refused can be used again" {
   (gives_singly, density) = (each(false, true), each(2, 3))
-  geometry = Geometry { ..small, blocks: 128, density }
-  with Flash = worn_chip(geometry, 0) {
-    var host = new_host(gives_singly: gives_singly)
-    host.work()
-    for block in 0..geometry.blocks { Flash.wear(block, 780) }  // That's about 24 of the 40 bits.
+  var chip = Chip.new(Geometry { ..small, blocks: 128, density }, even)
+  var host = with Flash = edit chip { new_host(gives_singly: gives_singly) }
+  with Flash = edit chip { host.work() }
+  wear_every_block(edit chip, tired_erases)
+  with Flash = take chip {
     host.ignore_requests()
     expect put(edit host.layer, 0, 1) fails :no_room
 
@@ -105,7 +100,7 @@ test "a one-bit chip that wears fast can be used until nothing is left" {
 }
 
 test "blocks that all come close to failing together leave the device read-only" {
-  with Flash = worn_chip(small, 0) {
+  with Flash = Chip.new(small, even) {
     var host = new_host()
     host.work()
     for block in 0..small.blocks { Flash.wear(block, 900) }  // That's about 33 of the 40 bits.
@@ -119,12 +114,8 @@ test "blocks that all come close to failing together leave the device read-only"
 
 test "trims leave enough blank pages to outlast any one block that fails" {
   geometry = Geometry { ..small, density: 1 }
-  with Flash = worn_chip(geometry, 0) {
-    var layer = Layer.format()
-    fill(edit layer)
-    for block in 0..geometry.blocks { Flash.wear(block, 780) }
-    _ = write_in_order_until_refused(edit layer)
-
+  var (chip, layer) = tire_until_refused(geometry)
+  with Flash = take chip {
     Flash.break_block(each(0..geometry.blocks), :cannot_program)
     for n in 0..140 { expect layer.trim([13 * n % 140]) succeeds }
     expect layer.sectors == 140 and layer.used == 0
@@ -173,26 +164,23 @@ type History {
     0 <= harmed_percent <= 100,
     0 <= days <= 3000
 
-// A new page's errors are at most 1.1 times the square of the wear, which is kept below fading.
+// No block is so worn that its new pages are already fading.
 fn History.draw(edit rng: random.Rng, policy: Policy) -> History {
-  wear_limit = (90 * policy.fading_percent).isqrt()
+  most_wear = wear_limit(policy.fading_percent)
   History {
-    wear_percent: rng.below(wear_limit),
-    later_wear_percent: rng.below(wear_limit),
+    wear_percent: rng.below(most_wear),
+    later_wear_percent: rng.below(most_wear),
     worn_percent: min(rng.below(200), 100),
     harmed_percent: rng.below(2) * min(rng.below(200), 100),
     days: rng.below(2) * rng.below(3000),
   }
 }
 
-// The host's own erases hardly add to the wear of a chip that lasts this long.
-const erases_per_percent = 1000
-
-fn History.age(self, edit chip: Chip, geometry: Geometry, edit rng: random.Rng) {
+fn History.age(self, edit chip: Chip, geometry: Geometry, quality: Quality, edit rng: random.Rng) {
   chip.wait(u32(@days))
   for block in 0..geometry.blocks {
     if rng.below(100) < @worn_percent {
-      chip.wear(block, max(@later_wear_percent - @wear_percent, 0) * erases_per_percent)
+      chip.wear(block, erases_for(max(@later_wear_percent - @wear_percent, 0), quality))
     }
 
     if rng.below(100) < @harmed_percent {
@@ -219,13 +207,12 @@ test "however a chip has aged, a host that agrees can write while new pages are 
     tired_percent = rng.between(1, fading_percent - 20)
     policy = Policy { tired_percent, fading_percent, spare_percent: rng.below(30) }
     history = History.draw(edit rng, policy)
-    quality = Quality { endurance: 100 * erases_per_percent, spread_percent: 0, seed }
+    quality = Quality { ..even, endurance: 100_000, seed }  // The host adds little to the wear.
 
-    var chip = Chip.new(geometry, quality)
-    for block in 0..geometry.blocks { chip.wear(block, history.wear_percent * erases_per_percent) }
+    var chip = worn_chip(geometry, erases_for(history.wear_percent, quality), quality)
     var host = with Flash = edit chip { new_host(policy, gives_singly: rng.below(2) == 0, seed) }
     with Flash = edit chip { host.work() }
-    history.age(edit chip, geometry, edit rng)
+    history.age(edit chip, geometry, quality, edit rng)
     with Flash = edit chip {
       if rng.below(2) == 0 {
         host.ignore_requests()

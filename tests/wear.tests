@@ -2,12 +2,13 @@ import random
 import ../flash { Flash }
 import ../shrinkflash { Layer, Policy }
 import ../simulation { Chip, Quality }
+import ./chips { tired_erases }
 import ./helpers { copies_of, fill, get, is_as_filled, put, small, write_at_random_until_refused }
 
 with Flash = Chip.new(small, Quality { spread_percent: 0, read_limit: 2000 })
 
 test "a block whose errors are high but correctable is emptied and downgraded" {
-  Flash.wear(2, 780)  // That's about 24 of the 40 bits.
+  Flash.wear(2, tired_erases)
   var layer = Layer.format()
   fill(edit layer)
   expect Flash.density_of(2) == 2 and layer.blocks_at(2) == 1 and layer.blocks_at(3) == 47

@@ -4,10 +4,11 @@ import random
 import ../flash { Flash, Geometry, PowerLost }
 import ../shrinkflash { Layer }
 import ../simulation { Chip, Progress, Quality }
+import ./chips { durable, even, fill_and_tire, tired_erases }
 import ./helpers { fill, get, has_data, mount_with_blocks, numbers, put, small }
 import ./helpers { write_at_random_until_refused, write_in_order_until_refused }
 
-with Flash = Chip.new(small, Quality { spread_percent: 0 })
+with Flash = Chip.new(small, even)
 
 // Fills a new chip, tires every block, and writes on, which most such chips soon refuse. The host's
 // own erases hardly add to the wear, so no block comes close to failing.
@@ -19,11 +20,7 @@ fn tire_out(edit rng: random.Rng) -> (Chip, Layer) {
     density: rng.between(1, 4),
   }
 
-  quality = Quality { endurance: 1_000_000, gain: rng.between(1, 2), spread_percent: 0 }
-  var chip = Chip.new(geometry, quality)
-  var layer = with Flash = edit chip { Layer.format() }
-  with Flash = edit chip { fill(edit layer) }
-  for block in 0..geometry.blocks { chip.wear(block, 780_000) }
+  var (chip, layer) = fill_and_tire(geometry, Quality { ..durable, gain: rng.between(1, 2) })
   with Flash = edit chip {
     write_at_random_until_refused(edit layer, edit rng, most: geometry.pages())
   }
@@ -50,8 +47,8 @@ test "a tired chip can be wiped, though the power is cut" (seed: Int) {
 }
 
 test "a wipe finds room in a worn-out block that a power cut has left empty" {
-  with Flash = Chip.new(Geometry { ..small, density: 1 }, Quality { spread_percent: 0 }) {
-    Flash.wear(0, 780)
+  with Flash = Chip.new(Geometry { ..small, density: 1 }, even) {
+    Flash.wear(0, tired_erases)
     var layer = Layer.format()
     for sector in 0..3 { put(edit layer, sector, 1000 + sector) }
 

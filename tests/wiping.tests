@@ -3,11 +3,12 @@
 import random
 import ../flash { Flash, Geometry, PowerLost }
 import ../shrinkflash { Layer }
-import ../simulation { Chip, Quality }
+import ../simulation { Chip }
+import ./chips { even, tire_until_refused, tired_erases }
 import ./helpers { all_pages, contents, copies_of, fill, get, has_data, is_as_filled, numbers, put }
-import ./helpers { small, write_in_order_until_refused, writes_of }
+import ./helpers { small, writes_of }
 
-with Flash = Chip.new(small, Quality { spread_percent: 0 })
+with Flash = Chip.new(small, even)
 
 // This goes by the bytes and not the tags. The tests write numbers from 1000 up, and a page of the
 // ledger is all zeros once its sectors are free.
@@ -83,17 +84,15 @@ test "it erases what was trimmed, and does nothing if no data is on the chip" {
 }
 
 test "it works while writes are refused, and returns the request" {
-  var layer = Layer.format()
-  fill(edit layer)
-  for block in 0..small.blocks { Flash.wear(block, 780) }
-  _ = write_in_order_until_refused(edit layer)
-
-  request = layer.wipe()
-  expect request is not none and request == layer.request()
-  expect_wiped(edit layer)
-  expect_nothing_to_wipe(edit layer)
-  put(edit layer, 0, 1)
-  expect get(edit layer, 0) == 1
+  var (chip, layer) = tire_until_refused(small)
+  with Flash = take chip {
+    request = layer.wipe()
+    expect request is not none and request == layer.request()
+    expect_wiped(edit layer)
+    expect_nothing_to_wipe(edit layer)
+    put(edit layer, 0, 1)
+    expect get(edit layer, 0) == 1
+  }
 }
 
 test "not even a lossy mount brings back a sector, though it was unreadable" {
@@ -194,12 +193,12 @@ test "a page that fails during a wipe gives the next one nothing to do" {
 
 test "a tired block is downgraded, and is erased even if that retires it" {
   density = each(1, 3)
-  with Flash = Chip.new(Geometry { ..small, density }, Quality { spread_percent: 0 }) {
-    Flash.wear(0, 780)
+  with Flash = Chip.new(Geometry { ..small, density }, even) {
+    Flash.wear(0, tired_erases)
     var layer = Layer.format()
     put(edit layer, 0, 1000)
     _ = layer.wipe()
-    expect Flash.density(0) == density - 1 and Flash.erases_of(0) == 781
+    expect Flash.density(0) == density - 1 and Flash.erases_of(0) == tired_erases + 1
   }
 }
 
