@@ -4,7 +4,7 @@ import random
 import ../flash { Flash, Geometry, PowerLost }
 import ../shrinkflash { Layer }
 import ../simulation { Chip, Progress, Quality }
-import ./chips { even }
+import ./chips { draw_geometry, even }
 import ./helpers { copies_of, fill, get, page_of, put, small }
 
 with Flash = Chip.new(small, even)
@@ -98,12 +98,7 @@ fn make_any_call(edit layer: Layer, edit rng: random.Rng) {
 
 test "whatever time and reading do to a sound chip, it keeps every block's density" (seed: Int) {
   var rng = random.new(seed)
-  geometry = Geometry {
-    blocks: rng.between(16, 40),
-    rows: rng.between(1, 4),
-    page_size: 8,
-    density: rng.between(1, 4),
-  }
+  geometry = draw_geometry(edit rng, blocks: (16, 40), rows: (1, 4))
 
   // New pages have at most 16 wrong bits of the 40, since the host's own erases hardly add to this.
   quality = Quality { endurance: 100_000, spread_percent: 0, read_limit: 200, seed }

@@ -4,7 +4,7 @@ import random
 import ../flash { Flash, Geometry, PowerLost }
 import ../shrinkflash { Layer, Policy, Problem, Request }
 import ../simulation { Chip, Progress, Quality }
-import ./chips { durable, erases_for, wear_limit }
+import ./chips { draw_geometry, durable, erases_for, wear_limit }
 import ./helpers { fill, give_way, numbers, page_of, put, writes_of }
 
 // A tired block of this chip is lost whole, and one write can find several of them.
@@ -90,13 +90,7 @@ fn change(edit layer: Layer, first: Int, has_batches: Bool, edit rng: random.Rng
 test "on any chip whose new pages are sound, only a host that's been asked is refused" (seed: Int) {
   set_time_limit(120s)
   var rng = random.new(seed)
-  geometry = Geometry {
-    blocks: rng.between(20, 80),
-    rows: rng.between(1, 6),
-    page_size: 8,
-    density: rng.between(1, 4),
-  }
-
+  geometry = draw_geometry(edit rng, blocks: (20, 80), rows: (1, 6))
   tired_percent = rng.between(1, 80)
   fading_percent = rng.between(tired_percent + 20, 100)
   policy = Policy { tired_percent, fading_percent, spare_percent: rng.below(2) * rng.below(30) }

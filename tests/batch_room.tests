@@ -4,7 +4,7 @@ import random
 import ../flash { Flash, Geometry, PowerLost }
 import ../shrinkflash { Layer, Policy, Write }
 import ../simulation { Chip, Progress, Quality }
-import ./chips { durable, even, tire_until_refused, tired_erases, wear_every_block }
+import ./chips { draw_geometry, durable, even, tire_until_refused, tired_erases, wear_every_block }
 import ./helpers { fill, get, give_way, mount_with_blocks, numbers, put, small }
 import ./helpers { write_until_refused, writes_of }
 
@@ -102,12 +102,7 @@ fn Host.shed(edit self, most: Int) {
 test "on a tired chip, batches that lower the sectors in use never run out of room" (seed: Int) {
   set_time_limit(120s)
   var rng = random.new(seed)
-  geometry = Geometry {
-    blocks: rng.between(20, 60),
-    rows: rng.between(1, 5),
-    page_size: 8,
-    density: rng.between(1, 4),
-  }
+  geometry = draw_geometry(edit rng, blocks: (20, 60), rows: (1, 5))
 
   // With no gain, a block is tired again at each density, so downgrades keep taking what's freed.
   quality = Quality { ..durable, gain: rng.between(1, 2), seed }

@@ -1,5 +1,6 @@
-// The worn chips that the tests share.
+// The chips that the tests share.
 
+import random
 import ../flash { Flash, Geometry }
 import ../shrinkflash { Layer }
 import ../simulation { Chip, Quality }
@@ -52,4 +53,25 @@ pub fn tire_until_refused(geometry: Geometry, quality: Quality = even) -> (Chip,
   var (chip, layer) = fill_and_tire(geometry, quality)
   with Flash = edit chip { _ = write_in_order_until_refused(edit layer) }
   (chip, layer)
+}
+
+// Each range includes both of its ends.
+pub fn draw_geometry(
+  edit rng: random.Rng,
+  blocks: (Int, Int),
+  rows: (Int, Int),
+  page_size: (Int, Int) = (8, 8),
+  density: (Int, Int) = (1, 4),
+) -> Geometry {
+  Geometry {
+    blocks: draw(edit rng, blocks),
+    rows: draw(edit rng, rows),
+    page_size: draw(edit rng, page_size),
+    density: draw(edit rng, density),
+  }
+}
+
+fn draw(edit rng: random.Rng, range: (Int, Int)) -> Int {
+  (low, high) = range
+  if low == high { low } else { rng.between(low, high) }
 }

@@ -1,10 +1,10 @@
 // Reading a block disturbs its blank pages too, so nothing may be stored there once it's read out.
 
 import random
-import ../flash { Flash, Geometry }
+import ../flash { Flash }
 import ../shrinkflash { Layer, Policy, Problem }
 import ../simulation { Chip, Quality }
-import ./chips { durable, erases_for, even, wear_limit, worn_chip }
+import ./chips { draw_geometry, durable, erases_for, even, wear_limit, worn_chip }
 import ./helpers { copies_of, get, mount_with_blocks, numbers, put, small, tagged_pages, writes_of }
 
 with Flash = Chip.new(small)
@@ -81,13 +81,7 @@ fn make_any_change(edit layer: Layer, edit rng: random.Rng) {
 test "whatever a call stores or moves can be read, however much was read before" (seed: Int) {
   set_time_limit(120s)
   var rng = random.new(seed)
-  geometry = Geometry {
-    blocks: rng.between(16, 30),
-    rows: rng.between(1, 4),
-    page_size: 8,
-    density: rng.between(1, 4),
-  }
-
+  geometry = draw_geometry(edit rng, blocks: (16, 30), rows: (1, 4))
   fading_percent = min(rng.between(40, 120), 100)
   policy = Policy { tired_percent: fading_percent - 20, fading_percent }
 

@@ -4,8 +4,8 @@ import random
 import ../flash { Flash, Geometry, PowerLost }
 import ../shrinkflash { Layer, Policy, SectorState }
 import ../simulation { Chip, Progress, Quality }
-import ./chips { durable, erases_for, even, tire_until_refused, tired_erases, tired_wear_percent }
-import ./chips { wear_every_block }
+import ./chips { draw_geometry, durable, erases_for, even, tire_until_refused, tired_erases }
+import ./chips { tired_wear_percent, wear_every_block }
 import ./helpers { get, has_data, numbers, page_of, put, small, writes_of }
 
 type Call =
@@ -125,13 +125,7 @@ test "cuts that spoil every blank page don't strand a new chip" {
 // Fills a new chip, tires some or all of its blocks or none, and writes on. The host's own erases
 // hardly add to the wear, so no block comes close to failing.
 fn draw_device(edit rng: random.Rng) -> Device {
-  geometry = Geometry {
-    blocks: rng.between(16, 40),
-    rows: rng.between(1, 6),
-    page_size: rng.between(1, 8),
-    density: rng.between(1, 4),
-  }
-
+  geometry = draw_geometry(edit rng, blocks: (16, 40), rows: (1, 6), page_size: (1, 8))
   policy = Policy { spare_percent: rng.below(2) * 12 }
   quality = Quality { ..durable, gain: rng.between(1, 2) }
   var chip = Chip.new(geometry, quality)
@@ -229,13 +223,8 @@ test "a host that has never used its last sectors can release them all" {
 test "nor does a growing ledger leave a call refused, whatever the host has used" (seed: Int) {
   set_time_limit(120s)
   var rng = random.new(seed)
-  geometry = Geometry {
-    blocks: rng.between(40, 120),
-    rows: rng.between(1, 3),
-    page_size: rng.between(1, 2),
-    density: rng.between(1, 3),
-  }
-
+  geometry =
+    draw_geometry(edit rng, blocks: (40, 120), rows: (1, 3), page_size: (1, 2), density: (1, 3))
   var chip = Chip.new(geometry, Quality { ..durable, gain: 1 })
   layer = with Flash = edit chip { Layer.format() }
   var device = Device { chip, layer }

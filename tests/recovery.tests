@@ -5,8 +5,8 @@ import random
 import ../flash { Flash, Geometry }
 import ../shrinkflash { Layer, Policy }
 import ../simulation { Chip, Quality }
-import ./chips { erases_for, even, tire_until_refused, tired_erases, wear_every_block, wear_limit }
-import ./chips { worn_chip }
+import ./chips { draw_geometry, erases_for, even, tire_until_refused, tired_erases }
+import ./chips { wear_every_block, wear_limit, worn_chip }
 import ./helpers { copies_of, get, mount_with_blocks, numbers, put, small, write_until_refused }
 
 // A host that keeps its device full, and gives up sectors that are scattered all over it.
@@ -196,13 +196,7 @@ test "however a chip has aged, a host that agrees can write while new pages are 
   set_time_limit(120s)
   var rng = random.new(seed)
   for _ in 0..4 {
-    geometry = Geometry {
-      blocks: rng.between(20, 80),
-      rows: rng.between(1, 6),
-      page_size: rng.between(1, 32),
-      density: rng.between(1, 4),
-    }
-
+    geometry = draw_geometry(edit rng, blocks: (20, 80), rows: (1, 6), page_size: (1, 32))
     fading_percent = rng.between(21, 100)
     tired_percent = rng.between(1, fading_percent - 20)
     policy = Policy { tired_percent, fading_percent, spare_percent: rng.below(30) }

@@ -4,7 +4,7 @@ import random
 import ../flash { Flash, Geometry, PowerLost }
 import ../shrinkflash { Layer }
 import ../simulation { Chip, Progress, Quality }
-import ./chips { durable, even, fill_and_tire, tired_erases }
+import ./chips { draw_geometry, durable, even, fill_and_tire, tired_erases }
 import ./helpers { fill, get, has_data, mount_with_blocks, numbers, put, small }
 import ./helpers { write_at_random_until_refused, write_in_order_until_refused }
 
@@ -13,13 +13,7 @@ with Flash = Chip.new(small, even)
 // Fills a new chip, tires every block, and writes on, which most such chips soon refuse. The host's
 // own erases hardly add to the wear, so no block comes close to failing.
 fn tire_out(edit rng: random.Rng) -> (Chip, Layer) {
-  geometry = Geometry {
-    blocks: rng.between(20, 60),
-    rows: rng.between(1, 6),
-    page_size: rng.between(1, 8),
-    density: rng.between(1, 4),
-  }
-
+  geometry = draw_geometry(edit rng, blocks: (20, 60), rows: (1, 6), page_size: (1, 8))
   var (chip, layer) = fill_and_tire(geometry, Quality { ..durable, gain: rng.between(1, 2) })
   with Flash = edit chip {
     write_at_random_until_refused(edit layer, edit rng, most: geometry.pages())
