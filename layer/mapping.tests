@@ -1,6 +1,6 @@
 type Change = empty(u8) | release(u8) | store(u8, u32, u8) | store_last(u8)
 
-test "it agrees with a plain list at every width" (scale: u8, changes: List<Change>) {
+test "the mapping agrees with a plain list at every width" (scale: u8, changes: List<Change>) {
   geometry = Geometry { blocks: 1 << (Int(scale) % 31), rows: 1, page_size: 1, density: 4 }
   var mapping = Mapping.new(geometry, 11), plain = List.filled(11, Entry.empty)
   for change in changes {

@@ -137,8 +137,11 @@ fn first_tag(block: Int, pages: Int) -> Tag? {
   none
 }
 
-// The count of batches only rises along the log, so a block's last tag has its highest. A tag with
-// the highest of all is never erased, since a page only dies when a later one replaces it.
+// The count of batches only rises along the log, so a block's last tag has its highest. Some live
+// page always has the highest of all. The page that finished the last batch has it, and only dies
+// when a later one replaces it or frees its sector, and the same goes for each of those in turn.
+// Undoing a move does go back to an earlier page, but only to the one that was live just before
+// that move, so it never goes back past the page that finished the batch.
 fn count_batches(blocks: Blocks, written: [Int]) -> Int {
   var batches = 0
   for block in written {

@@ -1,6 +1,6 @@
 type Change = set(u8, u8, u8) | remove(u8)
 
-test "it agrees with a search of every block" (size: u8, changes: List<Change>) {
+test "the ranking agrees with a search of every block" (size: u8, changes: List<Change>) {
   blocks = 1 + Int(size) % 13
   var ranking = Ranking.new(blocks), plain = Map<Int, (Int, Int)>()
   for change in changes {

@@ -28,7 +28,7 @@ test "a host that gives way is never refused by a one-bit chip" {
   }
 }
 
-test "nor by a three-bit chip with no spare share" {
+test "a host that gives way is never refused by a three-bit chip with no spare share" {
   (geometry, seed) = (Geometry { blocks: 256, rows: 8, page_size: 64 }, each(0..10))
   with Flash = Chip.new(geometry, Quality { endurance: 10, spread_percent: 0, seed }) {
     var layer = Layer.format(Policy { spare_percent: 0 }), rng = random.new(seed)

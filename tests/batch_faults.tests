@@ -75,7 +75,7 @@ test "a batch that's refused partway changes no sector, then or after another ba
   expect contents(edit layer) == before[..414] + [414, 0]
 }
 
-test "nor does a cut while a later batch erases what it left" {
+test "a cut while a batch erases what an unfinished one left changes no sector" {
   set_time_limit(120s)
   (progress, changes, pages_left) = (each(Progress.all), each(0..30), each(1, 3, 11))
   var layer = Layer.format()

@@ -42,7 +42,7 @@ test "a batch with bad input, or with nothing to do, programs nothing" {
   expect Flash.programs == before and layer.used == 0 and layer.state_of(400) == :released
 }
 
-test "nor does it move data that's due to be moved" {
+test "a batch with bad input, or with nothing to do, moves no data that's due to be moved" {
   var layer = Layer.format()
   put(edit layer, 3, 1)
   Flash.damage(0, 1, 30)

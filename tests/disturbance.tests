@@ -26,14 +26,14 @@ test "neither a patrol nor a write moves data into a block that has been read ou
   expect layer.blocks_at(3) == 48
 }
 
-test "writing doesn't go on in such a block after a restart" {
+test "after a restart, writing doesn't go on in a block that has been read out" {
   _ = read_chip()
   var layer = Layer.mount()
   for sector in 100..=110 { put(edit layer, sector, 1000 + sector) }
   for sector in 100..=110 { expect get(edit layer, sector) == 1000 + sector }
 }
 
-test "nor does a trim put the ledger there" {
+test "a trim doesn't put the ledger in a block that has been read out" {
   var layer = read_chip()
   if each(false, true) { layer = Layer.mount() }
   layer.trim([0])

@@ -435,13 +435,13 @@ test "the layer agrees with a plain list" (steps: List<Step>) {
   host.compare()
 }
 
-test "it agrees on any small chip, with any policy" (setup: Setup, steps: List<Step>) {
+test "the model holds on any small chip, with any policy" (setup: Setup, steps: List<Step>) {
   var host = new_host(endurance: 12, geometry: setup.geometry(), policy: setup.policy())
   for step in steps { host.run(step) }
   host.compare()
 }
 
-test "it agrees through a chip's whole life, until nothing is left to give" {
+test "the model holds through a chip's whole life, until nothing is left to give" {
   set_time_limit(120s)
   (seed, (geometry, policy), has_batches) = (each(0..6), each(corners), each(false, true))
   var host = new_host(endurance: 8, seed, geometry, policy, has_batches), rng = random.new(seed)
@@ -464,7 +464,7 @@ test "it agrees through a chip's whole life, until nothing is left to give" {
   }
 }
 
-test "it agrees whichever change the power is cut in" {
+test "the model holds whichever change the power is cut in" {
   set_time_limit(120s)
   (progress, has_batches) = (each(Progress.all), each(false, true))
   var changes = 0
@@ -489,7 +489,7 @@ test "it agrees whichever change the power is cut in" {
   }
 }
 
-test "it agrees through a life in which pages fade and are lost" {
+test "the model holds through a life in which pages fade and are lost" {
   set_time_limit(120s)
   (seed, (geometry, policy), has_batches) = (each(0..4), each(corners), each(false, true))
   var host = new_host(endurance: 30, seed, geometry, policy, has_batches), rng = random.new(seed)
@@ -543,7 +543,7 @@ test "a lost sector stays lost whichever change the power is cut in" {
 // What has happened to nearly every block.
 type Harm = close_to_failing | tired | lost_page
 
-test "it agrees whichever change the power is cut in, when blank pages are short or data is lost" {
+test "the model holds wherever the power is cut, when blank pages are short or data is lost" {
   set_time_limit(120s)
 
   // At one bit per cell a downgrade gains nothing, so trims have to erase tired blocks without one.
@@ -577,7 +577,7 @@ test "it agrees whichever change the power is cut in, when blank pages are short
   }
 }
 
-test "it agrees whichever change of a wipe the power is cut in, and the next wipe finishes the job" {
+test "the model holds wherever the power is cut in a wipe, and the next wipe finishes the job" {
   set_time_limit(120s)
   (progress, erases, density) = (each(Progress.all), each(0, tired_erases), each(1, 3))
   var changes = 0
@@ -605,7 +605,7 @@ test "it agrees whichever change of a wipe the power is cut in, and the next wip
   }
 }
 
-test "it agrees through a life in which the device is handed on again and again" {
+test "the model holds through a life in which the device is handed on again and again" {
   set_time_limit(120s)
   (seed, (geometry, policy)) = (each(0..4), each(corners))
   var host = new_host(endurance: 30, seed, geometry, policy, has_batches: true)

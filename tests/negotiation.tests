@@ -98,7 +98,7 @@ test "a host that always agrees is never refused, though it keeps the device ful
   }
 }
 
-test "it can stay full at any density, even if several blocks give out in one write" {
+test "a host that agrees can stay full at any density, though one write tires several blocks" {
   set_time_limit(120s)
   (density, spare_percent) = (each(1, 2, 4), each(0, 12))
   with Flash = Chip.new(Geometry { ..small, density }, Quality { endurance: 10, gain: 2 }) {

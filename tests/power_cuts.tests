@@ -86,7 +86,7 @@ test "four cuts in a release leave room for a wipe or a trim" {
   expect device.call(each(Call.wipe, :trim([1]))) succeeds
 }
 
-test "so does a cut in each of many trims" {
+test "a cut in each of many trims leaves room for a trim and a wipe" {
   var device = tired_device()
   for sector in 0..=87 by 3 { device.call(:trim([sector])) }
   for sector in 90..=132 by 3 { device.cut_after(4, :trim([sector])) }
@@ -220,7 +220,7 @@ test "a host that has never used its last sectors can release them all" {
   expect device.call(:wipe) succeeds
 }
 
-test "nor does a growing ledger leave a call refused, whatever the host has used" (seed: Int) {
+test "a growing ledger leaves no call refused, whatever the host has used" (seed: Int) {
   set_time_limit(120s)
   var rng = random.new(seed)
   geometry =

@@ -63,7 +63,7 @@ test "a tablet whose data has faded away in a drawer can be used again" {
   }
 }
 
-test "so can one with two bits per cell, whose host would give up sectors one at a time" {
+test "a faded two-bit tablet can be used again by a host that would give up sectors singly" {
   with Flash = worn_chip(Geometry { ..small, blocks: 128, density: 2 }, 600) {
     var host = new_host(gives_singly: true)
     host.work()
@@ -135,7 +135,7 @@ test "a fading page doesn't cost the last blank pages, which a trim needs" {
   }
 }
 
-test "nor does harm to any other page, however few blank ones are left" {
+test "harm to any one page leaves room for a trim, however few blank pages are left" {
   (written, harmed, errors) = (each(24..35), each(0..35), each(30, 41))
   with Flash = Chip.new(small) {
     var layer = Layer.format()

@@ -44,7 +44,7 @@ fn has_its_data(edit layer: Layer) -> Bool {
   true
 }
 
-test "going back loses nothing, whichever change the power is cut in" {
+test "undoing a move loses nothing, whichever change the power is cut in" {
   with Flash = cut_off_move() {
     var layer = Layer.mount()
     Flash.cut_power_after(each(0..16), each(Progress.all))
@@ -59,7 +59,7 @@ test "going back loses nothing, whichever change the power is cut in" {
   }
 }
 
-test "it goes back to an original that's fading, but not to one that's lost or about to be" {
+test "a move is undone if its original is fading, but not if that's lost or about to be" {
   errors = each(30, 39, 40, 41)
   with Flash = cut_off_move() {
     Flash.damage(0, 3, errors)
@@ -69,7 +69,7 @@ test "it goes back to an original that's fading, but not to one that's lost or a
   }
 }
 
-test "nor to a page that isn't the original" {
+test "undoing a move never goes back to a page that isn't the original" {
   // These are another sector's page, the moved one itself, one that's retired, and none at all.
   with Flash = cut_off_move(first_from: each(2, 24, 36, u32.max_value())) {
     var layer = Layer.mount()

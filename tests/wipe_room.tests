@@ -82,7 +82,7 @@ test "a wipe is refused if the last of the data shares a block with a ledger tha
   }
 }
 
-test "it succeeds if the only block that it has no room to empty holds no data" {
+test "a wipe succeeds if the only block that it has no room to empty holds no data" {
   var layer = Layer.format()
   for sector in 0..11 { put(edit layer, sector, 1000 + sector) }
   layer.trim(numbers(0, 11))

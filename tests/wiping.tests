@@ -47,7 +47,7 @@ test "a wipe empties a full chip" {
   expect_wiped(edit layer)
 }
 
-test "it erases every version of the data, and the device is then ready for its next user" {
+test "a wipe erases every version of the data, and the device is then ready for its next user" {
   var layer = Layer.format(), rng = random.new(1)
   fill(edit layer)
   for n in 0..2000 { put(edit layer, rng.below(416), 2000 + n) }
@@ -68,7 +68,7 @@ test "it erases every version of the data, and the device is then ready for its 
   expect is_as_filled(edit layer)
 }
 
-test "it erases what was trimmed, and does nothing if no data is on the chip" {
+test "a wipe erases what was trimmed, and does nothing if no data is on the chip" {
   var layer = Layer.format()
   expect_nothing_to_wipe(edit layer)
 
@@ -83,7 +83,7 @@ test "it erases what was trimmed, and does nothing if no data is on the chip" {
   expect_nothing_to_wipe(edit layer)
 }
 
-test "it works while writes are refused, and returns the request" {
+test "a wipe works while writes are refused, and returns the request" {
   var (chip, layer) = tire_until_refused(small)
   with Flash = take chip {
     request = layer.wipe()
