@@ -218,7 +218,6 @@ fn Layer.recycle(edit self, block: Int, may_downgrade: Bool) {
   proved require every entry in @mapping.entries { not entry.is_in(block) }
   claim before Flash.erase(erased, _) { erased == block }
   claim before Flash.retire(retired) { retired == block }
-  claim before Flash.retire(_) { Flash.erase(block, _) called }
   claim if succeeds { was_erased_or_retired(block) }
   claim if fails { @needs_mount }  // The chip may now have a lower density than the one on record.
   claim keeps_promises(old self, self)

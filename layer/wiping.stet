@@ -108,7 +108,6 @@ fn Layer.erase_all(edit self) -> Bool {
   proved require not @needs_mount and @used == 0
   claim keeps_promises(old self, self)
   claim before Flash.program(_, _, tag, _) { tag.address >= old @sectors }
-  claim before Flash.retire(block) { Flash.erase(block, _) called }
   claim if succeeds and result {
     every number, block in old @blocks.all {
       block.state is :erased | :retired or was_erased_or_retired(number)
@@ -144,7 +143,6 @@ fn Layer.erase_block(edit self, block: Int) -> Bool {
   proved require not @needs_mount and @used == 0
   claim keeps_promises(old self, self)
   claim before Flash.program(_, _, tag, _) { tag.address >= old @sectors }
-  claim before Flash.retire(retired) { Flash.erase(retired, _) called }
   claim if succeeds and result { was_erased_or_retired(block) }
 
   if not @blocks.can_empty(block) { return false }

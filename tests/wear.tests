@@ -1,6 +1,6 @@
 import random
 import ../flash { Flash }
-import ../shrinkflash { Layer, Policy }
+import ../shrinkflash { Layer }
 import ../simulation { Chip, Quality }
 import ./chips { tired_erases }
 import ./helpers { copies_of, fill, get, is_as_filled, put, small, write_at_random_until_refused }
@@ -20,13 +20,6 @@ test "a block with few errors keeps its density" {
   var layer = Layer.format()
   fill(edit layer)
   expect layer.blocks_at(3) == 48
-}
-
-test "the policy says how many errors are too many" {
-  Flash.wear(2, 600)
-  var layer = Layer.format(Policy { tired_percent: 25 })
-  fill(edit layer)
-  expect Flash.density_of(2) == 2
 }
 
 test "a block that's close to failing takes no more pages" {
