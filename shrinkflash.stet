@@ -6,8 +6,8 @@
 
 pub module
 
-part layer/batches, layer/collection, layer/health, layer/last_pages, layer/mounting
-part layer/negotiation, layer/promises, layer/wiping, proofs/layer
+part layer/batches, layer/collection, layer/health, layer/last_pages, layer/log, layer/mounting
+part layer/negotiation, layer/placing, layer/promises, layer/recording, layer/wiping, proofs/layer
 
 import ./flash { Density, Flash, Geometry, PowerLost, Tag }
 import ./layer/blocks { Block, Blocks, none_newly_tired, none_promoted, same_states }

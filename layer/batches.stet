@@ -151,24 +151,6 @@ fn Layer.store_batch(edit self, writes: [Write], freed: [Int], was_asked: Bool) 
   @place_all(freed, :empty)
 }
 
-// The pages of the ledger that would mark some sectors as free, each with its address in place of
-// a sector. The sectors have to be in order.
-fn Layer.ledger_pages_freeing(self, sectors: [Int]) -> List<Write> {
-  proved require every sector in sectors { @state(sector) is not none }
-  claim result.size <= sectors.size and every page in result { page.sector >= @sectors }
-
-  var pages = List<Write>()
-  groups = sectors.chunks_by(sector => @ledger.address_for(sector))
-  for group in groups {
-    address = @ledger.address_for(group[0])
-    var bytes = List.filled(@sector_size(), u8(0))
-    @describe_ledger(address, edit bytes, group, :free)
-    pages.push(Write { sector: address, bytes })
-  }
-
-  pages
-}
-
 // A batch may use the working pages, but a host that has been asked for sectors has to be able to
 // go on freeing them.
 fn Layer.make_batch_room(edit self, pages: [Write], freed: [Int], was_asked: Bool) {

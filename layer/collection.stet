@@ -1,155 +1,6 @@
-// Appends pages to the log, and wins back the room that their old copies take.
+// Wins back the room that dead pages take, by moving a block's live ones and then erasing it.
 
 part of shrinkflash
-
-// Programs the next blank page, and makes it the live copy of an address. Returns false if the page
-// failed, in which case the old copy is still the live one.
-fn Layer.append(
-  edit self,
-  address: Int,
-  bytes: [u8],
-  is_lost: Bool = false,
-  from: Location? = none,
-) -> Bool {
-  proved require not @needs_mount
-  proved require @state(address) != :released
-  claim @capacity == old @capacity and none_promoted(old @blocks.all, @blocks.all)
-  claim @used == old @used + Int(succeeds and result and (old self).state(address) == :free)
-  claim every other: Int { other == address or is_kept(old self, self, other) }
-  claim if succeeds and result {
-    @state(address) is none
-      or (@state(address) == :in_use
-        and @content(address) == if is_lost { Content.lost } else { Content.holds(bytes) })
-  } else {
-    is_kept(old self, self, address)
-  }
-
-  claim if Flash.program failed _ { @needs_mount }
-  claim before Flash.program(_, _, tag, given) { tag.address == address and given == bytes }
-
-  // No page that holds data is programmed again.
-  claim before Flash.program(block, page, _, _) {
-    not (old @mapping.entries).has(:stored(Location { block, page }))
-  }
-
-  at = @program(address, bytes, if is_lost { :stand_in } else { :single }, from) else return false
-  @place(address, :stored(at))
-  true
-}
-
-// A page stands alone, or in for one that's lost, or is part of a batch, which its last finishes.
-type Role = single | stand_in | pending | finishing
-
-// Programs the next blank page, without mapping it. Returns none if the page failed.
-fn Layer.program(
-  edit self,
-  address: Int,
-  bytes: [u8],
-  role: Role,
-  from: Location? = none,
-) -> Location? {
-  proved require not @needs_mount
-  claim keeps_promises(old self, self) and @mapping.entries == old @mapping.entries
-  claim identical(@unfinished, old @unfinished) and @batches == old @batches
-  claim every at: Location { keeps_page(old self, self, at) }
-  claim if succeeds and result is some(at) {
-    @blocks.is_written(at) and @has_page(at, address, bytes, role is :stand_in)
-  }
-
-  claim if succeeds and (result is none or role is :pending) { stored_only_pending(@batches) }
-  claim if Flash.program failed _ { @needs_mount }
-  claim before Flash.program(_, _, tag, given) { tag.address == address and given == bytes }
-
-  // No page that holds data is programmed again.
-  claim before Flash.program(block, page, _, _) {
-    not (old @mapping.entries).has(:stored(Location { block, page }))
-  }
-
-  at = @blocks.take_page() else panic("the caller made room")
-  Block { sequence, is_tired, .. } = @blocks.all[at.block]
-  tag = Tag {
-    address: u32(address),
-    is_lost: role is :stand_in,
-    sequence,
-    is_tired,
-    sectors: u32(@sectors),
-    batches: @batches + Int(role is :finishing),
-    is_pending: role is :pending,
-    moved_from: from.map(original => u32(@blocks.number_of(original))),
-  }
-
-  @needs_mount = true
-  errors = @pages.program(at, tag, bytes)
-  @needs_mount = false
-  @note_program(at.block, errors)
-  if errors is none { return none }
-
-  if at.page == 0 { @level_wear(at.block) }
-  at
-}
-
-// Appends a page of the ledger that has each sector's state, or a new mark if it's changing.
-fn Layer.append_ledger(
-  edit self,
-  address: Int,
-  edit page: [u8],
-  changing: [Int] = [],
-  mark: Mark = :free,
-  from: Location? = none,
-) -> Bool {
-  proved require not @needs_mount and address >= @sectors and page.size == @geometry.page_size
-  proved require every sector in changing { @ledger.covers(address, sector) }
-  claim keeps_promises(old self, self)
-  claim before Flash.program(_, _, tag, bytes) {
-    tag.address == address and every sector: Int {
-      if (old @ledger).covers(address, sector) {
-        (old @ledger).says(bytes, sector)
-          == if changing.has(sector) { mark } else { (old self).state(sector) }
-      }
-    }
-  }
-
-  @describe_ledger(address, edit page, changing, mark)
-  @append(address, page, from: from)
-}
-
-fn Layer.describe_ledger(self, address: Int, edit page: [u8], changing: [Int], mark: Mark) {
-  proved require address >= @sectors and page.size == @geometry.page_size
-  proved require every sector in changing { @ledger.covers(address, sector) }
-  claim every sector: Int {
-    if @ledger.covers(address, sector) {
-      @ledger.says(page, sector) == if changing.has(sector) { mark } else { @state(sector) }
-    }
-  }
-
-  @ledger.describe(@mapping, address, edit page)
-  for sector in changing { @ledger.set_mark(edit page, sector, mark) }
-}
-
-// Changes an entry of the mapping, and keeps the live pages and the counts of sectors in step.
-fn Layer.place(edit self, address: Int, entry: Entry) {
-  proved require if entry is :stored(at) { @blocks.is_written(at) }
-  claim @mapping.entries == (old @mapping.entries).with_item_at(address, entry)
-  claim @capacity
-    == old @capacity
-      + Int((old self).state(address) == :released)
-      - Int(@state(address) == :released)
-  claim @used
-    == old @used - Int((old self).state(address) == :in_use) + Int(@state(address) == :in_use)
-  claim same_states(old @blocks.all, @blocks.all)
-  claim every at: Location { @blocks.is_written(at) == (old @blocks).is_written(at) }
-
-  before = @mapping.get(address)
-  if before is :stored(at) { @blocks.remove_live(at) }
-  if entry is :stored(at) { @blocks.add_live(at) }
-  if before is :empty and entry is :stored(_) { @unsaved.note_stored(address) }
-  if address < @sectors {
-    @used += Int(entry is :stored(_)) - Int(before is :stored(_))
-    @capacity -= Int(entry is :released) - Int(before is :released)
-  }
-
-  @mapping.set(address, entry)
-}
 
 // Collects blocks until that many pages are blank, or returns false if it can't. This ends because
 // each collection either gains pages or finds a block that's failing.

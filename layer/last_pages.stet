@@ -48,6 +48,15 @@ fn Layer.win_back_last_pages(edit self) {
   }
 }
 
+// Wins back the page that a record took, if blank ones are running out. Once the only dead pages
+// are in tired blocks, that means erasing one whose downgrade has to wait.
+fn Layer.replace_ledger_room(edit self) {
+  proved require not @needs_mount
+  claim keeps_promises(old self, self)
+
+  if not @make_room(@reserve.last_pages()) { _ = @collect_most_dead() }
+}
+
 // Returns false if no block with a dead page can be emptied.
 fn Layer.collect_most_dead(edit self) -> Bool {
   proved require not @needs_mount

@@ -89,79 +89,6 @@ pub fn Layer.release(edit self, sectors: [Int]) -> Int fails Problem | PowerLost
   @capacity
 }
 
-// Frees or releases sectors, saving each page of the ledger before it takes effect.
-fn Layer.set_entries(edit self, sectors: [Int], entry: Entry) {
-  spec most = if entry is :released { sectors.size } else { 0 }
-
-  proved require not @needs_mount
-  proved require entry is not :stored(_)
-  proved require every sector in sectors { @state(sector) is some(:free | :in_use) }
-  claim none_promoted(old @blocks.all, @blocks.all)
-  claim 0 <= old @capacity - @capacity <= most
-  claim every sector: Int {
-    is_kept(old self, self, sector) or (sectors.has(sector) and @state(sector) == mark_of(entry))
-  }
-
-  claim if succeeds {
-    every sector in sectors { @state(sector) == mark_of(entry) }
-  }
-
-  groups = sectors.chunks_by(sector => @ledger.address_for(sector))
-  prove groups.flat_map(group => group) == sectors
-  spec var done = 0
-  for at, group in groups {
-    invariant 0 <= done <= sectors.size and groups[at..].flat_map(rest => rest) == sectors[done..]
-    invariant 0 <= old @capacity - @capacity <= min(done, most)
-    invariant every i in 0..done { @state(sectors[i]) == mark_of(entry) }
-    invariant every sector: Int {
-      is_kept(old self, self, sector) or (sectors.has(sector) and @state(sector) == mark_of(entry))
-    }
-
-    prove done + group.size <= sectors.size and group == sectors[done..done + group.size]
-    @record(group, mark_of(entry))
-    @place_all(group, entry)
-    @replace_ledger_room()
-    spec done += group.size
-  }
-}
-
-fn Layer.place_all(edit self, sectors: [Int], entry: Entry) {
-  proved require entry is not :stored(_)
-  proved require every sector in sectors {
-    @state(sector) is not none and (entry is :released or @state(sector) != :released)
-  }
-
-  claim same_states(old @blocks.all, @blocks.all)
-  claim if sectors.all_distinct(sector => sector) {
-    @used == old @used - sectors.count(sector => (old self).state(sector) == :in_use)
-  }
-
-  claim 0 <= old @capacity - @capacity <= if entry is :released { sectors.size } else { 0 }
-  claim every sector: Int {
-    if sectors.has(sector) {
-      @state(sector) == mark_of(entry)
-    } else {
-      is_kept(old self, self, sector) and @content(sector) == (old self).content(sector)
-    }
-  }
-
-  for done, sector in sectors {
-    invariant every other: Int {
-      if sectors[..done].has(other) {
-        @state(other) == mark_of(entry)
-      } else {
-        is_kept(old self, self, other) and @content(other) == (old self).content(other)
-      }
-    }
-
-    invariant if sectors.all_distinct(other => other) {
-      @used == old @used - sectors[..done].count(other => (old self).state(other) == :in_use)
-    }
-
-    @place(sector, entry)
-  }
-}
-
 // Returns those of the sectors that have a mark, in order and once each.
 fn Layer.those_marked(self, sectors: [Int], mark: Mark) -> List<Int> {
   proved require every sector in sectors { @state(sector) is not none }
@@ -183,31 +110,4 @@ fn Layer.those_marked(self, sectors: [Int], mark: Mark) -> List<Int> {
   marked.dedup()
   prove every sector: Int { marked.has(sector) == listed.has(sector) }
   marked
-}
-
-// Saves a new mark for sectors that share a page of the ledger. This may use the working pages,
-// because freeing sectors is how a host gets room back.
-fn Layer.record(edit self, sectors: [Int], mark: Mark) {
-  proved require not @needs_mount
-  proved require every sector in sectors { @ledger.covers(@ledger.home_of(sectors[0]), sector) }
-  claim keeps_promises(old self, self)
-  claim never fails Problem.already_formatted
-
-  address = @ledger.address_for(sectors[0])
-  var page = List.filled(@sector_size(), u8(0))
-  loop {
-    invariant keeps_promises(old self, self)
-
-    if not @find_blank_page() { fail Problem.no_room }
-    if @append_ledger(address, edit page, sectors, mark) { return }
-  }
-}
-
-// Wins back the page that a record took, if blank ones are running out. Once the only dead pages
-// are in tired blocks, that means erasing one whose downgrade has to wait.
-fn Layer.replace_ledger_room(edit self) {
-  proved require not @needs_mount
-  claim keeps_promises(old self, self)
-
-  if not @make_room(@reserve.last_pages()) { _ = @collect_most_dead() }
 }
