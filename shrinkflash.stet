@@ -7,7 +7,8 @@
 pub module
 
 part layer/batches, layer/collection, layer/health, layer/last_pages, layer/log, layer/mounting
-part layer/negotiation, layer/placing, layer/promises, layer/recording, layer/wiping, proofs/layer
+part layer/negotiation, layer/placing, layer/promises, layer/recording, layer/room, layer/wiping
+part proofs/layer
 
 import ./flash { Density, Flash, Geometry, PowerLost, Tag }
 import ./layer/blocks { Block, Blocks, none_newly_tired, none_promoted, same_states }

@@ -175,11 +175,10 @@ fn Layer.erase_unfinished(edit self) -> Bool {
   claim if succeeds { result == @unfinished.is_empty() }
 
   while not @unfinished.is_empty() {
-    has_room = @make_room(@reserve.working_pages)
+    _ = @make_room(@reserve.working_pages)
     block = any_of(@unfinished) else break
     if not @blocks.can_empty(block) { return false }
-    @blocks.close(block)
-    @collect(block, may_downgrade: has_room and @can_spare(block))
+    @collect(block, :clearing_batch)
   }
 
   true
@@ -192,7 +191,7 @@ fn Layer.leaves_room_for_trims(self, pages: [Write], freed: [Int]) -> Bool {
   if added > 0 and @slack() - added < @reserve.last_pages() { return false }
 
   left = @blocks.free - pages.size
-  if pages.size == 1 or left >= @geometry.block_pages() { return true }
+  if pages.size == 1 or left >= @reserve.pages_to_empty_a_block() { return true }
 
   losing = @blocks_holding(pages.map(page => page.sector) + freed)
   losing.any(block => {
@@ -263,8 +262,9 @@ fn Layer.make_room_without_moves(edit self, pages: Int) -> Bool {
       }
     }
 
+    // No downgrade waits here. A batch fits in a block, so too few pages are blank to empty one.
     block = @blocks.all_dead_except(@unfinished) else return false
-    @recycle(block, may_downgrade: true)
+    @recycle(block, @may_downgrade(block, :gaining_room))
   }
 
   true

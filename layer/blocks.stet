@@ -132,7 +132,7 @@ pub fn Blocks.size_of(self, block: Int) -> Int { @geometry.rows * @all[block].de
 pub fn Blocks.next_size(self, block: Int) -> Int { @geometry.rows * @all[block].next_density() }
 
 // The blank pages that aren't in the open block.
-pub fn Blocks.erased_pages(self) -> Int {
+fn Blocks.erased_pages(self) -> Int {
   if @head is some(head) { @free - (@size_of(head.block) - head.page) } else { @free }
 }
 

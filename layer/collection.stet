@@ -2,43 +2,16 @@
 
 part of shrinkflash
 
-// Collects blocks until that many pages are blank, or returns false if it can't. This ends because
-// each collection either gains pages or finds a block that's failing.
-fn Layer.make_room(edit self, pages: Int) -> Bool {
-  proved require not @needs_mount
-  claim keeps_promises(old self, self)
-  claim never fails Problem.no_room
-  claim never fails Problem.already_formatted
-
-  @prepare_to_store()
-  while @blocks.free < pages {
-    block = @blocks.cheapest() else return false
-    if @blocks.all[block].live > @blocks.free or not @can_spare(block) { return false }
-    @collect(block)
-  }
-
-  true
-}
-
-// Makes room for one page, or failing that, settles for one of the working pages. Returns false if
-// no page is blank.
-fn Layer.find_blank_page(edit self) -> Bool {
-  proved require not @needs_mount
-  claim keeps_promises(old self, self)
-  claim never fails Problem.no_room
-  claim if succeeds { result == (@blocks.free > 0) }
-
-  @make_room(@reserve.working_pages + 1) or @blocks.free > 0
-}
-
-// Moves a closed block's live pages and then erases it. If failures use up the room first, the
+// Closes a block, moves its live pages and then erases it. If failures use up the room first, the
 // block keeps the rest of its pages.
-fn Layer.collect(edit self, block: Int, may_downgrade: Bool = true) {
+fn Layer.collect(edit self, block: Int, purpose: Purpose) {
   proved require not @needs_mount
   claim keeps_promises(old self, self)
   claim never fails Problem.no_room
   claim never fails Problem.already_formatted
 
+  may_downgrade = @may_downgrade(block, purpose)
+  @blocks.close(block)
   if @move_live_pages(block) { @recycle(block, may_downgrade) }
 }
 

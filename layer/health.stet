@@ -141,7 +141,7 @@ fn Layer.tend(edit self) -> Bool {
   block = any_of(@due) else return false
 
   // Closing the open block would only waste its blank pages if its data has nowhere else to go.
-  if @blocks.all[block].state is :open and @blocks.all[block].live > @blocks.erased_pages() {
+  if @blocks.all[block].state is :open and not @blocks.can_empty(block) {
     _ = @due.swap_remove(block)
     return true
   }
@@ -150,12 +150,13 @@ fn Layer.tend(edit self) -> Bool {
 
   // A downgrade may give back fewer pages than the move takes.
   shortfall = max(0, @blocks.all[block].live - @blocks.next_size(block))
-  has_room = @make_room(@reserve.working_pages + shortfall) and @can_spare(block)
+  _ = @make_room(@reserve.working_pages + shortfall)
   if not @due.has(block) { return true }  // Making room has collected this very block.
 
-  // Without that room the downgrade has to wait, but fading data can't.
-  Block { is_fading, live, .. } = @blocks.all[block]
-  if has_room or (is_fading and live <= @blocks.free) { @collect(block, may_downgrade: has_room) }
+  // If a downgrade would have to wait, the move does too, unless the data is fading.
+  is_urgent = @blocks.all[block].is_fading and @blocks.can_empty(block)
+  purpose = Purpose.tending(shortfall)
+  if is_urgent or @may_downgrade(block, purpose) { @collect(block, purpose) }
   _ = @due.swap_remove(block)
   true
 }

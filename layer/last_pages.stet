@@ -1,8 +1,9 @@
-// Keeps the last blank pages, without which nothing could be trimmed, released or wiped.
+// Wins back `Reserve.last_pages`, which let the host trim, release and wipe when writes are
+// refused.
 //
-// A block's worth of them is enough to empty any block. Each call that finishes leaves that many,
-// unless blocks fail. Power cuts may spoil them all before a block has been emptied, but then the
-// pages that were moved still have their originals, and going back to those frees the room again.
+// A call may dip into them, but one that finishes leaves enough to empty a block, unless blocks
+// fail. Power cuts may spoil them all before a block has been emptied, but then the pages that were
+// moved still have their originals, and going back to those frees the room again.
 
 part of shrinkflash
 
@@ -20,27 +21,14 @@ fn Layer.prepare_to_store(edit self) {
   }
 }
 
-// The pages that could be made blank, even after any release.
-fn Layer.slack(self) -> Int { @blocks.not_live - @unsaved.pages }
-
-// Whether a block's downgrade, if one is due, would leave room for a batch on top of the last
-// pages. Once failing blocks have taken those, a downgrade is the only way to get sound ones.
-fn Layer.can_spare(self, block: Int) -> Bool {
-  lost = @blocks.size_of(block) - @blocks.next_size(block)
-  lost == 0
-    or @slack() - lost >= @reserve.last_pages() + @max_batch_size()
-    or @blocks.free < @geometry.block_pages()
-}
-
-// Makes room for a batch on top of the last pages, as far as the dead pages allow. A downgrade
-// would use those up for good, so any that's due has to wait.
+// Makes room for a batch on top of the last pages, as far as the dead pages allow.
 fn Layer.win_back_last_pages(edit self) {
   proved require not @needs_mount
   claim keeps_promises(old self, self)
   claim never fails Problem.no_room
   claim never fails Problem.already_formatted
 
-  wanted = @reserve.last_pages() + @max_batch_size()
+  wanted = @reserve.last_pages_and_batch()
 
   // Each round gains a page unless a block fails, which one that isn't downgraded may do forever.
   for _ in 0..wanted {
@@ -65,8 +53,7 @@ fn Layer.collect_most_dead(edit self) -> Bool {
   claim never fails Problem.already_formatted
 
   block = @blocks.most_dead() else return false
-  @blocks.close(block)
-  @collect(block, may_downgrade: false)
+  @collect(block, :winning_back)
   true
 }
 
@@ -77,7 +64,7 @@ fn Layer.close_early(edit self, block: Int) {
   if @blocks.free < @reserve.last_pages() { @owes_last_pages = true }
 }
 
-// Gets back a block's worth of blank pages, if collecting one block wouldn't. A collection that
+// Gets back enough blank pages to empty a block, if collecting one wouldn't. A collection that
 // left fewer could end the chance to go back, so this only makes one that leaves enough.
 fn Layer.undo_cut_off_moves(edit self) {
   proved require not @needs_mount
@@ -85,7 +72,7 @@ fn Layer.undo_cut_off_moves(edit self) {
   claim never fails Problem.no_room
   claim never fails Problem.already_formatted
 
-  enough = @geometry.block_pages()
+  enough = @reserve.pages_to_empty_a_block()
   if @blocks.most_dead() is some(block) and @blocks.free + @blocks.dead_pages(block) >= enough {
     return
   }
@@ -102,8 +89,7 @@ fn Layer.undo_cut_off_moves(edit self) {
     free_after = @blocks.free + @blocks.dead_pages(block) + originals.size
     if left == 0 or (left <= @blocks.free_outside(block) and free_after >= enough) {
       @go_back_to(originals)
-      @blocks.close(block)
-      @collect(block, may_downgrade: false)
+      @collect(block, :winning_back)
     }
   }
 }

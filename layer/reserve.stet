@@ -1,4 +1,7 @@
-// How many sectors a chip can hold, given the pages that it still has.
+// How many blank pages the layer keeps, and how many sectors a chip can hold besides.
+//
+// There are four amounts of blank pages. From the smallest up, they're `pages_to_empty_a_block`,
+// `last_pages`, `last_pages_and_batch` and `working_pages`.
 
 import ../flash { Geometry }
 
@@ -17,9 +20,16 @@ pub fn Reserve.new(geometry: Geometry, spare_percent: SparePercent) -> Reserve {
   Reserve { block_pages, working_pages: 3 * block_pages + geometry.pages() / 256, spare_percent }
 }
 
+// With fewer blank pages than this, there may be no block whose live pages have room to move.
+pub fn Reserve.pages_to_empty_a_block(self) -> Int { @block_pages }
+
 // The blank pages that trims and releases try to leave. They're enough to empty any block, even if
 // one other fails meanwhile.
-pub fn Reserve.last_pages(self) -> Int { 2 * @block_pages }
+pub fn Reserve.last_pages(self) -> Int { @pages_to_empty_a_block() + @block_pages }
+
+// With this many, the largest batch still leaves the last pages. Winning those back aims for this,
+// so a downgrade has to leave it within reach.
+pub fn Reserve.last_pages_and_batch(self) -> Int { @last_pages() + @block_pages }
 
 // The capacity that leaves the whole reserve.
 pub fn Reserve.comfortable(self, usable: Size) -> Size { @sectors_leaving(3, usable) }

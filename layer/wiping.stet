@@ -148,8 +148,6 @@ fn Layer.erase_block(edit self, block: Int) -> Bool {
   if not @blocks.can_empty(block) { return false }
   @blocks.close(block)
   if not @move_live_pages(block) { return false }
-
-  has_room = @blocks.free + @blocks.next_size(block) >= @reserve.working_pages
-  @recycle(block, may_downgrade: has_room and @can_spare(block))
+  @recycle(block, @may_downgrade(block, :wiping))
   true
 }
