@@ -7,8 +7,8 @@
 pub module
 
 part layer/batches, layer/collection, layer/health, layer/last_pages, layer/log, layer/mounting
-part layer/negotiation, layer/placing, layer/promises, layer/recording, layer/room, layer/wiping
-part proofs/layer
+part layer/negotiation, layer/placing, layer/promises, layer/reading, layer/recording, layer/room
+part layer/wiping, proofs/layer
 
 import ./flash { Density, Flash, Geometry, PowerLost, Tag }
 import ./layer/blocks { Block, Blocks, none_newly_tired, none_promoted, same_states }
@@ -93,10 +93,13 @@ pub unique type Layer {
   batches: Int = 0,
   // The blocks that have pages of a batch which hasn't been finished.
   unfinished: Set<Int> = Set(),
-  // Some of the last blank pages may have been taken, which come back before any downgrade.
+  // A power cut, a batch or closing a block early may have taken some of the last pages. Only
+  // layer/last_pages.stet touches this, and `secure_blank_pages` says when it's acted on.
   owes_last_pages: Bool = false,
-  // Reads may have disturbed the open block, so it has to be checked before it takes another page.
-  may_be_read_out: Bool = false,
+  // Reads may have disturbed the open block. That's so at first, since the chip doesn't say how
+  // often it has been read. Only layer/reading.stet touches this, and it's acted on at that time
+  // too.
+  may_be_read_out: Bool = true,
   // This is set while the chip is being changed, so it stays set if the power fails then. There's
   // no telling how far the change got, but every mapped page is intact, so reads can go on.
   needs_mount: Bool = false,

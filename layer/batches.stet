@@ -163,7 +163,7 @@ fn Layer.make_batch_room(edit self, pages: [Write], freed: [Int], was_asked: Boo
   is_short = not @make_room(@reserve.working_pages + pages.size)
   if is_short { @win_back_last_pages() }
   if was_asked and not @leaves_room_for_trims(pages, freed) { fail Problem.no_room }
-  @owes_last_pages = is_short
+  if is_short { @owe_last_pages() }  // The batch may be about to take some of them.
 }
 
 // Erases what's left of a batch that didn't happen, since finishing another would make it count.

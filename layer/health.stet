@@ -10,10 +10,6 @@ part of shrinkflash
 // at most about one erase in this many.
 const wear_gap = 16
 
-// Errors vary from page to page. So whatever the policy, a page that needs this much of the error
-// correction doesn't show that the next one in its block could be read.
-const marginal_percent = 80
-
 // Reads all live data, and moves what's fading while it can still be corrected. Nothing else looks
 // at data that the host doesn't read, so call this when the device is idle. Since it may find
 // blocks to downgrade, it returns the layer's request, if there is one.
@@ -73,65 +69,6 @@ fn Layer.schedule_if_tired(edit self, block: Int) {
   if @blocks.all[block].is_tired and @blocks.all[block].state is :closed { _ = @due.add(block) }
 }
 
-// Reads a page and notes its errors. Returns false if it's beyond repair. Even that may only come
-// from age, so the block is fading and not tired.
-fn Layer.read_page(edit self, at: Location, edit into: [u8]) -> Bool {
-  errors = @pages.read(at, edit into)
-  @note_read(at.block, errors)
-  errors is not none
-}
-
-fn Layer.note_read(edit self, block: Int, errors: Int?) {
-  is_sound = errors is some(count) and not @reaches(count, @policy.fading_percent)
-  if not is_sound {
-    @blocks.mark_fading(block)
-    _ = @due.add(block)
-  }
-
-  if @blocks.all[block].state is :open and not @has_margin(errors) { @may_be_read_out = true }
-}
-
-fn Layer.has_margin(self, errors: Int?) -> Bool {
-  errors is some(count) and not @reaches(count, min(@policy.fading_percent, marginal_percent))
-}
-
-// Reading a block disturbs its blank pages too, and programming one doesn't show that. So this
-// comes before anything is stored. The block isn't tired, since an erase cures it.
-fn Layer.close_if_read_out(edit self) {
-  proved require not @needs_mount
-  claim keeps_promises(old self, self)
-
-  if @may_be_read_out and @blocks.head is some(head) and not @is_fit_to_fill(head) {
-    @close_early(head.block)
-  }
-
-  @may_be_read_out = false
-}
-
-// Reads disturb a whole block alike, so any page with few errors speaks for the blank ones.
-fn Layer.is_fit_to_fill(edit self, head: Location) -> Bool {
-  proved require not @needs_mount
-  claim keeps_promises(old self, self)
-
-  var buffer = List.filled(@sector_size(), u8(0))
-  for page in reverse 0..head.page {
-    invariant keeps_promises(old self, self)
-
-    at = Location { ..head, page }
-    if @pages.read_tag(at) is not :tagged(_) { continue }
-    if @has_margin(@pages.read(at, edit buffer)) { return true }
-    if @blocks.can_empty(head.block) { return false }
-  }
-
-  // These blank pages can't be spared, and only a new page can tell reading from age.
-  buffer.fill(0)
-  trial = @program(@trial_address(), buffer, :single) else return false
-  @has_margin(@pages.read(trial, edit buffer))
-}
-
-// The address after the ledger's last. A mount ignores a page that has it.
-fn Layer.trial_address(self) -> Int { @mapping.size }
-
 // Moves the data out of one block that's due, if there's room. Returns false if none is due.
 fn Layer.tend(edit self) -> Bool {
   proved require not @needs_mount
@@ -153,7 +90,7 @@ fn Layer.tend(edit self) -> Bool {
   _ = @make_room(@reserve.working_pages + shortfall)
   if not @due.has(block) { return true }  // Making room has collected this very block.
 
-  // If a downgrade would have to wait, the move does too, unless the data is fading.
+  // Fading data moves as soon as it fits. Any other move waits for the room that a downgrade needs.
   is_urgent = @blocks.all[block].is_fading and @blocks.can_empty(block)
   purpose = Purpose.tending(shortfall)
   if is_urgent or @may_downgrade(block, purpose) { @collect(block, purpose) }

@@ -7,14 +7,27 @@
 
 part of shrinkflash
 
-// Sees to what reads, a power cut or a batch may have left. Every change begins with this.
-fn Layer.prepare_to_store(edit self) {
+// Has the last pages won back the next time that room is made, ahead of any downgrade.
+fn Layer.owe_last_pages(edit self) { @owes_last_pages = true }
+
+fn Layer.owe_last_pages_if_short(edit self) {
+  if @blocks.free < @reserve.last_pages() { @owe_last_pages() }
+}
+
+// If this is the open block, gives up its blank pages until they're won back.
+fn Layer.close_early(edit self, block: Int) {
+  if @blocks.all[block].state is not :open { return }
+  @blocks.close(block)
+  @owe_last_pages_if_short()
+}
+
+// This makes one attempt. They're no longer owed after it, even if it can't win them all back.
+fn Layer.repay_last_pages(edit self) {
   proved require not @needs_mount
   claim keeps_promises(old self, self)
   claim never fails Problem.no_room
   claim never fails Problem.already_formatted
 
-  @close_if_read_out()
   if replace(edit @owes_last_pages, false) {
     @undo_cut_off_moves()
     @win_back_last_pages()
@@ -55,13 +68,6 @@ fn Layer.collect_most_dead(edit self) -> Bool {
   block = @blocks.most_dead() else return false
   @collect(block, :winning_back)
   true
-}
-
-// If this is the open block, gives up its blank pages until they're won back.
-fn Layer.close_early(edit self, block: Int) {
-  if @blocks.all[block].state is not :open { return }
-  @blocks.close(block)
-  if @blocks.free < @reserve.last_pages() { @owes_last_pages = true }
 }
 
 // Gets back enough blank pages to empty a block, if collecting one wouldn't. A collection that

@@ -192,10 +192,9 @@ fn replay_log(policy: Policy) -> Layer {
   // Writing goes on in the newest block. Otherwise a run of restarts would use up the erased ones.
   // But if it only has pages of an unfinished batch, an erase of it may have been cut off.
   if first_blank is some(at) and layer.blocks.all[at.block].live > 0 { layer.blocks.reopen(at) }
-  layer.may_be_read_out = true
   for block in order { layer.schedule_if_tired(block) }
 
-  layer.owes_last_pages = layer.blocks.free < layer.reserve.last_pages()
+  layer.owe_last_pages_if_short()  // A power cut may have spoiled some of them.
   layer
 }
 

@@ -3,16 +3,32 @@
 
 part of shrinkflash
 
-// Collects blocks until that many pages are blank, or returns false if the cheapest can't be
-// emptied or its downgrade has to wait. This ends because each collection either gains pages or
-// finds a block that's failing.
+// Acts on `may_be_read_out` and `owes_last_pages`, in that order, since closing the open block may
+// leave the last pages owed.
+//
+// This may change the chip, so it isn't the start of every call. It waits until a call wants room,
+// and then comes before any page is programmed. A wipe calls it directly, and every other change
+// does so through `make_room`.
+fn Layer.secure_blank_pages(edit self) {
+  proved require not @needs_mount
+  claim keeps_promises(old self, self)
+  claim never fails Problem.no_room
+  claim never fails Problem.already_formatted
+
+  @close_if_read_out()
+  @repay_last_pages()
+}
+
+// Secures the blank pages, and then collects blocks until there are that many. Returns false if the
+// cheapest block can't be emptied, or its downgrade has to wait. This ends because each collection
+// either gains pages or finds a block that's failing.
 fn Layer.make_room(edit self, pages: Int) -> Bool {
   proved require not @needs_mount
   claim keeps_promises(old self, self)
   claim never fails Problem.no_room
   claim never fails Problem.already_formatted
 
-  @prepare_to_store()
+  @secure_blank_pages()
   while @blocks.free < pages {
     block = @blocks.cheapest() else return false
     if not @blocks.can_empty(block) or not @may_downgrade(block, :gaining_room) { return false }

@@ -29,7 +29,7 @@ pub fn Layer.wipe(edit self) -> Request? fails Problem | PowerLost uses Flash {
   @check_mounted()
   if @used == 0 and not @finds_data() { return @request() }
 
-  @prepare_to_store()
+  @secure_blank_pages()
   @win_back_last_pages()
   @trim_all()
 
@@ -72,10 +72,7 @@ fn Layer.may_hold_data(edit self, at: Location, edit buffer: [u8]) -> Bool {
 
   match @pages.read_tag(at) {
     :blank => false
-    :spoiled => {
-      @may_be_read_out = true
-      @pages.read(at, edit buffer) is not none
-    }
+    :spoiled => @can_read_spoiled(at, edit buffer)
     :tagged(tag) => tag.address < @sectors
   }
 }
