@@ -8,7 +8,7 @@ pub module
 
 part layer/batches, layer/collection, layer/health, layer/last_pages, layer/log, layer/mounting
 part layer/negotiation, layer/placing, layer/promises, layer/reading, layer/recording, layer/room
-part layer/wiping, proofs/layer
+part layer/undoing, layer/wiping, proofs/layer
 
 import ./flash { Density, Flash, Geometry, PowerLost, Tag }
 import ./layer/blocks { Block, Blocks, none_newly_tired, none_promoted, same_states }
@@ -100,6 +100,9 @@ pub unique type Layer {
   // often it has been read. Only layer/reading.stet touches this, and it's acted on at that time
   // too.
   may_be_read_out: Bool = true,
+  // Only moves from before the mount can have been cut off, so only those are undone. `program`
+  // clears this at the layer's own first move, and `undo_cut_off_moves` does nothing from then on.
+  may_undo_moves: Bool = true,
   // This is set while the chip is being changed, so it stays set if the power fails then. There's
   // no telling how far the change got, but every mapped page is intact, so reads can go on.
   needs_mount: Bool = false,
@@ -130,6 +133,9 @@ pub unique type Layer {
   claim every number, block in @blocks.all {
     block.live == @mapping.entries.count(entry => entry.is_in(number))
   }
+
+  // Moves can be undone just until this layer makes one.
+  claim @may_undo_moves != @pages.has_moved
 
   // The counts that a host sees are those of the mapping.
   claim @capacity == @mapping.entries[..@sectors].count(entry => entry is not :released)

@@ -78,6 +78,7 @@ fn Layer.program(
     moved_from: from.map(original => u32(@blocks.number_of(original))),
   }
 
+  if from is not none { @may_undo_moves = false }
   @needs_mount = true
   errors = @pages.program(at, tag, bytes)
   @needs_mount = false

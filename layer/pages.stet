@@ -13,8 +13,8 @@ pub type Pages {
   pub readonly is_faithful: ProofOnly<Bool> = proof_only(true),
   // The addresses that have had a page which the chip couldn't read.
   pub readonly failed: ProofOnly<SpecSet<Int>> = proof_only(SpecSet()),
-  // Until this is set, every page that was moved was moved before the mount.
-  pub readonly has_moved: Bool = false,
+  // Some page has been programmed whose tag says that it was moved.
+  pub readonly has_moved: ProofOnly<Bool> = proof_only(false),
 }
   claim @has_moved or every at: Location {
     if @get(at) is some(page) { page.tag.moved_from is none }
@@ -54,7 +54,7 @@ pub fn Pages.program(edit self, at: Location, tag: Tag, bytes: [u8]) -> Int? {
   claim every other: Location { other == at or @get(other) == (old self).get(other) }
 
   @programmed = proof_only(@programmed.with_entry(at.block, @in_block(at.block).without(at.page)))
-  if tag.moved_from is not none { @has_moved = true }
+  @has_moved = proof_only(@has_moved or tag.moved_from is not none)
   errors = try Flash.program(at.block, at.page, tag, bytes)
   @programmed = proof_only(
     @programmed.with_entry(at.block, @in_block(at.block).with_entry(at.page, Page { tag, bytes }))
