@@ -71,7 +71,7 @@ fn Layer.move(edit self, from: Location, edit buffer: [u8]) {
 
   if tag.address < @sectors {
     is_lost = not @read_page(from, edit buffer) or tag.is_lost
-    _ = @append(tag.address, buffer, is_lost, from)
+    _ = @append(tag.address, buffer, if is_lost { :stand_in } else { :single }, from)
 
     // This step keeps the proof quick.
     prove is_kept(old self, self, tag.address)

@@ -11,18 +11,20 @@ fn Layer.append(
   edit self,
   address: Int,
   bytes: [u8],
-  is_lost: Bool = false,
+  role: Role = :single,
   from: Location? = none,
 ) -> Bool {
   proved require not @needs_mount
   proved require @state(address) != :released
+  proved require role is :single | :stand_in  // A batch maps its pages together.
   claim @capacity == old @capacity and none_promoted(old @blocks.all, @blocks.all)
   claim @used == old @used + Int(succeeds and result and (old self).state(address) == :free)
   claim every other: Int { other == address or is_kept(old self, self, other) }
   claim if succeeds and result {
     @state(address) is none
       or (@state(address) == :in_use
-        and @content(address) == if is_lost { Content.lost } else { Content.holds(bytes) })
+        and @content(address)
+          == if role is :stand_in { Content.lost } else { Content.holds(bytes) })
   } else {
     is_kept(old self, self, address)
   }
@@ -35,7 +37,7 @@ fn Layer.append(
     not (old @mapping.entries).has(:stored(Location { block, page }))
   }
 
-  at = @program(address, bytes, if is_lost { :stand_in } else { :single }, from) else return false
+  at = @program(address, bytes, role, from) else return false
   @place(address, :stored(at))
   true
 }

@@ -39,17 +39,6 @@ pub fn Layer.format(policy: Policy = Policy {}) -> Layer fails Problem | PowerLo
   layer
 }
 
-// Errors come in whole bits, so each share of the error correction is rounded up to one.
-fn are_thresholds_apart(policy: Policy, geometry: Geometry) -> Bool {
-  claim result == has_warning(policy, geometry)
-
-  bits = Int(geometry.correctable_bits)
-  tired_bits = (bits * policy.tired_percent).ceil_div(100)
-  fading_bits = (bits * policy.fading_percent).ceil_div(100)
-  prove if tired_bits != fading_bits { is_warning(tired_bits, policy, geometry) }
-  tired_bits != fading_bits
-}
-
 // Picks up a formatted chip where it was left, even by a power cut. This never changes the chip.
 pub fn Layer.mount(policy: Policy = Policy {}) -> Layer fails Problem | PowerLost uses Flash {
   claim leaves_chip_alone()
@@ -168,11 +157,7 @@ fn replay_log(policy: Policy) -> Layer {
   sectors = sectors_found else fail Problem.not_formatted
   if sectors > geometry.pages() { fail Problem.corrupt }
 
-  var order = List<Int>()
-  for number, block in blocks.all {
-    if block.state is :closed { order.push(number) }
-  }
-
+  var order = blocks.written()
   order.sort_by_int(block => blocks.all[block].sequence)
   var layer = empty_layer(geometry, policy, blocks, sectors), first_blank: Location? = none
   layer.batches = count_batches(layer.blocks, order)
