@@ -9,6 +9,9 @@ part of shrinkflash
 // A sector and its new data.
 pub data Write { sector: Int, bytes: List<u8> }
 
+// A page that a batch programs, at the address of a sector or of a part of the ledger.
+data BatchPage { address: Int, bytes: List<u8> }
+
 // The most sectors that a batch may name, counting writes and trims together. It never changes.
 pub fn Layer.max_batch_size(self) -> Int { @geometry.block_pages() }
 
@@ -141,8 +144,9 @@ fn Layer.store_batch(edit self, writes: [Write], freed: [Int], was_asked: Bool) 
   }
 
   // A page of the ledger overrides older ones, so it has to come before the data.
-  pages = @ledger_pages_freeing(freed) + writes
-  prove @count_free(pages) == @count_free(writes)
+  data = writes.map(write => BatchPage { address: write.sector, bytes: write.bytes })
+  pages = @ledger_pages_freeing(freed) + data
+  prove @count_for_free(pages) == @count_free(writes)
   @make_batch_room(pages, freed, was_asked)
   locations = @program_batch(pages)
   proof same_count_free(old self, self, pages)
@@ -153,7 +157,7 @@ fn Layer.store_batch(edit self, writes: [Write], freed: [Int], was_asked: Bool) 
 
 // A batch may use the working pages, but a host that has been asked for sectors has to be able to
 // go on freeing them.
-fn Layer.make_batch_room(edit self, pages: [Write], freed: [Int], was_asked: Bool) {
+fn Layer.make_batch_room(edit self, pages: [BatchPage], freed: [Int], was_asked: Bool) {
   proved require not @needs_mount
   claim keeps_promises(old self, self)
   claim if succeeds { @unfinished.is_empty() }
@@ -186,14 +190,14 @@ fn Layer.erase_unfinished(edit self) -> Bool {
 
 // Whether the last pages could be won back after a batch, and some block could still be emptied.
 // One page is no more than a trim takes.
-fn Layer.leaves_room_for_trims(self, pages: [Write], freed: [Int]) -> Bool {
-  added = pages.count(page => @mapping.get(page.sector) is :empty) - freed.size
+fn Layer.leaves_room_for_trims(self, pages: [BatchPage], freed: [Int]) -> Bool {
+  added = pages.count(page => @mapping.get(page.address) is :empty) - freed.size
   if added > 0 and @slack() - added < @reserve.last_pages() { return false }
 
   left = @blocks.free - pages.size
   if pages.size == 1 or left >= @reserve.pages_to_empty_a_block() { return true }
 
-  losing = @blocks_holding(pages.map(page => page.sector) + freed)
+  losing = @blocks_holding(pages.map(page => page.address) + freed)
   losing.any(block => {
     Block { state, live, .. } = @blocks.all[block]
     state is :closed and live - losing.count(other => other == block) <= left
@@ -210,7 +214,7 @@ fn Layer.blocks_holding(self, addresses: [Int]) -> List<Int> {
 }
 
 // Programs a batch's pages, and returns where they are. None of them is mapped yet.
-fn Layer.program_batch(edit self, pages: [Write]) -> List<Location> {
+fn Layer.program_batch(edit self, pages: [BatchPage]) -> List<Location> {
   proved require not @needs_mount
   proved require @unfinished.is_empty()  // Or what's left of another batch would come to count.
   claim keeps_promises(old self, self)
@@ -231,7 +235,7 @@ fn Layer.program_batch(edit self, pages: [Write]) -> List<Location> {
     if not @make_room_without_moves(left) { fail Problem.no_room }
 
     role: Role = if left > 1 { :pending } else { :finishing }
-    at = @program(page.sector, page.bytes, role) else continue
+    at = @program(page.address, page.bytes, role) else continue
     _ = @unfinished.add(at.block)
     locations.push(at)
   }
@@ -271,35 +275,40 @@ fn Layer.make_room_without_moves(edit self, pages: Int) -> Bool {
 }
 
 // Maps all of a batch's pages, with no call to the chip that could fail in between.
-fn Layer.place_batch(edit self, pages: [Write], locations: [Location]) {
+fn Layer.place_batch(edit self, pages: [BatchPage], locations: [Location]) {
   proved require locations.size == pages.size and @has_staged(pages, locations)
-  proved require every page in pages { @state(page.sector) != :released }
+  proved require every page in pages { @state(page.address) != :released }
   proved require every i in 0..pages.size {
     every j in 0..i {
-      pages[j].sector != pages[i].sector or pages[i].sector >= @sectors
+      pages[j].address != pages[i].address or pages[i].address >= @sectors
     }
   }
 
   claim @capacity == old @capacity and same_states(old @blocks.all, @blocks.all)
   claim every sector: Int {
-    is_written_by(pages, sector) or is_kept(old self, self, sector)
+    has_address(pages, sector) or is_kept(old self, self, sector)
   }
 
-  claim every page in pages { @state(page.sector) is none or @has_stored(page) }
-  claim @used <= old @used + (old self).count_free(pages)
+  claim every page in pages {
+    @state(page.address) is none
+      or (@state(page.address) == :in_use and @content(page.address) == :holds(page.bytes))
+  }
+
+  claim @used <= old @used + (old self).count_for_free(pages)
 
   for n, page in pages {
     invariant @has_staged(pages, locations)
     invariant every sector: Int {
-      is_written_by(pages[..n], sector) or is_kept(old self, self, sector)
+      has_address(pages[..n], sector) or is_kept(old self, self, sector)
     }
 
     invariant every i in 0..n {
-      @state(pages[i].sector) is none or @mapping.entries[pages[i].sector] == :stored(locations[i])
+      @state(pages[i].address) is none
+        or @mapping.entries[pages[i].address] == :stored(locations[i])
     }
 
-    invariant @used <= old @used + (old self).count_free(pages[..n])
+    invariant @used <= old @used + (old self).count_for_free(pages[..n])
 
-    @place(page.sector, :stored(locations[n]))
+    @place(page.address, :stored(locations[n]))
   }
 }

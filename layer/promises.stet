@@ -111,10 +111,19 @@ spec fn Layer.count_free(self, writes: [Write]) -> Int {
   writes.count(write => @state(write.sector) == :free)
 }
 
+// How many of a batch's pages are for free sectors.
+spec fn Layer.count_for_free(self, pages: [BatchPage]) -> Int {
+  pages.count(page => @state(page.address) == :free)
+}
+
+spec fn has_address(pages: [BatchPage], address: Int) -> Bool {
+  any page in pages { page.address == address }
+}
+
 // A batch's first pages are on the chip, at those locations.
-spec fn Layer.has_staged(self, pages: [Write], locations: [Location]) -> Bool {
+spec fn Layer.has_staged(self, pages: [BatchPage], locations: [Location]) -> Bool {
   locations.size <= pages.size and every n, at in locations {
-    @blocks.is_written(at) and @has_page(at, pages[n].sector, pages[n].bytes, false)
+    @blocks.is_written(at) and @has_page(at, pages[n].address, pages[n].bytes, false)
   }
 }
 

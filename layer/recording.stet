@@ -84,19 +84,18 @@ fn Layer.append_ledger(
   @append(address, page, from: from)
 }
 
-// The pages of the ledger that would mark some sectors as free, each with its address in place of
-// a sector. The sectors have to be in order.
-fn Layer.ledger_pages_freeing(self, sectors: [Int]) -> List<Write> {
+// The pages of the ledger that would mark some sectors as free. The sectors have to be in order.
+fn Layer.ledger_pages_freeing(self, sectors: [Int]) -> List<BatchPage> {
   proved require every sector in sectors { @state(sector) is not none }
-  claim result.size <= sectors.size and every page in result { page.sector >= @sectors }
+  claim result.size <= sectors.size and every page in result { page.address >= @sectors }
 
-  var pages = List<Write>()
+  var pages = List<BatchPage>()
   groups = sectors.chunks_by(sector => @ledger.address_for(sector))
   for group in groups {
     address = @ledger.address_for(group[0])
     var bytes = List.filled(@sector_size(), u8(0))
     @describe_ledger(address, edit bytes, group, :free)
-    pages.push(Write { sector: address, bytes })
+    pages.push(BatchPage { address, bytes })
   }
 
   pages

@@ -18,11 +18,11 @@ proof fn count_released(before: Layer, after: Layer, listed: [Int], end: Int) {
   if end > 0 { count_released(before, after, listed, end - 1) }
 }
 
-proof fn same_count_free(before: Layer, after: Layer, writes: [Write]) {
+proof fn same_count_free(before: Layer, after: Layer, pages: [BatchPage]) {
   require every sector: Int { after.state(sector) == before.state(sector) }
-  claim after.count_free(writes) == before.count_free(writes)
+  claim after.count_for_free(pages) == before.count_for_free(pages)
 
-  if writes.size > 0 { same_count_free(before, after, writes[..writes.size - 1]) }
+  if pages.size > 0 { same_count_free(before, after, pages[..pages.size - 1]) }
 }
 
 // No address maps to this page, or to a later one in its block.
