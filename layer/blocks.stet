@@ -292,9 +292,12 @@ pub fn Blocks.all_dead_except(self, kept: Set<Int>) -> Int? {
 // The blocks that are neither erased nor retired.
 pub fn Blocks.written(self) -> List<Int> {
   claim every number, block in @all { result.has(number) == (block.state is :open | :closed) }
+  claim result.all_distinct(block => block) and every block in result { 0 <= block < @all.size }
 
   var found = List<Int>()
   for number, block in @all {
+    invariant every earlier in found { 0 <= earlier < number }
+
     if block.state is :open | :closed { found.push(number) }
   }
 

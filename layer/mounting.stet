@@ -78,7 +78,8 @@ fn empty_layer(geometry: Geometry, policy: Policy, take blocks: Blocks, sectors:
 // Finds each block's density and age, and the number of sectors if any page has a tag.
 fn survey(geometry: Geometry) -> (Blocks, u32?) {
   claim if succeeds {
-    result.0.geometry == geometry and every block in result.0.all { block.live == 0 }
+    result.0.geometry == geometry
+      and every block in result.0.all { block.live == 0 and block.state is not :open }
   }
 
   claim if succeeds { has_chips_densities(result.0.all) }
