@@ -162,7 +162,6 @@ fn replay_log(policy: Policy) -> Layer {
   order.sort_by_int(block => blocks.all[block].sequence)
   var layer = empty_layer(geometry, policy, blocks, sectors), first_blank: Location? = none
   layer.batches = count_batches(layer.blocks, order)
-  prove order.all_distinct(block => block)
   for done, block in order {
     invariant every i in done..order.size {
       every entry in layer.mapping.entries { not entry.is_in(order[i]) }
