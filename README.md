@@ -1,25 +1,23 @@
 # shrinkflash
 
-A flash layer that gives worn blocks a second life at lower density, and negotiates a smaller
-capacity with its host as they fade. It comes with a simulated chip that wears out, forgets, breaks
-and loses power.
+This package keeps a flash chip in use as it wears out, so that an inexpensive tablet can last for
+years. Your program, the *host*, reads and writes numbered sectors, and a `Layer` decides where on
+the chip they go.
 
-When a block's new pages have many errors, the layer moves its data and erases it with one bit fewer
-per cell, so that it holds fewer pages but lasts longer. When that has eaten into the reserve, each
-write returns a request for free sectors. The capacity only shrinks if the host releases some. If it
-doesn't, and no safe room remains, writes are refused and reads continue. Data that has only faded
-with age or reading is moved, and its block keeps its density, even if a page was lost. Reads
-disturb a block's blank pages too, so one that has been read too often takes no more until it's
-erased.
+A worn block still works if it stores fewer bits in each cell. So when a block gets *tired*, which
+means that its new pages have many errors, the layer moves its data and *downgrades* it by one bit.
+The block then holds fewer pages, but lasts longer. Once downgrades have eaten into the layer's
+reserve, it asks the host to give up some free sectors. The capacity only shrinks if the host
+agrees. Once the sectors in use would pass the *safe limit*, which is the most that the chip can
+still hold safely, writes are refused and reads continue.
 
-A block that's close to failing takes no more data, even if it has the last blank pages. So a chip
-that lasts only a few erases, or wears out everywhere at once, can still end read-only, perhaps
-before the host has been asked. After power cuts, a trim, a release or a wipe works once the power
-stays on. But a chip may stay read-only if a move that was cut off can't be undone, because an
-earlier version made it or its original has since been lost.
+The package comes with a simulated chip that wears out, forgets, breaks and loses power. Read
+[Limits](#limits) before you rely on it.
 
 ## Using it
-Add the package with `stet add PATH_TO_THIS_FOLDER local/shrinkflash`.
+In your own project, add the package with `stet add PATH_TO_THIS_FOLDER local/shrinkflash`. This
+program wears a chip until the layer asks for sectors, gives them up, and reads its data back after
+a restart. Save it as src/main.stet, and run it with `stet run src/main.stet`.
 
 ```stet
 import local/shrinkflash { Layer }
@@ -46,24 +44,10 @@ fn main() {
 }
 ```
 
-| Call | What it does |
-|-|-|
-| `Layer.format(policy)` | Sets up a chip that holds nothing yet. The `Policy` is optional, and sets the error thresholds and the reserve. Its `fading_percent` has to be at least 20 above its `tired_percent`, or making it panics. It fails with `:equal_thresholds`, and leaves the chip alone, if the two shares of the chip's correctable bits are equal once each is rounded up to a whole bit. That can only happen with 4 bits or fewer, and with 1 bit it always does. |
-| `Layer.mount(policy)` | Picks up after a restart or a power cut. There's no unmount. It accepts any policy, so that old data can be read. |
-| `Layer.mount_lossy(policy)` | Does so even if the record of free and released sectors is damaged. Some of those may then come back. |
-| `read(sector, edit buffer)` | Reads a sector. It fails with `:unreadable` if the flash has lost the data. |
-| `write(sector, bytes)` | Stores a sector, and returns the layer's request if it has one. It fails with `:no_room` if that isn't safe, but not if it began with no request, unless failing blocks have used up the blank pages. |
-| `batch(writes, trims)` | Writes and trims several sectors as one, and returns the layer's request if it has one. See below. |
-| `max_batch_size()` | Says how many sectors a batch may name, which is the pages in a new block. |
-| `request()` | Says how many sectors the layer would like, and what capacity that would leave. Call it after a mount, a trim or a release, which don't return the request that they may find. |
-| `trim(sectors)` | Discards those sectors' data, which makes them free. The data stays on the chip until its block is erased. |
-| `wipe()` | Frees every sector and erases all of the host's data, and returns the layer's request if it has one. See below. |
-| `release(sectors)` | Gives up free sectors for good, and returns the capacity that remains. |
-| `patrol()`, `patrol_block(block)` | Reads stored data, and moves what's fading. Call it when the device is idle. |
-| `capacity`, `used`, `state_of(sector)`, `blocks_at(density)` | Report on the sectors and blocks. |
+It prints:
 
-**Use only the newest `Layer` for a chip.** Once one has changed the chip, any other is out of date.
-Nothing detects that, and using it can return old data or destroy new data.
+    2241 of 2396 sectors remain
+    sector 0 begins with 7, and the capacity is 2241
 
 demo/main.stet follows a tablet until it refuses writes. Build and run it with `stet run
 demo/main.stet`. These are some of its rows:
@@ -75,11 +59,53 @@ demo/main.stet`. These are some of its rows:
       225805       594               0       1     63        0  #####
       296959       400               0       0     50       14  ####
 
-To drive another chip, provide the `Flash` port in flash.stet. The layer relies on what its comments
-promise. Above all, a page's tag is stored last and doesn't fade, and the chip remembers each
-block's density. A driver has to store every field of a `Tag`, and give the defaults for `batches`,
-`is_pending` and `moved_from` in a tag that was stored before those were added. Without
-`moved_from`, a long run of power cuts could leave no room to trim or wipe.
+## The calls
+| Call | What it does |
+|-|-|
+| `Layer.format(policy)` | Sets up a chip that holds nothing yet. |
+| `Layer.mount(policy)` | Picks up after a restart or a power cut. There's no unmount. |
+| `Layer.mount_lossy(policy)` | Mounts a chip even if its ledger is damaged. |
+| `read(sector, edit buffer)` | Reads a sector, or fails with `:unreadable` if its data is lost. |
+| `write(sector, bytes)` | Stores a sector, or fails with `:no_room` if that isn't safe. |
+| `trim(sectors)` | Discards those sectors' data, which makes them free. |
+| `release(sectors)` | Gives up free sectors for good, and returns the capacity that remains. |
+| `request()` | Says how many sectors the layer would like, and what capacity that would leave. |
+| `batch(writes, trims)` | Writes and trims several sectors as one. |
+| `max_batch_size()` | Says how many sectors a batch may name, which is the pages in a new block. |
+| `wipe()` | Frees every sector and erases all of the host's data. |
+| `patrol()`, `patrol_block(block)` | Reads stored data, and moves what's fading. |
+| `capacity`, `used`, `state_of(sector)`, `blocks_at(density)` | Report on the sectors and blocks. |
+
+A write, a batch, a wipe and a patrol each return the layer's request if it has one. A mount, a trim
+and a release don't, so call `request()` after those. You're asked before a write is refused, unless
+failing blocks have used up the blank pages.
+
+Data also *fades* with age and reading. Moving it cures that, and its block keeps its density even
+if a page was lost. Data that you don't read can fade unnoticed, so patrol when the device is idle.
+
+The *ledger* is the chip's record of which sectors are free or released. If it's damaged, a lossy
+mount may bring some of those back.
+
+**Use only the newest `Layer` for a chip.** Once one has changed the chip, any other is out of date.
+Nothing detects that, and using it can return old data, destroy new data or leave data after a wipe.
+
+## Choosing a policy
+The `Policy` is optional. It isn't stored on the chip, so pass it to each mount too. Its first two
+fields are thresholds, given as shares of the wrong bits that the chip can correct in a page.
+
+| Field | Default | What it sets |
+|-|-:|-|
+| `tired_percent` | 50 | A block is tired once a new page has this many errors. |
+| `fading_percent` | 75 | A block's data is moved once a page has this many. |
+| `spare_percent` | 12 | This share of the chip is held in reserve, on top of a few blocks. |
+
+If a new page already reaches `fading_percent`, its block is *close to failing*. The thresholds have
+to be apart, so that blocks are downgraded before that happens. Making a policy panics unless
+`fading_percent` is at least 20 above `tired_percent`.
+
+Each threshold is rounded up to a whole bit. If that makes them equal, `format` fails with
+`:equal_thresholds` and leaves the chip alone. That can only happen on a chip that corrects 4 bits
+or fewer, and with 1 bit it always does. A mount accepts any policy, so that old data can be read.
 
 ## Changing several sectors as one
 You see all of a batch or none of it, even if the power is cut. This one deletes a file, by
@@ -103,6 +129,8 @@ fn main() {
 }
 ```
 
+It prints `1 sector is in use`.
+
 - A batch that's refused changes no sector. After a power cut, the next mount shows all of it or
   none, and that's final.
 - It fails with `:batch_too_large` or `:named_twice(sector)`, or for bad input as a write does,
@@ -115,9 +143,9 @@ fn main() {
   Nothing is written twice, since the last page's tag says that the batch is finished.
 
 ## Wiping a device for its next user
-Trimming leaves data on the chip. `layer.wipe()` frees every sector and then erases every block that
-isn't blank, so older copies and sectors that were trimmed earlier go too. The device is then ready
-for its next user, with no format or mount. Released sectors stay released.
+Trimmed data stays on the chip until its block is erased. `layer.wipe()` frees every sector and then
+erases every block that isn't blank, so older copies and sectors that were trimmed earlier go too.
+The device is then ready for its next user, with no format or mount. Released sectors stay released.
 
 **A retired block may still hold data.** It's out of the layer's reach, but perhaps not of someone
 who has the chip. Every call tries to erase a block before it retires it, but one that can't be
@@ -129,6 +157,32 @@ without an erase, and no wipe reaches those. `blocks_at(0)` says how many are re
 - **If it fails, data may still be on the chip, even if no sector is in use.** Each sector is as it
   was or free. After a power cut, mount and wipe again.
 - If none of the host's data is on the chip, as just after a wipe, it programs and erases nothing.
+
+## Using a real chip
+To drive another chip, provide the `Flash` port in flash.stet. The layer relies on what its comments
+promise. Above all, a page's tag is stored last and doesn't fade, and the chip remembers each
+block's density. A driver has to store every field of a `Tag`, and give the defaults for `batches`,
+`is_pending` and `moved_from` in a tag that was stored before those were added. Without
+`moved_from`, a long run of power cuts could leave no room to trim or wipe.
+
+## Limits
+- **A chip can end read-only before you've been asked for sectors.** A block that's close to failing
+  takes no more data, even if it has the last blank pages. That can strand a chip which lasts only a
+  few erases, or wears out everywhere at once.
+- **A chip may stay read-only after power cuts.** Normally a trim, a release or a wipe works once
+  the power stays on, since the layer can undo a move that was cut off. It can't if an earlier
+  version made the move, or if the original has since been lost. A wipe doesn't give up data to make
+  room.
+- **Patrols wear the chip too.** They can wear a full, short-lived chip until even a wipe is
+  refused. They don't report data that they couldn't move, so it can fade away while they succeed.
+- **One `patrol_block` may rewrite most of a faded chip.** It moves the data of every block that's
+  known to be fading, and not just of the one that you name.
+- **Frequent mounts defeat wear leveling.** If you mount every few writes, or after every wipe, a
+  few blocks take nearly all of the erases.
+- **Freeing thousands of sectors singly can end in a refusal** on a tired chip with one bit per
+  cell, since it wears out a few blocks. List many sectors in each trim or release.
+- **One lost page of the ledger makes `mount` fail** with `:ledger_damaged`. After `mount_lossy`, a
+  patrol mends it, but a wipe that finds no data doesn't.
 
 ## Size and speed
 Pages are appended to a log, and the mapping has one bit-packed entry for each sector. For a 32 GB
@@ -159,8 +213,7 @@ methods, in the words of layer/promises.stet.
   sectors that were listed, each counted once. If a listed sector holds data, none is released. A
   mounted layer never gives a released sector back.
 - **Live data is moved first.** No block is erased, downgraded or retired while it has the current
-  copy of a sector or of the ledger, which is the chip's record of free and released sectors. No
-  such copy is programmed over.
+  copy of a sector or of the ledger. No such copy is programmed over.
 - **A block is erased before it's retired.** Whichever call retires a block has just asked the chip
   to erase it. It's retired even if that erase failed.
 - **The thresholds are apart.** A chip is only formatted if some number of errors reaches
@@ -218,40 +271,35 @@ methods, in the words of layer/promises.stet.
   claims about data rely on those notes being right, so read that file with them.
 
 ## What's only tested
-- That data, trims and releases survive a restart, and that a mount picks each address's newest
-  page. Three tests cut the power before, during and after each change to the chip, in runs with
-  downgrades and defects, with lost and fading pages, and with few blank pages. A cut may leave any
-  pages of an unneeded block blank.
-- That no run of power cuts leaves a trim, a release or a wipe refused, even as the ledger grows.
-  tests/power_cuts.tests draws the chips and the cuts. That undoing a move which was cut off loses
-  nothing, and goes back to a page with the same data.
-- That whatever a call stores or moves can be read, however much was read before, with or without
-  a restart. tests/disturbance.tests draws the chips, the policies and the reads.
-- That a mount shows all of a batch or none, and that nothing later changes which. The power is cut
-  in each change that a batch makes, also while it meets failing blocks or erases another's
-  leftovers. That a lost page costs a batch only that sector, and how many pages it programs.
-- That a batch is accepted within the safe limit, and past it if it lowers the sectors in use, and
-  that trims go on working after it. tests/batch_room.tests draws tired chips, and adds power cuts.
-- That a wipe lasts through a restart, brings back no older data whichever change the power is cut
-  in, and leaves a chip with no data alone. That it's accepted on a tired chip, which
-  tests/wipe_room.tests draws.
-- What `mount_lossy` brings back, and that a damaged ledger or a foreign tag is reported.
-- That writes aren't refused before the safe limit, that trims and releases can use the last blank
-  pages and leave enough to outlast one failing block, and that a host which always agrees can keep
-  the device full for its whole life.
-- That such a host is never refused, however much has faded or been lost, as long as no program or
-  erase fails and no new page is already fading. tests/recovery.tests draws the chip, the policy and
-  the harm, and tests/asking.tests adds power cuts.
-- That a policy with close thresholds is refused, and that no other leaves a chip which lasts 20
-  erases read-only, if it corrects 40 bits or from 2 to 8.
-- That a sound chip keeps every block's density through any mix of age, lost pages, reads and
-  restarts. tests/aging.tests draws those.
-- The error thresholds, the policy, patrols, wear leveling and the choice of a block to collect.
+The broadest test, in tests/model.tests, compares the layer with a plain list of sectors, which says
+exactly which of them may be unreadable. It runs on generated chips and policies, at one to four
+bits per cell. Its chip wears, fades, breaks and loses power while the host makes every kind of
+call. That test and the others in tests/ cover the following, none of which is proved.
 
-tests/model.tests compares the layer with a plain list of sectors, on generated geometries and
-policies at one to four bits per cell. Its chip wears, breaks and loses power, and its data and
-ledger pages fade and are lost. Its host makes batches and wipes among its other calls. The list
-says exactly which sectors may be unreadable.
+**Restarts lose nothing.** Data, trims, releases and wipes survive a restart, and a mount shows all
+of a batch or none of it, for good. The tests cut the power before, during and after each change to
+the chip, also when blocks are failing or blank pages are few. Undoing a move that was cut off goes
+back to a page with the same data.
+
+**There's room when there should be.** Writes and batches are accepted within the safe limit, and a
+batch that lowers the sectors in use is accepted past it. A host that always gives what it's asked
+for can keep the device full for its whole life, as long as no program or erase fails and no new
+page is already fading. That's tried with generated policies, on chips that last 20 erases and
+correct 40 bits, or from 2 to 8.
+
+**You can free sectors when writes are refused.** Trims, releases and wipes work on tired chips,
+after batches, after runs of power cuts and as the ledger grows, apart from the limits above. Trims
+and batches leave enough blank pages to outlast one failing block.
+
+**Age and reading cost no more than they must.** Whatever a call stores or moves can be read,
+however much was read before. A sound chip keeps every block's density through any mix of age, lost
+pages, reads and restarts. A lost page of data costs only its own sector, even in a batch. A damaged
+ledger or a tag that the layer didn't write is reported, and a lossy mount brings back only the
+sectors that the damage covers.
+
+**The layer's upkeep follows the policy.** Blocks are downgraded and data is moved at the
+thresholds, patrols save fading data, wear is leveled, and the cheapest block is collected first. A
+batch programs one page for each write, and a wipe leaves a chip with no data alone.
 
 ## What's checked at run time
 A `Policy` is checked as it's made. The layer panics if a block that it recycles isn't closed, if it
@@ -260,3 +308,8 @@ mapping changes. So it does at an index or a sum that's out of range, where that
 fails with `:corrupt` if a page that it moves has a tag that the mapping doesn't agree with, and a
 read checks its page's tag. The simulated chip panics if a block is promoted or a page is programmed
 twice or out of order.
+
+## Working on it
+shrinkflash.stet has the `Layer` type, and each file in layer/ begins by saying what its job is.
+NOTES.md has the rules that a change has to keep. Check a change with `stet prove --thorough` and
+then `stet test --thorough --scripts`.
