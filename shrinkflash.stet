@@ -8,7 +8,7 @@ pub module
 
 part layer/batches, layer/collection, layer/health, layer/last_pages, layer/log, layer/mounting
 part layer/negotiation, layer/placing, layer/promises, layer/reading, layer/recording, layer/room
-part layer/undoing, layer/wiping, proofs/layer
+part layer/thresholds, layer/undoing, layer/wiping, proofs/layer
 
 import ./flash { Density, Flash, Geometry, PowerLost, Tag }
 import ./layer/blocks { Block, Blocks, none_newly_tired, none_promoted, same_states }
@@ -80,7 +80,8 @@ Problem is Shown {
 
 pub unique type Layer {
   geometry: Geometry,
-  policy: Policy,
+  policy: ProofOnly<Policy>,
+  thresholds: Thresholds,
   reserve: Reserve,
   blocks: Blocks,
   mapping: Mapping,
@@ -123,6 +124,10 @@ pub unique type Layer {
   claim every method {
     @ledger == old @ledger and @mapping.size == old @mapping.size
   }
+
+  // It takes the policy's share of the error correction to reach either threshold.
+  claim 100 * @thresholds.tired >= @policy.tired_percent * @geometry.correctable_bits
+  claim @thresholds.fading >= @thresholds.tired
 
   // The mapping only names pages that have been programmed, and not erased since.
   claim every entry in @mapping.entries {

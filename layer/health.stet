@@ -41,25 +41,6 @@ pub fn Layer.patrol_block(edit self, block: Int) -> Request? fails Problem | Pow
   @request()
 }
 
-// The fewest wrong bits that need a share of the error correction. Errors come in whole bits, so
-// the share is rounded up to one.
-fn threshold(percent: Int, geometry: Geometry) -> Int {
-  (Int(geometry.correctable_bits) * percent).ceil_div(100)
-}
-
-fn Layer.reaches(self, errors: Int, percent: Int) -> Bool {
-  errors >= threshold(percent, @geometry)
-}
-
-fn are_thresholds_apart(policy: Policy, geometry: Geometry) -> Bool {
-  claim result == has_warning(policy, geometry)
-
-  tired_bits = threshold(policy.tired_percent, geometry)
-  fading_bits = threshold(policy.fading_percent, geometry)
-  prove if tired_bits != fading_bits { is_warning(tired_bits, policy, geometry) }
-  tired_bits != fading_bits
-}
-
 // Takes what programming a page reported. A tired block is still sound enough to fill, which keeps
 // the blank pages from vanishing when many blocks tire together. One that's close to failing isn't
 // safe room, so it's closed even if it has the last of them.
@@ -70,8 +51,8 @@ fn Layer.note_program(edit self, block: Int, errors: Int?) {
     }
   }
 
-  if errors is some(count) and not @reaches(count, @policy.fading_percent) {
-    if @reaches(count, @policy.tired_percent) { @blocks.mark_tired(block) }
+  if errors is some(count) and count < @thresholds.fading {
+    if count >= @thresholds.tired { @blocks.mark_tired(block) }
   } else {
     @blocks.mark_tired(block)
     @blocks.close(block)

@@ -72,7 +72,18 @@ fn empty_layer(geometry: Geometry, policy: Policy, take blocks: Blocks, sectors:
   ledger = Ledger { sectors, page_size: geometry.page_size }
   mapping = Mapping.new(geometry, sectors + ledger.pages())
   unsaved = Unsaved.new(ledger)
-  Layer { geometry, policy, reserve, blocks, mapping, ledger, unsaved, sectors, capacity: sectors }
+  Layer {
+    geometry,
+    policy: proof_only(policy),
+    thresholds: Thresholds.new(policy, geometry),
+    reserve,
+    blocks,
+    mapping,
+    ledger,
+    unsaved,
+    sectors,
+    capacity: sectors,
+  }
 }
 
 // Finds each block's density and age, and the number of sectors if any page has a tag.

@@ -7,10 +7,6 @@
 
 part of shrinkflash
 
-// Errors vary from page to page. So whatever the policy, a page that needs this much of the error
-// correction doesn't show that the next one in its block could be read.
-const marginal_percent = 80
-
 // Reads a page and notes its errors. Returns false if it's beyond repair. Even that may only come
 // from age, so the block is fading and not tired.
 fn Layer.read_page(edit self, at: Location, edit into: [u8]) -> Bool {
@@ -20,7 +16,7 @@ fn Layer.read_page(edit self, at: Location, edit into: [u8]) -> Bool {
 }
 
 fn Layer.note_read(edit self, block: Int, errors: Int?) {
-  is_sound = errors is some(count) and not @reaches(count, @policy.fading_percent)
+  is_sound = errors is some(count) and count < @thresholds.fading
   if not is_sound {
     @blocks.mark_fading(block)
     _ = @due.add(block)
@@ -37,7 +33,7 @@ fn Layer.can_read_spoiled(edit self, at: Location, edit buffer: [u8]) -> Bool {
 }
 
 fn Layer.has_margin(self, errors: Int?) -> Bool {
-  errors is some(count) and not @reaches(count, min(@policy.fading_percent, marginal_percent))
+  errors is some(count) and count < @thresholds.marginal
 }
 
 // A block that's read out isn't tired, since an erase cures it.

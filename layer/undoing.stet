@@ -84,7 +84,8 @@ fn Layer.original_of(edit self, moved: Tag, edit buffer: [u8]) -> Location? {
 
   errors = @pages.read(at, edit buffer)
   @note_read(at.block, errors)
-  if moved.is_lost or (errors is some(count) and not @reaches(count, 100)) { at } else { none }
+  has_bit_to_spare = errors is some(count) and count < @geometry.correctable_bits
+  if moved.is_lost or has_bit_to_spare { at } else { none }
 }
 
 fn Layer.go_back_to(edit self, originals: [Original]) {
